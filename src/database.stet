@@ -1,0 +1,23 @@
+// The tables. Every statement in the program is checked against them.
+import server/db
+import server/idempotency_sql
+import server/members_sql
+import server/owned
+import server/session_sql
+
+pub const accounts = members_sql.Accounts {}
+
+pub type Migrations {}
+
+// At startup the server runs any of these that it hasn't run before. To change a table, add a step
+// at the end, and never edit one that has run.
+pub Migrations is db.Schema {
+  steps = [
+    db.app_id("7fbabf05350945cf"),
+    idempotency_sql.create_table,
+    members_sql.create_table,
+    session_sql.create_table,
+    owned.create_memberships_table,
+    db.step("create_project", "create table project (id text primary key, name text not null)"),
+  ]
+}

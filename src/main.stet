@@ -1,0 +1,51 @@
+// An archive of build logs and their errors, on Postgres. Any number of copies can share the
+// database. NOTES.md lists the rules that must always hold.
+
+import cores
+import settings
+import system
+import server/account
+import server/config
+import server/db { Db }
+import server/http
+import server/members
+import server/session
+import server/session_sql
+import ./access
+import ./accounts
+import ./database
+import ./projects
+
+fn add_routes(edit router: http.Router<Text>) {
+  // An upload is identified by its branch and number, so CI can retry one without a key.
+  router.ignore_idempotency_keys()
+
+  accounts.add_routes(edit router)
+  projects.add_routes(edit router)
+  router.health("/healthz", () => true)
+}
+
+// HOSTS lists the names that the server answers to, and DATABASE_URL names the database.
+fn main() {
+  system.private_file_modes()  // so that this machine's other users can't read what it saves
+  host = settings.host("HOST") else "127.0.0.1"
+  port = settings.port("PORT") else 8080
+  http_config = http.Config { max_body: 65_536, staff_role: 1 }
+
+  // Check the settings first, since a migration can't be undone.
+  http_config.validate(host)
+  session.bearer_only()
+  account.reserve_hash_memory()
+
+  // Saving a large log is too costly to run again after a conflict, as it would be if transactions
+  // were serializable. So unique keys and locks keep the rules.
+  var opened = db.open_from_settings(db.all_read_committed())
+  opened.migrate<database.Migrations>()
+
+  with Db = opened, session.Sessions = session_sql.in_db() {
+    members.add_admin_from_env("ADMIN_NAME", "ADMIN_PASSWORD", database.accounts)
+    cores.each(config.core_count(port), _ => {
+      http.serve(host, port, http_config, access.sign_in, http.json_errors, add_routes)
+    })
+  }
+}

@@ -1,0 +1,27 @@
+// Helpers for the tests that run the real server beside an empty database, on a simulated network
+// and clock.
+import json
+import server/db { Schema }
+import server/scenarios { Reply, TestClient, anonymous, as_user }
+import server/test_db
+import ./database
+import ./main
+
+pub fn with_server(scene: fn()) {
+  test_db.run(
+    main.main,
+    database.Migrations.steps,
+    settings: ["ADMIN_NAME=admin", "ADMIN_PASSWORD={password_of("admin")}"],
+    scene,
+  )
+}
+
+pub fn password_of(name: Str) -> Text { "the password of {name}" }
+
+pub fn credentials(name: Str, password: Str) -> Text {
+  json.object().put("name", name).put("password", password).finish()
+}
+
+pub fn log_in(name: Str) -> TestClient {
+  as_user(name).with_login(anonymous().post("/login", credentials(name, password_of(name))))
+}

@@ -1,13 +1,13 @@
 import keys { FakeKeys }
 import server/scenarios { anonymous }
-import ./scenes { log_in, with_server }
+import ./scenes { logged_in, with_server }
 
 with scenarios, Keys, KeyChecks = FakeKeys.with_keys([("DATABASE_URL", "".bytes)])
 
 test "only someone who is logged in can create a project" {
   with_server(() => {
     expect anonymous().post("/projects", `{"name":"web"}`).status() == 401
-    expect log_in("admin").post("/projects", `{"name":"web"}`).text_at("name") == "web"
-    expect log_in("admin").post("/projects", `{"name":""}`).status() == 400
+    expect logged_in("admin").post("/projects", `{"name":"web"}`).text_at("name") == "web"
+    expect logged_in("admin").post("/projects", `{"name":""}`).status() == 400
   })
 }

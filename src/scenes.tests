@@ -22,6 +22,11 @@ pub fn credentials(name: Str, password: Str) -> Text {
   json.object().put("name", name).put("password", password).finish()
 }
 
-pub fn log_in(name: Str) -> TestClient {
+pub fn logged_in(name: Str) -> TestClient {
   as_user(name).with_login(anonymous().post("/login", credentials(name, password_of(name))))
+}
+
+pub fn add_engineer(name: Str) -> TestClient {
+  expect logged_in("admin").post("/accounts", credentials(name, password_of(name))).status() == 201
+  logged_in(name)
 }

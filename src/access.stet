@@ -1,21 +1,60 @@
 // Who is calling, and which rows they may reach. A statement takes each table from one of these
 // functions, and the library adds the project's condition, so a handler can't forget it.
 
-import sql
+import error
+import json { Json }
+import sql { Row }
 import server/auth
 import server/db { Tx }
 import server/http { SignedIn }
 import server/members_sql
-import server/owned
-import server/tables
+import server/owned { Tenant }
+import server/tables { Admits }
+import server/verbs
 import ./database
 
 pub fn sign_in(request: http.SignInRequest) -> auth.SignIn<Text> {
   members_sql.identify_caller(request, database.accounts)
 }
 
-// ## Tables
-// Each project is a tenant, and owns its rows.
+// ## Callers
+// Each project is a tenant. Whoever isn't in the path's project gets 404, and a member whose role
+// is too low gets 403.
+
+pub type Role = viewer | owner
+pub Role is Json
+pub Role is Row
+
+pub data Membership is Row { role: Role }
+pub type Memberships = tables.Seats<Membership>
+
+data InProject { project: Text }
+
+// An engineer who may read the project.
+pub check Viewer { project: Tenant }
+
+pub Viewer is verbs.Caller<Text> {
+  checks = ["viewer"]
+  may_write = false
+  fn admit(take by: SignedIn<Text>, given: InProject, edit tx: Tx) -> Viewer {
+    (project, _) = Memberships.admit_in(edit tx, by.owner(), given.project)
+    Viewer { project }
+  }
+}
+
+// An engineer who may change the project. Owners' changes lock it, so they take turns.
+pub check Owner { project: Tenant }
+
+pub Owner is verbs.Caller<Text> {
+  checks = ["viewer", "owner"]
+  fn admit(take by: SignedIn<Text>, given: InProject, edit tx: Tx) -> Owner {
+    (project, membership) = Memberships.admit_in(edit tx, by.owner(), given.project)
+    if membership.role is not :owner { fail error.forbidden() }
+    Owner { project }
+  }
+}
+
+// ## Projects and their members
 
 pub type Projects {}
 
@@ -26,5 +65,25 @@ Projects is tables.OfTenant {
 
 // Makes the caller the owner of a new project, and returns the place for its row.
 pub fn new_project(edit tx: Tx, caller: SignedIn<Text>) -> sql.Writable<Projects> {
-  Projects.writable(owned.create_tenant(edit tx, caller.owner(), "owner"))
+  Projects.writable(owned.create_tenant(edit tx, caller.owner(), Role.owner.name))
+}
+
+pub fn projects_of(caller: SignedIn<Text>) -> sql.Rows<Projects> {
+  Projects.readable_in(Memberships.tenants_of(caller.owner()))
+}
+
+pub data Member is Json, Row { id: Text, name: Text, role: Role }
+
+pub fn Viewer.members(self) -> sql.Rows<Member> {
+  """
+    select account.id, account.name, st_seat.role
+    from {Memberships.readable(@project)}
+    join {members_sql.member_names()} account on account.id = st_seat.who
+    """
+}
+
+pub fn Owner.memberships(self) -> sql.Writable<Memberships> { Memberships.writable(@project) }
+
+pub fn Owner.is_account(self, edit tx: Tx, id: Str) -> Bool {
+  tx.one<Text>("select id from {members_sql.member_names()} account where id = {id}") is not none
 }

@@ -1,6 +1,7 @@
 import keys { FakeKeys }
+import tasks
 import server/scenarios { anonymous }
-import ./scenes { logged_in, with_server }
+import ./scenes { add_account, logged_in, with_server }
 
 with scenarios, Keys, KeyChecks = FakeKeys.with_keys([("DATABASE_URL", "".bytes)])
 
@@ -9,5 +10,36 @@ test "only someone who is logged in can create a project" {
     expect anonymous().post("/projects", `{"name":"web"}`).status() == 401
     expect logged_in("admin").post("/projects", `{"name":"web"}`).text_at("name") == "web"
     expect logged_in("admin").post("/projects", `{"name":""}`).status() == 400
+  })
+}
+
+test "a member reads a project until they're removed, and only an owner changes it" {
+  with_server(() => {
+    (ann, bo_id, bo) = (scenes.add_engineer("ann"), add_account("bo"), logged_in("bo"))
+    project = scenes.add_project(ann)
+    expect bo.get("{project}/members").status() == 404
+    expect bo.get("/projects").int_at("items.size") == 0
+
+    expect ann.put("{project}/members/nobody", `{"role":"viewer"}`).status() == 404
+    expect ann.put("{project}/members/{bo_id}", `{"role":"viewer"}`).status() == 204
+    expect bo.get("/projects").text_at("items.0.name") == "web"
+    expect bo.get("{project}/members").text_at("items.1.role") == "viewer"
+    expect bo.put("{project}/members/{bo_id}", `{"role":"owner"}`).status() == 403
+
+    expect ann.delete("{project}/members/{bo_id}").status() == 204
+    expect bo.get("{project}/members").status() == 404
+  })
+}
+
+test "when both owners leave at once, one has to stay" {
+  with_server(() => {
+    ids = [add_account("ann"), add_account("bo")]
+    owners = [logged_in("ann"), logged_in("bo")]
+    project = scenes.add_project(owners[0])
+    expect owners[0].put("{project}/members/{ids[0]}", `{"role":"viewer"}`).status() == 409
+    expect owners[0].put("{project}/members/{ids[1]}", `{"role":"owner"}`).status() == 204
+
+    statuses = tasks.map_index(2, i => owners[i].delete("{project}/members/{ids[i]}").status())
+    expect statuses.sorted() == [204, 409]
   })
 }

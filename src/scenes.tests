@@ -26,7 +26,17 @@ pub fn logged_in(name: Str) -> TestClient {
   as_user(name).with_login(anonymous().post("/login", credentials(name, password_of(name))))
 }
 
+// Returns the account's id.
+pub fn add_account(name: Str) -> Text {
+  logged_in("admin").post("/accounts", credentials(name, password_of(name))).text_at("id")
+}
+
 pub fn add_engineer(name: Str) -> TestClient {
-  expect logged_in("admin").post("/accounts", credentials(name, password_of(name))).status() == 201
+  _ = add_account(name)
   logged_in(name)
+}
+
+// Returns the project's path.
+pub fn add_project(owner: TestClient, name: Str = "web") -> Text {
+  "/projects/{owner.post("/projects", json.object().put("name", name).finish()).text_at("id")}"
 }

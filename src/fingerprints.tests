@@ -1,0 +1,43 @@
+fn blanked(line: Str) -> Text {
+  blank(line).into_text() else panic("a character was cut in two")
+}
+
+test "numbers are blanked" {
+  expect blanked("exit code 137 after 1.5s") == "exit code <n> after <n>s"
+  expect blanked("1,024 of 7, in Base64Decoder.") == "<n> of <n>, in Base<n>Decoder."
+  expect blanked("2027-01-07T08:15:00.123Z boom") == "<n>-<n>-<n>T<n>:<n>:<n>Z boom"
+}
+
+test "paths are blanked" {
+  expect blanked("src/ui/main.c:12:5: error: x") == "<path>:<n>:<n>: error: x"
+  expect blanked("main.c:12:5: error: x") == "<path>:<n>:<n>: error: x"
+  expect blanked("can't open '/tmp/é-1/a.o'") == "can't open '<path>'"
+  expect blanked(`C:\work\a.cs(3,14): error`) == "C:<path>(<n>): error"
+  expect blanked("java.io.IOException: closed") == "java.io.IOException: closed"
+}
+
+test "hashes are blanked, and words that look like hex aren't" {
+  for hash in ["3fa9c1e", "1234567", "0x7FFE", "123e4567-beef-42d3-a456-426614174000"] {
+    expect blanked("at {hash}: bad face added") == "at <n>: bad face added"
+  }
+}
+
+test "errors that differ in words keep different fingerprints" {
+  fingerprints = ["a.c:1: error: no foo", "lib/b.c:22: error: no foo", "a.c:1: error: no bar"].map(
+    line => of_blanked(blank(line))
+  )
+  expect fingerprints[0] == fingerprints[1] and fingerprints[0] != fingerprints[2]
+}
+
+test "an error keeps its text whatever its number, path and hash are" (
+  line: u32,
+  folder: u16,
+  hash: u64,
+) {
+  error = "/build/{folder}/a.c:{line}: error: bad object 0{hash.hex(1)} (ünï)"
+  expect blanked(error) == "<path>:<n>: error: bad object <n> (ünï)"
+}
+
+test "blanked text is still text, and blanking it again changes nothing" (line: Text) {
+  expect blanked(blanked(line)) == blanked(line)
+}

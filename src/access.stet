@@ -72,6 +72,9 @@ pub fn projects_of(caller: SignedIn<Text>) -> sql.Rows<Projects> {
   Projects.readable_in(Memberships.tenants_of(caller.owner()))
 }
 
+pub fn Viewer.own_project(self) -> sql.Rows<Projects> { Projects.readable(@project) }
+pub fn Owner.own_project(self) -> sql.Writable<Projects> { Projects.writable(@project) }
+
 pub data Member is Json, Row { id: Text, name: Text, role: Role }
 
 pub fn Viewer.members(self) -> sql.Rows<Member> {

@@ -19,5 +19,15 @@ pub Migrations is db.Schema {
     session_sql.create_table,
     owned.create_memberships_table,
     db.step("create_project", "create table project (id text primary key, name text not null)"),
+    db.step(
+      "add_project_rules",
+      """
+        alter table project
+          add column patterns text[] not null default array[
+            'error:', 'error[', 'Error:', 'ERROR', 'FAIL', 'fatal:', 'FATAL', 'Exception:', 'panic:',
+            'panicked at', 'undefined reference', 'Segmentation fault'],
+          add column context_lines integer not null default 3
+        """,
+    ),
   ]
 }

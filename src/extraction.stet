@@ -1,5 +1,6 @@
 // Turns a log into the rows of its excerpts. It takes two passes, so that a log that's all errors
 // never has all of its rows in memory.
+import json { Json }
 import sql { Row }
 import ./fingerprints
 import ./log_lines { Pattern }
@@ -13,8 +14,10 @@ const max_step_bytes = 200
 // than is kept, or a long error's repeats would be cut at different words.
 const max_bytes_to_blank = 65_536
 
+type Patterns = List<Pattern> where 1 <= it.size <= 50
+
 // A project's settings, which each build keeps a copy of.
-pub data Rules is Row { patterns: List<Pattern>, context_lines: Context }
+pub data Rules is Json, Row { patterns: Patterns, context_lines: Context }
 
 // Lines are numbered from 1 through the whole log, as an editor would number them.
 pub data Excerpt { step: Text, first_line: Int, last_line: Int, error_count: Int }

@@ -14,6 +14,7 @@ import server/session_sql
 import ./access
 import ./accounts
 import ./database
+import ./project_rules
 import ./projects
 
 fn add_routes(edit router: http.Router<Text>) {
@@ -22,6 +23,7 @@ fn add_routes(edit router: http.Router<Text>) {
 
   accounts.add_routes(edit router)
   projects.add_routes(edit router)
+  project_rules.add_routes(edit router)
   router.health("/healthz", () => true)
 }
 

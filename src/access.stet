@@ -4,6 +4,8 @@
 import error
 import json { Json }
 import sql { Row }
+import client/new_token { NewToken }
+import server/api_keys_sql
 import server/auth
 import server/db { Tx }
 import server/http { SignedIn }
@@ -14,14 +16,17 @@ import server/verbs
 import ./database
 
 pub fn sign_in(request: http.SignInRequest) -> auth.SignIn<Text> {
-  members_sql.identify_caller(request, database.accounts)
+  session = members_sql.identify_caller(request, database.accounts)
+  if session is not :unknown { return session }
+  api_keys_sql.by_api_key(request.bearer(), members_sql.account_of)
 }
 
 // ## Callers
 // Each project is a tenant. Whoever isn't in the path's project gets 404, and a member whose role
 // is too low gets 403.
 
-pub type Role = viewer | owner
+// In order of rank. A CI key is a runner.
+pub type Role = runner | viewer | owner
 pub Role is Json
 pub Role is Row
 
@@ -37,20 +42,21 @@ pub Viewer is verbs.Caller<Text> {
   checks = ["viewer"]
   may_write = false
   fn admit(take by: SignedIn<Text>, given: InProject, edit tx: Tx) -> Viewer {
-    (project, _) = Memberships.admit_in(edit tx, by.owner(), given.project)
+    (project, membership) = Memberships.admit_in(edit tx, by.owner(), given.project)
+    if membership.role is :runner { fail error.forbidden() }
     Viewer { project }
   }
 }
 
 // An engineer who may change the project. Owners' changes lock it, so they take turns.
-pub check Owner { project: Tenant }
+pub check Owner { project: Tenant, pub readonly caller: SignedIn<Text> }
 
 pub Owner is verbs.Caller<Text> {
   checks = ["viewer", "owner"]
   fn admit(take by: SignedIn<Text>, given: InProject, edit tx: Tx) -> Owner {
     (project, membership) = Memberships.admit_in(edit tx, by.owner(), given.project)
     if membership.role is not :owner { fail error.forbidden() }
-    Owner { project }
+    Owner { project, caller: by }
   }
 }
 
@@ -90,3 +96,18 @@ pub fn Owner.memberships(self) -> sql.Writable<Memberships> { Memberships.writab
 pub fn Owner.is_account(self, edit tx: Tx, id: Str) -> Bool {
   tx.one<Text>("select id from {members_sql.member_names()} account where id = {id}") is not none
 }
+
+// ## CI keys
+
+pub fn Owner.add_key(self, edit tx: Tx, label: Str, token: NewToken) -> api_keys_sql.Key {
+  roles = Role.all.map(role => role.name)
+  rights = api_keys_sql.tenant_key_rights(@project, Role.runner.name, roles)
+  options = api_keys_sql.Options { sessions: database.accounts.sessions() }
+  api_keys_sql.add(edit tx, @caller, label, token, options, rights)
+}
+
+pub fn Owner.keys(self, wanted: db.PageRequest) -> db.Page<api_keys_sql.Key> {
+  api_keys_sql.list(@project, wanted, members_sql.account_of)
+}
+
+pub fn Owner.revoke_key(self, edit tx: Tx, id: Str) { api_keys_sql.revoke(edit tx, @project, id) }

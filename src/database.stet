@@ -1,4 +1,5 @@
 // The tables. Every statement in the program is checked against them.
+import server/api_keys_sql
 import server/db
 import server/idempotency_sql
 import server/members_sql
@@ -29,5 +30,7 @@ pub Migrations is db.Schema {
           add column context_lines integer not null default 3
         """,
     ),
+    api_keys_sql.create_table,
+    api_keys_sql.membership_foreign_key,
   ]
 }

@@ -13,6 +13,7 @@ import server/session
 import server/session_sql
 import ./access
 import ./accounts
+import ./ci_keys
 import ./database
 import ./project_rules
 import ./projects
@@ -24,6 +25,7 @@ fn add_routes(edit router: http.Router<Text>) {
   accounts.add_routes(edit router)
   projects.add_routes(edit router)
   project_rules.add_routes(edit router)
+  ci_keys.add_routes(edit router)
   router.health("/healthz", () => true)
 }
 

@@ -43,7 +43,8 @@ fn list_members(viewer: Viewer, edit tx: Tx, paging: Paging) -> Page<Member> {
   tx.page<Member>(viewer.members(), "name, id", paging.page())
 }
 
-data NewRole is Json { role: Role }
+type EngineerRole = Role where it is not :runner, "must be viewer or owner"
+data NewRole is Json { role: EngineerRole }
 
 fn set_member(owner: Owner, edit tx: Tx, account: Str, new: NewRole) {
   if not owner.is_account(edit tx, account) { fail error.not_found() }

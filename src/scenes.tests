@@ -40,3 +40,13 @@ pub fn add_engineer(name: Str) -> TestClient {
 pub fn add_project(owner: TestClient, name: Str = "web") -> Text {
   "/projects/{owner.post("/projects", json.object().put("name", name).finish()).text_at("id")}"
 }
+
+pub fn new_key(owner: TestClient, project: Str) -> Reply {
+  body =
+    json.object().put("label", "{owner.name}'s runner").put("password", password_of(owner.name))
+  owner.post("{project}/keys", body.finish())
+}
+
+pub fn runner_with(key: Reply) -> TestClient {
+  as_user("ci").with_header("authorization", "Bearer {key.text_at("key")}")
+}

@@ -60,6 +60,19 @@ pub Owner is verbs.Caller<Text> {
   }
 }
 
+// A CI key of the project.
+pub check Runner { project: Tenant }
+
+pub Runner is verbs.Caller<Text> {
+  checks = ["runner"]
+  fn admit(take by: SignedIn<Text>, given: InProject, edit tx: Tx) -> Runner {
+    // Uploads are slow, so they don't take turns.
+    (project, membership) = Memberships.admit_in(edit tx, by.owner(), given.project, lock: false)
+    if membership.role is not :runner { fail error.forbidden() }
+    Runner { project }
+  }
+}
+
 // ## Projects and their members
 
 pub type Projects {}
@@ -111,3 +124,24 @@ pub fn Owner.keys(self, wanted: db.PageRequest) -> db.Page<api_keys_sql.Key> {
 }
 
 pub fn Owner.revoke_key(self, edit tx: Tx, id: Str) { api_keys_sql.revoke(edit tx, @project, id) }
+
+// ## Builds
+
+pub type Builds {}
+
+Builds is tables.OfTenant {
+  name = "build"
+  tenant_column = "project_id"
+}
+
+pub type LogChunks {}
+
+LogChunks is tables.OfTenant {
+  name = "log_chunk"
+  tenant_column = "project_id"
+}
+
+pub fn Runner.builds(self) -> sql.Writable<Builds> { Builds.writable(@project) }
+pub fn Runner.log_chunks(self) -> sql.Writable<LogChunks> { LogChunks.writable(@project) }
+
+pub fn Viewer.builds(self) -> sql.Rows<Builds> { Builds.readable(@project) }

@@ -32,5 +32,27 @@ pub Migrations is db.Schema {
     ),
     api_keys_sql.create_table,
     api_keys_sql.membership_foreign_key,
+    db.step(
+      "create_build",
+      """
+        create table build (
+          project_id text not null references project,
+          id bigint generated always as identity,
+          branch text not null,
+          number bigint not null,
+          size_bytes bigint not null,
+          sha256 text not null,
+          uploaded_at timestamptz not null default now(),
+          primary key (project_id, id),
+          unique (project_id, branch, number));
+        create table log_chunk (
+          project_id text not null,
+          build_id bigint not null,
+          position integer not null,
+          bytes bytea not null,
+          primary key (project_id, build_id, position),
+          foreign key (project_id, build_id) references build on delete cascade)
+        """,
+    ),
   ]
 }

@@ -13,10 +13,12 @@ import server/session
 import server/session_sql
 import ./access
 import ./accounts
+import ./builds
 import ./ci_keys
 import ./database
 import ./project_rules
 import ./projects
+import ./uploads
 
 fn add_routes(edit router: http.Router<Text>) {
   // An upload is identified by its branch and number, so CI can retry one without a key.
@@ -26,6 +28,8 @@ fn add_routes(edit router: http.Router<Text>) {
   projects.add_routes(edit router)
   project_rules.add_routes(edit router)
   ci_keys.add_routes(edit router)
+  uploads.add_routes(edit router)
+  builds.add_routes(edit router)
   router.health("/healthz", () => true)
 }
 

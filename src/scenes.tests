@@ -50,3 +50,20 @@ pub fn new_key(owner: TestClient, project: Str) -> Reply {
 pub fn runner_with(key: Reply) -> TestClient {
   as_user("ci").with_header("authorization", "Bearer {key.text_at("key")}")
 }
+
+// A project with its owner and a CI key.
+pub data Project { path: Text, owner: TestClient, runner: TestClient }
+
+pub fn new_project() -> Project { new_project_of(logged_in("admin")) }
+
+pub fn new_project_of(take owner: TestClient) -> Project {
+  path = add_project(owner, owner.name)
+  runner = runner_with(new_key(owner, path))
+  Project { path, owner, runner }
+}
+
+pub fn Project.get(self, path: Str) -> Reply { @owner.get("{@path}{path}") }
+
+pub fn Project.upload(self, branch: Str, number: Int, log: Str) -> Reply {
+  @runner.post("{@path}/builds?branch={branch.percent_encode()}&number={number}", log, :text)
+}

@@ -1,0 +1,101 @@
+// Takes a build's log from CI.
+import codec
+import error
+import json
+import sha256
+import server/compression
+import server/db { Tx }
+import server/http { Request }
+import server/verbs { Verbs }
+import ./access { Runner }
+import ./builds { Branch, Build }
+
+// These are for the log once it's decompressed. Each line may become a row.
+const max_log_bytes = 256 << 20
+const max_log_lines = 5_000_000
+
+const chunk_bytes = 1 << 20
+
+pub fn add_routes(edit router: http.Router<Text>) {
+  options = http.Options {
+    caller_kinds: ["key"],
+    max_body: max_log_bytes,
+    memory: 4 * max_log_bytes,
+    cpu: 20s,
+    time_limit: 10m,
+  }
+
+  // It isn't a `change`, so that no connection is held while the log is decompressed and hashed.
+  router.with(options, group => group.write("POST /projects/:project/builds", upload))
+}
+
+type BuildNumber = Int where it >= 0
+
+data Tag is http.Query { branch: Branch, number: BuildNumber }
+
+fn upload(
+  runner: Runner,
+  request: Request,
+  tag: Tag,
+  body: http.Later<http.Body>,
+) -> http.Response {
+  compression.with_decompressed_body(body, max_log_bytes, log => {
+    digest = request.compute(() => {
+      check_log(log.bytes, max_log_lines)
+      codec.hex(sha256.sha256(log.bytes))
+    })
+
+    db.transaction(tx => match add_build(edit tx, runner, tag, log.bytes, digest) {
+      some(build) => http.json(202, json.encode(build))
+      none => http.json(200, json.encode(earlier_upload(edit tx, runner, tag, digest)))
+    })
+  })
+}
+
+fn check_log(log: [u8], max_lines: Int) {
+  // Read as text, this would pass for a build with no errors.
+  if log.starts_with([0x1F, 0x8B]) {
+    fail error.new(
+      415,
+      "Send a compressed log with content-encoding: gzip.",
+      code: "still_compressed",
+    )
+  }
+
+  has_open_line = log.last() is some(byte) and byte != '\n'
+  if log.count(byte => byte == '\n') + (if has_open_line { 1 } else { 0 }) > max_lines {
+    fail error.new(413, "A log can have at most {max_lines} lines.", code: "too_many_lines")
+  }
+}
+
+// Returns none if the branch already has a build with this number.
+fn add_build(edit tx: Tx, runner: Runner, tag: Tag, log: [u8], digest: Str) -> Build? {
+  build = try tx.execute_one<Build>("""
+    insert into {runner.builds()} (branch, number, size_bytes, sha256)
+    values ({tag.branch}, {tag.number}, {log.size}, {digest})
+    on conflict (project_id, branch, number) do nothing returning *
+    """)
+
+  for position, chunk in log.chunks(chunk_bytes) {
+    // Counting sends the statement now. Otherwise the whole log would be queued in memory.
+    _ = tx.execute_and_count("""
+      insert into {runner.log_chunks()} (build_id, position, bytes)
+      values ({build.id}, {position}, {chunk})
+      """)
+  }
+
+  build
+}
+
+// The same log again is a retry, and mustn't be counted twice.
+fn earlier_upload(edit tx: Tx, runner: Runner, tag: Tag, digest: Str) -> Build {
+  build = tx.one<Build>(
+    "select * from {runner.builds()} where branch = {tag.branch} and number = {tag.number}"
+  ) else fail error.unavailable("the earlier build was deleted during its upload's retry")
+
+  if build.sha256 != digest {
+    fail error.conflict("That build already has a different log.", code: "build_exists")
+  }
+
+  build
+}

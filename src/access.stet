@@ -61,7 +61,7 @@ pub Owner is verbs.Caller<Text> {
 }
 
 // A CI key of the project.
-pub check Runner { project: Tenant }
+pub check Runner { pub readonly project: Tenant }
 
 pub Runner is verbs.Caller<Text> {
   checks = ["runner"]
@@ -71,6 +71,13 @@ pub Runner is verbs.Caller<Text> {
     if membership.role is not :runner { fail error.forbidden() }
     Runner { project }
   }
+}
+
+// The background job that extracts one of the project's logs.
+pub check Extractor { project: Tenant }
+
+pub Extractor is owned.Worker<Tenant> {
+  fn admit(take project: Tenant, _work: Str, edit _tx: Tx) -> Extractor { Extractor { project } }
 }
 
 // ## Projects and their members
@@ -92,6 +99,7 @@ pub fn projects_of(caller: SignedIn<Text>) -> sql.Rows<Projects> {
 }
 
 pub fn Viewer.own_project(self) -> sql.Rows<Projects> { Projects.readable(@project) }
+pub fn Runner.own_project(self) -> sql.Rows<Projects> { Projects.readable(@project) }
 pub fn Owner.own_project(self) -> sql.Writable<Projects> { Projects.writable(@project) }
 
 pub data Member is Json, Row { id: Text, name: Text, role: Role }
@@ -141,7 +149,27 @@ LogChunks is tables.OfTenant {
   tenant_column = "project_id"
 }
 
+pub type Excerpts {}
+
+Excerpts is tables.OfTenant {
+  name = "excerpt"
+  tenant_column = "project_id"
+}
+
+// The lines that are in an excerpt. A log's other lines are only in its chunks.
+pub type Lines {}
+
+Lines is tables.OfTenant {
+  name = "excerpt_line"
+  tenant_column = "project_id"
+}
+
 pub fn Runner.builds(self) -> sql.Writable<Builds> { Builds.writable(@project) }
 pub fn Runner.log_chunks(self) -> sql.Writable<LogChunks> { LogChunks.writable(@project) }
+
+pub fn Extractor.builds(self) -> sql.Writable<Builds> { Builds.writable(@project) }
+pub fn Extractor.log_chunks(self) -> sql.Rows<LogChunks> { LogChunks.readable(@project) }
+pub fn Extractor.excerpts(self) -> sql.Writable<Excerpts> { Excerpts.writable(@project) }
+pub fn Extractor.lines(self) -> sql.Writable<Lines> { Lines.writable(@project) }
 
 pub fn Viewer.builds(self) -> sql.Rows<Builds> { Builds.readable(@project) }

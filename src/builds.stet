@@ -15,6 +15,11 @@ pub fn add_routes(edit router: http.Router<Text>) {
 
 pub type Branch = Text where 1 <= it.size <= 255
 
+pub type Status = pending | extracted
+pub Status is Json
+pub Status is Row
+
+// A pending build has no counts yet.
 pub data Build is Json, Row {
   id: Int,
   branch: Text,
@@ -22,6 +27,9 @@ pub data Build is Json, Row {
   size_bytes: Int,
   sha256: Text,
   uploaded_at: Moment,
+  status: Status,
+  error_count: Int?,
+  excerpt_count: Int?,
 }
 
 data Search is http.Query { branch: Branch? = none }

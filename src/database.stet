@@ -2,6 +2,7 @@
 import server/api_keys_sql
 import server/db
 import server/idempotency_sql
+import server/jobs_sql
 import server/members_sql
 import server/owned
 import server/session_sql
@@ -51,6 +52,39 @@ pub Migrations is db.Schema {
           position integer not null,
           bytes bytea not null,
           primary key (project_id, build_id, position),
+          foreign key (project_id, build_id) references build on delete cascade)
+        """,
+    ),
+    jobs_sql.create_calls_table,
+    db.step(
+      "create_excerpt",
+      """
+        alter table build
+          add column patterns text[] not null,
+          add column context_lines integer not null,
+          add column status text not null default 'pending',
+          add column error_count integer,
+          add column excerpt_count integer;
+        create table excerpt (
+          project_id text not null,
+          build_id bigint not null,
+          branch text not null,
+          build_number bigint not null,
+          step text not null,
+          first_line integer not null,
+          last_line integer not null,
+          error_count integer not null check (error_count > 0),
+          primary key (project_id, build_id, first_line),
+          foreign key (project_id, build_id) references build on delete cascade);
+        create table excerpt_line (
+          project_id text not null,
+          build_id bigint not null,
+          number integer not null,
+          text text not null,
+          is_cut boolean not null,
+          blanked text,
+          fingerprint text,
+          primary key (project_id, build_id, number),
           foreign key (project_id, build_id) references build on delete cascade)
         """,
     ),

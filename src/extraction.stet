@@ -20,10 +20,10 @@ type Patterns = List<Pattern> where 1 <= it.size <= 50
 pub data Rules is Json, Row { patterns: Patterns, context_lines: Context }
 
 // Lines are numbered from 1 through the whole log, as an editor would number them.
-pub data Excerpt { step: Text, first_line: Int, last_line: Int, error_count: Int }
+pub data Excerpt is Row { step: Text, first_line: Int, last_line: Int, error_count: Int }
 
 // Only an error has the last two.
-pub data Line { number: Int, text: Text, is_cut: Bool, blanked: Text?, fingerprint: Text? }
+pub data Line is Row { number: Int, text: Text, is_cut: Bool, blanked: Text?, fingerprint: Text? }
 
 pub data Batch { excerpts: List<Excerpt> = [], lines: List<Line> = [] }
 
@@ -35,6 +35,9 @@ pub fn outline(log: Frozen<List<u8>>, rules: Rules) -> Outline {
   found = windows.find(kinds, rules.context_lines)
   Outline { log, kinds, windows: found }
 }
+
+pub fn Outline.error_count(self) -> Int { @kinds.count(kind => kind is :error) }
+pub fn Outline.excerpt_count(self) -> Int { @windows.size }
 
 // Gives `save` every excerpt and each of their lines, in the log's order.
 pub fn Outline.each_batch<E>(self, batch_lines: Size, save: fn(Batch) fails E) fails E {

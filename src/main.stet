@@ -16,6 +16,7 @@ import ./accounts
 import ./builds
 import ./ci_keys
 import ./database
+import ./extraction_jobs
 import ./project_rules
 import ./projects
 import ./uploads
@@ -30,6 +31,7 @@ fn add_routes(edit router: http.Router<Text>) {
   ci_keys.add_routes(edit router)
   uploads.add_routes(edit router)
   builds.add_routes(edit router)
+  router.background(extraction_jobs.run)
   router.health("/healthz", () => true)
 }
 

@@ -2,7 +2,7 @@
 // and clock.
 import json
 import server/db { Schema }
-import server/scenarios { Reply, TestClient, anonymous, as_user }
+import server/scenarios { Reply, TestClient, anonymous, as_user, becomes_true }
 import server/test_db
 import ./database
 import ./main
@@ -66,4 +66,10 @@ pub fn Project.get(self, path: Str) -> Reply { @owner.get("{@path}{path}") }
 
 pub fn Project.upload(self, branch: Str, number: Int, log: Str) -> Reply {
   @runner.post("{@path}/builds?branch={branch.percent_encode()}&number={number}", log, :text)
+}
+
+// Waits for a build's job, and returns the build.
+pub fn Project.extracted(self, id: Int) -> Reply {
+  expect becomes_true(5m, () => @get("/builds/{id}").text_at("status") == "extracted")
+  @get("/builds/{id}")
 }

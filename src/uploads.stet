@@ -6,9 +6,13 @@ import sha256
 import server/compression
 import server/db { Tx }
 import server/http { Request }
+import server/jobs_sql { Queue }
+import server/row
 import server/verbs { Verbs }
 import ./access { Runner }
 import ./builds { Branch, Build }
+import ./extraction { Rules }
+import ./extraction_jobs { Extractions, Upload }
 
 // These are for the log once it's decompressed. Each line may become a row.
 const max_log_bytes = 256 << 20
@@ -70,9 +74,11 @@ fn check_log(log: [u8], max_lines: Int) {
 
 // Returns none if the branch already has a build with this number.
 fn add_build(edit tx: Tx, runner: Runner, tag: Tag, log: [u8], digest: Str) -> Build? {
+  rules = row.required(tx.one<Rules>("select patterns, context_lines from {runner.own_project()}"))
   build = try tx.execute_one<Build>("""
-    insert into {runner.builds()} (branch, number, size_bytes, sha256)
-    values ({tag.branch}, {tag.number}, {log.size}, {digest})
+    insert into {runner.builds()} (branch, number, size_bytes, sha256, patterns, context_lines)
+    values ({tag.branch}, {tag.number}, {log.size}, {digest},
+      {rules.patterns}::text[], {rules.context_lines})
     on conflict (project_id, branch, number) do nothing returning *
     """)
 
@@ -84,6 +90,7 @@ fn add_build(edit tx: Tx, runner: Runner, tag: Tag, log: [u8], digest: Str) -> B
       """)
   }
 
+  Extractions {}.add(edit tx, runner.project, Upload { build_id: build.id })
   build
 }
 

@@ -1,0 +1,90 @@
+// Extracts each uploaded log in the background. All of a build's rows are saved in the transaction
+// that ends its job, so they appear together, and only once.
+import cores
+import error
+import json { Json }
+import sql { Row }
+import tasks
+import server/db { Tx }
+import server/jobs
+import server/jobs_sql
+import server/owned { Tenant }
+import ./access { Extractor }
+import ./builds { Build }
+import ./extraction { Outline, Rules }
+
+pub data Upload { build_id: Int }
+pub Upload is Json { is_saved = true }
+
+pub data Extractions {}
+
+pub Extractions is jobs_sql.Queue<Tenant> {
+  name = "extractions"
+  Value = Upload
+}
+
+const batch_lines = 2_000
+
+pub fn run() {
+  // Each job holds a whole log in memory. None is given up, since its errors would then be lost.
+  options = jobs.Options {
+    give_up: :not_ever,
+    max_concurrent: 2,
+    try_timeout: 30m,
+    limits: tasks.Limits { cpu: :total(15m) },
+  }
+
+  Extractions {}.run(:exact, find_errors, save_excerpts, options)
+}
+
+// Returns none if the build has been deleted.
+fn find_errors(extractor: Extractor, job: jobs.Job<Upload>) -> Frozen<Outline>? {
+  id = job.value.build_id
+  rules =
+    try db.one<Rules>("select patterns, context_lines from {extractor.builds()} where id = {id}")
+
+  var bytes = List<u8>()
+  db.each_batch<List<u8>>(
+    "select bytes from {extractor.log_chunks()} where build_id = {id} order by position",
+    chunks => for chunk in chunks { bytes.extend(chunk) },
+  )
+
+  log = Frozen.of(bytes)
+  outline = cores.compute(() => Frozen.of(extraction.outline(log, rules)))
+    else fail error.unavailable("the server is too busy to read a log")
+  outline
+}
+
+data ExcerptRow is Row {
+  build_id: Int,
+  branch: Text,
+  build_number: Int,
+  excerpt: extraction.Excerpt,
+}
+
+data LineRow is Row { build_id: Int, line: extraction.Line }
+
+fn save_excerpts(extractor: Extractor, edit tx: Tx, upload: Upload, found: Frozen<Outline>?) {
+  outline = found else return
+  build_id = upload.build_id
+
+  // If the build is being deleted, the lock makes that come wholly before this or wholly after.
+  build = tx.find_for_update<Build>(extractor.builds(), build_id) else return
+
+  outline.each_batch(batch_lines, batch => {
+    _ = tx.insert_all(
+      extractor.excerpts(),
+      batch.excerpts.map(excerpt => {
+        ExcerptRow { build_id, branch: build.branch, build_number: build.number, excerpt }
+      }),
+    )
+    _ = tx.insert_all(extractor.lines(), batch.lines.map(line => LineRow { build_id, line }))
+  })
+
+  tx.must_change("""
+    update {extractor.builds()}
+    set status = 'extracted', error_count = {outline.error_count()},
+      excerpt_count = {outline.excerpt_count()}
+    where id = {build_id}
+    """)
+}

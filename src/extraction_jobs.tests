@@ -1,0 +1,56 @@
+import keys { FakeKeys }
+import server/scenarios { wait }
+import server/test_db
+import ./scenes { new_project, with_server }
+
+with scenarios, Keys, KeyChecks = FakeKeys.with_keys([("DATABASE_URL", "".bytes)])
+
+const sample: Str = "##[step] build\nerror: one\nerror: two\n##[step] test\nFAIL three\n"
+
+test "a build is pending until its errors have been extracted" {
+  with_server(() => {
+    web = new_project()
+    uploaded = web.upload("main", 1, sample)
+    expect uploaded.text_at("status") == "pending"
+
+    build = web.extracted(uploaded.int_at("id"))
+    expect build.int_at("error_count") == 3 and build.int_at("excerpt_count") == 2
+    expect web.extracted(web.upload("main", 2, "").int_at("id")).int_at("excerpt_count") == 0
+  })
+}
+
+test "a build keeps the rules that it was uploaded under" {
+  with_server(() => {
+    web = new_project()
+    first = web.upload("main", 1, sample).int_at("id")
+    _ = web.owner.put("{web.path}/rules", `{"patterns":["t?o"],"context_lines":0}`)
+    second = web.upload("main", 2, sample).int_at("id")
+    expect web.extracted(first).int_at("error_count") == 3
+    expect web.extracted(second).int_at("error_count") == 1
+  })
+}
+
+test "an error is found across the chunks that a log is stored in" {
+  with_server(() => {
+    web = new_project()
+    log = "{"x".repeat((1 << 20) - 4)}\nerror: split\n"
+    expect web.extracted(web.upload("main", 1, log).int_at("id")).int_at("error_count") == 1
+  })
+}
+
+test "whatever fails, an accepted log is extracted, and only once" {
+  set_time_limit(5m)
+  with_server(() => {
+    web = new_project()
+    first = simulate(() => {
+      reply = web.upload("main", 1, sample)
+      wait(1s)
+      reply
+    })
+
+    again = web.upload("main", 1, sample)
+    if first.end is :status(202) { expect again.status() == 200 }
+    expect web.extracted(again.int_at("id")).int_at("error_count") == 3
+    expect test_db.rows("select count(*) from excerpt_line") == [[some("3")]]
+  })
+}

@@ -173,3 +173,5 @@ pub fn Extractor.excerpts(self) -> sql.Writable<Excerpts> { Excerpts.writable(@p
 pub fn Extractor.lines(self) -> sql.Writable<Lines> { Lines.writable(@project) }
 
 pub fn Viewer.builds(self) -> sql.Rows<Builds> { Builds.readable(@project) }
+pub fn Viewer.excerpts(self) -> sql.Rows<Excerpts> { Excerpts.readable(@project) }
+pub fn Viewer.lines(self) -> sql.Rows<Lines> { Lines.readable(@project) }

@@ -88,5 +88,13 @@ pub Migrations is db.Schema {
           foreign key (project_id, build_id) references build on delete cascade)
         """,
     ),
+    db.step(
+      "index_excerpts",
+      """
+        create index excerpt_by_branch on excerpt (project_id, branch, build_id desc, first_line);
+        create index line_by_fingerprint on excerpt_line (project_id, fingerprint, build_id, number)
+          where fingerprint is not null
+        """,
+    ),
   ]
 }

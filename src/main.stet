@@ -5,6 +5,7 @@ import cores
 import settings
 import system
 import server/account
+import server/compression
 import server/config
 import server/db { Db }
 import server/http
@@ -16,6 +17,7 @@ import ./accounts
 import ./builds
 import ./ci_keys
 import ./database
+import ./excerpts
 import ./extraction_jobs
 import ./project_rules
 import ./projects
@@ -31,6 +33,7 @@ fn add_routes(edit router: http.Router<Text>) {
   ci_keys.add_routes(edit router)
   uploads.add_routes(edit router)
   builds.add_routes(edit router)
+  excerpts.add_routes(edit router)
   router.background(extraction_jobs.run)
   router.health("/healthz", () => true)
 }
@@ -55,7 +58,15 @@ fn main() {
   with Db = opened, session.Sessions = session_sql.in_db() {
     members.add_admin_from_env("ADMIN_NAME", "ADMIN_PASSWORD", database.accounts)
     cores.each(config.core_count(port), _ => {
-      http.serve(host, port, http_config, access.sign_in, http.json_errors, add_routes)
+      http.serve(
+        host,
+        port,
+        http_config,
+        access.sign_in,
+        http.json_errors,
+        add_routes,
+        order: compression.Gzipped(),
+      )
     })
   }
 }

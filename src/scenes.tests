@@ -73,3 +73,8 @@ pub fn Project.extracted(self, id: Int) -> Reply {
   expect becomes_true(5m, () => @get("/builds/{id}").text_at("status") == "extracted")
   @get("/builds/{id}")
 }
+
+// Uploads a log, waits for its job, and returns the build's id.
+pub fn Project.store(self, branch: Str, number: Int, log: Str) -> Int {
+  @extracted(@upload(branch, number, log).int_at("id")).int_at("id")
+}

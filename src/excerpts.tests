@@ -1,0 +1,103 @@
+import keys { FakeKeys }
+import server/scenarios
+import ./fingerprints
+import ./scenes { Project, new_project, with_server }
+
+with scenarios, Keys, KeyChecks = FakeKeys.with_keys([("DATABASE_URL", "".bytes)])
+
+// Follows every page, and names each excerpt as BRANCH#BUILD/STEP.
+fn listed(project: Project, query: Str) -> List<Text> {
+  var names = List<Text>(), after = ""
+  loop {
+    page = project.get("/excerpts?limit=2&{query}&after={after}")
+    for i in 0..page.int_at("items.size") {
+      (branch, step) = (page.text_at("items.{i}.branch"), page.text_at("items.{i}.step"))
+      names.push("{branch}#{page.int_at("items.{i}.build_number")}/{step}")
+    }
+
+    after = json.parse(page.body).at("next").opt_text() else return names
+  }
+}
+
+fn with_three_builds() -> Project {
+  web = new_project()
+  _ = web.store("main", 1, "##[step] cc\nerror: a\nerror: b\n##[step] test\n100% Done\nFAIL x")
+  _ = web.store("fix/1", 1, "##[step] cc\nerror: a")
+  _ = web.store("main", 2, "100% done\n##[step] cc\nerror: c\n##[step] test\nFAIL y")
+  web
+}
+
+test "an excerpt has its error and context, from its own step alone" {
+  with_server(() => {
+    web = new_project()
+    id = web.store(
+      "main",
+      9,
+      "setup\n##[step] cc\ncc a.c\n\u{1B}[31merror\u{1B}[0m: 7\n##[step] b\nx",
+    )
+    fingerprint = fingerprints.of_blanked("error: <n>")
+    expect web.get("/excerpts").json_at("items")
+      == """
+        [\{"build_id":{id},"branch":"main","build_number":9,"step":"cc","first_line":3,"last_line":4,
+        "error_count":1,"lines":[\{"number":3,"text":"cc a.c","is_cut":false},
+        \{"number":4,"text":"error: 7","is_cut":false,"fingerprint":"{fingerprint}"}],
+        "has_more_lines":false}]
+        """.replace("\n", "")
+  })
+}
+
+test "excerpts are found by branch, step, text and fingerprint, newest upload first" {
+  with_server(() => {
+    web = with_three_builds()
+    expect listed(web, "") == ["main#2/cc", "main#2/test", "fix/1#1/cc", "main#1/cc", "main#1/test"]
+    expect listed(web, "branch=fix/1") == ["fix/1#1/cc"]
+    expect listed(web, "branch=main&step=test") == ["main#2/test", "main#1/test"]
+    expect listed(web, "text=DONE") == ["main#1/test"]
+    expect listed(web, "text=%25") == ["main#1/test"]
+    expect listed(web, "text=_").is_empty()
+
+    fingerprint = fingerprints.of_blanked("error: a")
+    expect listed(web, "fingerprint={fingerprint}") == ["fix/1#1/cc", "main#1/cc"]
+    expect listed(web, "fingerprint={fingerprint}&text=:+b") == ["main#1/cc"]
+  })
+}
+
+test "an engineer's own filter and order are applied, or refused if they make no sense" {
+  with_server(() => {
+    web = with_three_builds()
+    filter = `step = "cc" and branch starts_with "ma"`.percent_encode()
+    expect listed(web, "filter={filter}&sort=-error_count") == ["main#1/cc", "main#2/cc"]
+    expect listed(web, "step=cc&sort=branch,-build_number")
+      == ["fix/1#1/cc", "main#2/cc", "main#1/cc"]
+    for query in ["sort=project_id", "filter=step%3D1", "filter=1;drop", "after=x", "text=%00"] {
+      expect web.get("/excerpts?{query}").status() == 400
+    }
+  })
+}
+
+test "a long excerpt is listed by its start, and the rest is read by the page" {
+  with_server(() => {
+    web = new_project()
+    id = web.store("main", 1, "{"error: again\n".repeat(2_500)}the end")
+    page = web.get("/excerpts?text=the+end")
+    expect page.int_at("items.0.last_line") == 2_501 and page.int_at("items.0.lines.size") == 50
+    expect page.json_at("items.0.has_more_lines") == "true"
+
+    rest = "/builds/{id}/lines?from=1451&to=2501"
+    expect web.get(rest).int_at("items.0.number") == 1_451
+    expect web.get("{rest}&after={web.get(rest).text_at("next")}").text_at("items.50.text")
+      == "the end"
+    expect web.get("/builds/{id}/lines?to=2").int_at("items.size") == 2
+    expect web.get("/builds/{id + 1}/lines").status() == 404
+  })
+}
+
+test "a page is compressed for a client that accepts gzip" {
+  with_server(() => {
+    web = new_project()
+    _ = web.store("main", 1, "error: again\n".repeat(50))
+    zipped = web.owner.with_header("accept-encoding", "gzip").get("{web.path}/excerpts")
+    expect zipped.header("content-encoding") == "gzip"
+    expect zipped.bytes().size * 5 < web.get("/excerpts").bytes().size
+  })
+}

@@ -164,6 +164,14 @@ Lines is tables.OfTenant {
   tenant_column = "project_id"
 }
 
+// How many of one build's error lines have one fingerprint.
+pub type Tallies {}
+
+Tallies is tables.OfTenant {
+  name = "tally"
+  tenant_column = "project_id"
+}
+
 pub fn Runner.builds(self) -> sql.Writable<Builds> { Builds.writable(@project) }
 pub fn Runner.log_chunks(self) -> sql.Writable<LogChunks> { LogChunks.writable(@project) }
 
@@ -171,7 +179,9 @@ pub fn Extractor.builds(self) -> sql.Writable<Builds> { Builds.writable(@project
 pub fn Extractor.log_chunks(self) -> sql.Rows<LogChunks> { LogChunks.readable(@project) }
 pub fn Extractor.excerpts(self) -> sql.Writable<Excerpts> { Excerpts.writable(@project) }
 pub fn Extractor.lines(self) -> sql.Writable<Lines> { Lines.writable(@project) }
+pub fn Extractor.tallies(self) -> sql.Writable<Tallies> { Tallies.writable(@project) }
 
 pub fn Viewer.builds(self) -> sql.Rows<Builds> { Builds.readable(@project) }
 pub fn Viewer.excerpts(self) -> sql.Rows<Excerpts> { Excerpts.readable(@project) }
 pub fn Viewer.lines(self) -> sql.Rows<Lines> { Lines.readable(@project) }
+pub fn Viewer.tallies(self) -> sql.Rows<Tallies> { Tallies.readable(@project) }

@@ -96,5 +96,21 @@ pub Migrations is db.Schema {
           where fingerprint is not null
         """,
     ),
+    db.step(
+      "create_tally",
+      """
+        create table tally (
+          project_id text not null,
+          build_id bigint not null,
+          branch text not null,
+          build_number bigint not null,
+          fingerprint text not null,
+          text text not null,
+          count integer not null check (count > 0),
+          primary key (project_id, build_id, fingerprint),
+          foreign key (project_id, build_id) references build on delete cascade);
+        create index tally_by_branch on tally (project_id, branch)
+        """,
+    ),
   ]
 }

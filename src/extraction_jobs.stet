@@ -81,6 +81,13 @@ fn save_excerpts(extractor: Extractor, edit tx: Tx, upload: Upload, found: Froze
     _ = tx.insert_all(extractor.lines(), batch.lines.map(line => LineRow { build_id, line }))
   })
 
+  tx.execute("""
+    insert into {extractor.tallies()} (build_id, branch, build_number, fingerprint, text, count)
+    select {build_id}, {build.branch}, {build.number}, fingerprint, min(blanked), count(*)
+    from {extractor.lines()} where build_id = {build_id} and fingerprint is not null
+    group by fingerprint
+    """)
+
   tx.must_change("""
     update {extractor.builds()}
     set status = 'extracted', error_count = {outline.error_count()},

@@ -52,5 +52,6 @@ test "whatever fails, an accepted log is extracted, and only once" {
     if first.end is :status(202) { expect again.status() == 200 }
     expect web.extracted(again.int_at("id")).int_at("error_count") == 3
     expect test_db.rows("select count(*) from excerpt_line") == [[some("3")]]
+    expect test_db.rows("select count from tally") == List.filled(3, [some("1")])
   })
 }

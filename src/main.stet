@@ -21,6 +21,7 @@ import ./excerpts
 import ./extraction_jobs
 import ./project_rules
 import ./projects
+import ./repeats
 import ./uploads
 
 fn add_routes(edit router: http.Router<Text>) {
@@ -34,6 +35,7 @@ fn add_routes(edit router: http.Router<Text>) {
   uploads.add_routes(edit router)
   builds.add_routes(edit router)
   excerpts.add_routes(edit router)
+  repeats.add_routes(edit router)
   router.background(extraction_jobs.run)
   router.health("/healthz", () => true)
 }

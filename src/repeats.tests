@@ -1,0 +1,50 @@
+import keys { FakeKeys }
+import tasks
+import server/scenarios
+import ./scenes { Project, new_project, with_server }
+
+with scenarios, Keys, KeyChecks = FakeKeys.with_keys([("DATABASE_URL", "".bytes)])
+
+// Follows every page.
+fn repeats(project: Project, query: Str) -> List<Repeat> {
+  var found = List<Repeat>(), after = ""
+  loop {
+    page = json.parse(project.get("/fingerprints?limit=2&{query}&after={after}").body)
+    found.append(page.at("items").decode<List<Repeat>>())
+    after = page.at("next").opt_text() else return found
+  }
+}
+
+fn summary(project: Project, query: Str) -> List<Text> {
+  repeats(project, query).map(repeat => {
+    "{repeat.branch}: {repeat.count} of '{repeat.text}' in {repeat.first_build}..{repeat.last_build}"
+  })
+}
+
+test "a recurring failure shows once for each branch, whatever order its builds came in" {
+  with_server(() => {
+    web = new_project()
+    _ = web.store("main", 12, "src/a.c:1: error: no foo\n##[step] b\nlib/b.c:22: error: no foo")
+    _ = web.store("main", 9, "a.c:3: error: no foo\nFAIL at 3fa9c1e")
+    _ = web.store("main", 10, "all good")
+    _ = web.store("dev", 1, "a.c:3: error: no foo")
+    expect summary(web, "") == [
+      "main: 3 of '<path>:<n>: error: no foo' in 9..12",
+      "main: 1 of 'FAIL at <n>' in 9..9",
+      "dev: 1 of '<path>:<n>: error: no foo' in 1..1",
+    ]
+
+    expect summary(web, "branch=main&text=fail") == ["main: 1 of 'FAIL at <n>' in 9..9"]
+    [recurring] = repeats(web, "filter=build_count%3E1") else panic("one was expected")
+    expect recurring.build_count == 2
+    expect web.get("/excerpts?fingerprint={recurring.fingerprint}").int_at("items.size") == 4
+  })
+}
+
+test "counts add up when several builds are uploaded at once, each of them twice" {
+  with_server(() => {
+    web = new_project()
+    _ = tasks.map_index(8, i => web.store("main", i / 2, "error: 1\n".repeat(700 * (i / 2 + 1))))
+    expect summary(web, "") == ["main: 7000 of 'error: <n>' in 0..3"]
+  })
+}

@@ -181,7 +181,10 @@ pub fn Extractor.excerpts(self) -> sql.Writable<Excerpts> { Excerpts.writable(@p
 pub fn Extractor.lines(self) -> sql.Writable<Lines> { Lines.writable(@project) }
 pub fn Extractor.tallies(self) -> sql.Writable<Tallies> { Tallies.writable(@project) }
 
+pub fn Owner.builds(self) -> sql.Writable<Builds> { Builds.writable(@project) }
+
 pub fn Viewer.builds(self) -> sql.Rows<Builds> { Builds.readable(@project) }
+pub fn Viewer.log_chunks(self) -> sql.Rows<LogChunks> { LogChunks.readable(@project) }
 pub fn Viewer.excerpts(self) -> sql.Rows<Excerpts> { Excerpts.readable(@project) }
 pub fn Viewer.lines(self) -> sql.Rows<Lines> { Lines.readable(@project) }
 pub fn Viewer.tallies(self) -> sql.Rows<Tallies> { Tallies.readable(@project) }

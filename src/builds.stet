@@ -6,11 +6,15 @@ import server/db { Page, Tx }
 import server/http
 import server/owned
 import server/verbs { Verbs }
-import ./access { Viewer }
+import ./access { Owner, Viewer }
 
 pub fn add_routes(edit router: http.Router<Text>) {
   router.query("GET /projects/:project/builds", list_builds)
   router.query("GET /projects/:project/builds/:id", show_build)
+  router.stream("GET /projects/:project/builds/:id/log", download_log)
+  router.with(http.Options { time_limit: 10m }, group => {
+    group.change("DELETE /projects/:project/builds/:id", delete_build)
+  })
 }
 
 pub type Branch = Text where 1 <= it.size <= 255
@@ -24,7 +28,7 @@ pub data Build is Json, Row {
   id: Int,
   branch: Text,
   number: Int,
-  size_bytes: Int,
+  size_bytes: Size,
   sha256: Text,
   uploaded_at: Moment,
   status: Status,
@@ -47,4 +51,30 @@ fn list_builds(
 
 fn show_build(viewer: Viewer, edit tx: Tx, id: Int) -> Build {
   error.found(tx.find<Build>(viewer.builds(), id))
+}
+
+// Each chunk is a read of its own, so that a slow client doesn't hold a connection.
+fn download_log(viewer: Viewer, edit out: http.Stream, id: Int) {
+  build = error.found(db.find<Build>(viewer.builds(), id))
+  out.send_with(http.download("build-{build.number}.log", []), body => {
+    body.set_length(build.size_bytes)
+    var position = 0
+    while body.size_so_far < build.size_bytes {
+      // If the build is deleted meanwhile, this fails, and the client sees that the body is cut
+      // off.
+      chunk = error.found(
+        db.one<List<u8>>(
+          "select bytes from {viewer.log_chunks()} where build_id = {id} and position = {position}"
+        )
+      )
+
+      body.add(chunk)
+      position += 1
+    }
+  })
+}
+
+// Foreign keys delete its log, excerpts and tallies. If it's pending, its job finds nothing to do.
+fn delete_build(owner: Owner, edit tx: Tx, id: Int) {
+  tx.must_change("delete from {owner.builds()} where id = {id}")
 }

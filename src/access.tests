@@ -1,0 +1,45 @@
+import keys { FakeKeys }
+import server/access_test { Customer }
+import server/scenarios
+import ./scenes { add_account, add_engineer, logged_in, new_project_of, with_server }
+
+with scenarios, Keys, KeyChecks = FakeKeys.with_keys([("DATABASE_URL", "".bytes)])
+
+fn set_up_team(name: Str) -> Customer {
+  project = new_project_of(add_engineer(name))
+  (viewer_id, leaver_id) = (add_account("{name}-viewer"), add_account("{name}-leaver"))
+  _ = project.owner.put("{project.path}/members/{viewer_id}", `{"role":"viewer"}`)
+  _ = project.owner.put("{project.path}/members/{leaver_id}", `{"role":"owner"}`)
+  _ = project.owner.put(
+    "{project.path}/rules",
+    "\{\"patterns\":[\"error: {name}\"],\"context_lines\":1}",
+  )
+  for number in 1..=2 {
+    _ = project.store("{name}-branch", number, "##[step] {name}-step\nerror: {name} broke\n")
+  }
+
+  _ = project.get("/excerpts?filter=error_count%3E0&sort=step")
+  _ = project.get("/fingerprints?filter=count%3E0&sort=text")
+
+  viewer = logged_in("{name}-viewer")
+  removal = project.owner.new_request("DELETE", "{project.path}/members/{leaver_id}", "")
+  Customer {
+    people: [project.owner, viewer, project.runner],
+    refused: [
+      (viewer, "POST PUT DELETE /projects/:project/*"),
+      (project.runner, "GET PUT DELETE /projects/*"),
+    ],
+    leavers: [(logged_in("{name}-leaver"), removal)],
+  }
+}
+
+// This finds each route by itself, including any that's added later, and fails if one project's
+// people can see or change another's data.
+test "each route keeps projects apart" {
+  set_time_limit(10m)
+  access_test.run(with_server, set_up_team, [
+    // An owner may add any colleague to their own project, who then sees it.
+    :shared_input("PUT /projects/:project/members/:account", "account"),
+    :untested("/accounts/*"),  // Only an admin can call these, which accounts.tests covers.
+  ])
+}

@@ -1,0 +1,50 @@
+#!/usr/bin/env python3
+"""Runs a log of the largest size through the built server, and then ones that are too large."""
+import gzip
+
+from archive_client import MAX_LOG_BYTES, MAX_LOG_LINES, Project, running_server, timed
+
+STEPS, ERRORS_PER_STEP = 20, 100
+
+
+def largest_log():
+    output = b"[ 42%] Building CXX object src/CMakeFiles/core.dir/parser/lexer.cpp.o\n" * 1900
+    parts = []
+    for step in range(STEPS):
+        parts.append(b"##[step] step %d\n" % step)
+        for n in range(ERRORS_PER_STEP):
+            parts += [output, b"src/f%d.cpp:%d:7: error: no object %07x\n" % (step, n, n * 7919)]
+    return b"".join(parts).ljust(MAX_LOG_BYTES, b".")
+
+
+with running_server():
+    project, log = Project(), largest_log()
+    assert len(log) == MAX_LOG_BYTES
+    zipped = gzip.compress(log, 1)
+    with timed("upload 256 MiB, gzipped"):
+        upload = project.upload("main", 1, zipped, is_gzipped=True)
+    with timed("extract it"):
+        build = project.extracted(upload)
+    assert build["error_count"] == build["excerpt_count"] == STEPS * ERRORS_PER_STEP, build
+
+    with timed("send it again, plain"):
+        assert project.upload("main", 1, log) == (200, build)
+    with timed("download it"):
+        assert project.get(f"/builds/{build['id']}/log") == log
+
+    [repeat] = project.get("/fingerprints?branch=main")["items"]
+    assert repeat["text"] == "<path>:<n>:<n>: error: no object <n>", repeat
+    assert repeat["count"] == STEPS * ERRORS_PER_STEP, repeat
+    page = project.get("/excerpts?step=step+7&text=no+object")
+    assert len(page["items"]) == ERRORS_PER_STEP
+    assert all("error:" in excerpt["lines"][3]["text"] for excerpt in page["items"])
+
+    assert project.upload("main", 2, gzip.compress(log + b".", 1), is_gzipped=True)[0] == 413
+    assert project.upload("main", 2, b"\n" * (MAX_LOG_LINES + 1))[0] == 413
+
+    # The largest page: 100 excerpts of 50 lines, each cut and needing escapes.
+    step = b"##[step] wide\n" + (b"error: " + b'"' * 5000 + b"\n") * 51
+    project.extracted(project.upload("wide", 1, step * 100))
+    with timed("read the largest page"):
+        page = project.get("/excerpts?branch=wide")
+    assert sum(len(excerpt["lines"]) for excerpt in page["items"]) == 5000

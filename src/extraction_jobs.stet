@@ -1,5 +1,5 @@
-// Extracts each uploaded log in the background. All of a build's rows are saved in the transaction
-// that ends its job, so they appear together, and only once.
+// Extracts each uploaded log in the background. All of a build's rows are saved in one transaction,
+// so they appear together, and only once.
 import cores
 import error
 import json { Json }
@@ -34,12 +34,18 @@ pub fn run() {
     limits: tasks.Limits { cpu: :total(15m) },
   }
 
-  Extractions {}.run(:exact, find_errors, save_excerpts, options)
+  Extractions {}.run_calls(:exact, extract, options)
+}
+
+// This opens its own transaction, because the one that ends a job may take only 30 s.
+fn extract(extractor: Extractor, job: jobs.Job<Upload>) {
+  build_id = job.value.build_id
+  outline = find_errors(extractor, build_id) else return
+  db.transaction(tx => save_excerpts(edit tx, extractor, build_id, outline))
 }
 
 // Returns none if the build has been deleted.
-fn find_errors(extractor: Extractor, job: jobs.Job<Upload>) -> Frozen<Outline>? {
-  id = job.value.build_id
+fn find_errors(extractor: Extractor, id: Int) -> Frozen<Outline>? {
   rules =
     try db.one<Rules>("select patterns, context_lines from {extractor.builds()} where id = {id}")
 
@@ -64,12 +70,11 @@ data ExcerptRow is Row {
 
 data LineRow is Row { build_id: Int, line: extraction.Line }
 
-fn save_excerpts(extractor: Extractor, edit tx: Tx, upload: Upload, found: Frozen<Outline>?) {
-  outline = found else return
-  build_id = upload.build_id
-
-  // If the build is being deleted, the lock makes that come wholly before this or wholly after.
+fn save_excerpts(edit tx: Tx, extractor: Extractor, build_id: Int, outline: Outline) {
+  // With the lock, a deletion or another try of this job comes wholly before this or wholly after.
+  // A job is tried again if the server dies between this commit and the job's end.
   build = tx.find_for_update<Build>(extractor.builds(), build_id) else return
+  if build.status is :extracted { return }
 
   outline.each_batch(batch_lines, batch => {
     _ = tx.insert_all(

@@ -1,5 +1,5 @@
 import keys { FakeKeys }
-import server/scenarios { wait }
+import server/scenarios { becomes_true, wait }
 import server/test_db
 import ./scenes { new_project, with_server }
 
@@ -51,6 +51,7 @@ test "whatever fails, an accepted log is extracted, and only once" {
     again = web.upload("main", 1, sample)
     if first.end is :status(202) { expect again.status() == 200 }
     expect web.extracted(again.int_at("id")).int_at("error_count") == 3
+    expect becomes_true(5m, () => test_db.rows("select id from st_jobs").is_empty())
     expect test_db.rows("select count(*) from excerpt_line") == [[some("3")]]
     expect test_db.rows("select count from tally") == List.filled(3, [some("1")])
   })

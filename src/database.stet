@@ -82,7 +82,6 @@ pub Migrations is db.Schema {
           number integer not null,
           text text not null,
           is_cut boolean not null,
-          blanked text,
           fingerprint text,
           primary key (project_id, build_id, number),
           foreign key (project_id, build_id) references build on delete cascade)
@@ -109,7 +108,7 @@ pub Migrations is db.Schema {
           count integer not null check (count > 0),
           primary key (project_id, build_id, fingerprint),
           foreign key (project_id, build_id) references build on delete cascade);
-        create index tally_by_branch on tally (project_id, branch)
+        create index tally_by_branch on tally (project_id, branch, fingerprint)
         """,
     ),
   ]

@@ -22,8 +22,9 @@ pub data Rules is Json, Row { patterns: Patterns, context_lines: Context }
 // Lines are numbered from 1 through the whole log, as an editor would number them.
 pub data Excerpt is Row { step: Text, first_line: Int, last_line: Int, error_count: Int }
 
-// Only an error has the last two.
-pub data Line is Row { number: Int, text: Text, is_cut: Bool, blanked: Text?, fingerprint: Text? }
+// Only an error has the last two. The blanked text is stored once for each build, with its count.
+pub data Line { number: Int, text: Text, is_cut: Bool, blanked: Text? = none, fingerprint: Text? }
+pub Line is Row { skip blanked }
 
 pub data Batch { excerpts: List<Excerpt> = [], lines: List<Line> = [] }
 
@@ -63,6 +64,20 @@ pub fn Outline.each_batch<E>(self, batch_lines: Size, save: fn(Batch) fails E) f
   }
 
   if not batch.lines.is_empty() { save(batch) }
+}
+
+// Returns how many of the lines are errors with each blanked text.
+pub fn count_errors(lines: [Line]) -> Map<Text, Int> {
+  claim every text: Text {
+    (result.get(text) else 0) == lines.count(line => line.blanked == some(text))
+  }
+
+  var counts = Map<Text, Int>()
+  for line in lines {
+    if line.blanked is some(text) { counts.increment(text) }
+  }
+
+  counts
 }
 
 fn step_at(marker: [u8]) -> Text {

@@ -12,6 +12,7 @@ import server/owned { Tenant }
 import ./access { Extractor }
 import ./builds { Build }
 import ./extraction { Outline, Rules }
+import ./fingerprints
 
 pub data Upload { build_id: Int }
 pub Upload is Json { is_saved = true }
@@ -84,19 +85,27 @@ fn save_excerpts(edit tx: Tx, extractor: Extractor, build_id: Int, outline: Outl
       }),
     )
     _ = tx.insert_all(extractor.lines(), batch.lines.map(line => LineRow { build_id, line }))
+    add_tallies(edit tx, extractor, build, batch.lines)
   })
-
-  tx.execute("""
-    insert into {extractor.tallies()} (build_id, branch, build_number, fingerprint, text, count)
-    select {build_id}, {build.branch}, {build.number}, fingerprint, min(blanked), count(*)
-    from {extractor.lines()} where build_id = {build_id} and fingerprint is not null
-    group by fingerprint
-    """)
 
   tx.must_change("""
     update {extractor.builds()}
     set status = 'extracted', error_count = {outline.error_count()},
       excerpt_count = {outline.excerpt_count()}
     where id = {build_id}
+    """)
+}
+
+// Each batch adds its own counts. Counting a whole build in SQL could need gigabytes of temporary
+// files.
+fn add_tallies(edit tx: Tx, extractor: Extractor, build: Build, lines: [extraction.Line]) {
+  counts = extraction.count_errors(lines)
+  texts = counts.keys()
+  names = texts.map(text => fingerprints.of_blanked(text))
+  tx.execute("""
+    insert into {extractor.tallies()} (build_id, branch, build_number, fingerprint, text, count)
+    select {build.id}, {build.branch}, {build.number}, fingerprint, text, count
+    from unnest({names}::text[], {texts}::text[], {counts.values()}::int8[]) as found (fingerprint, text, count)
+    on conflict (project_id, build_id, fingerprint) do update set count = tally.count + excluded.count
     """)
 }

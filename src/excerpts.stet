@@ -106,12 +106,17 @@ fn with_lines(edit tx: Tx, viewer: Viewer, excerpts: [Excerpt]) -> List<Listed> 
   build_ids = excerpts.map(excerpt => excerpt.build_id)
   firsts = excerpts.map(excerpt => excerpt.first_line)
   lasts = excerpts.map(excerpt => min(excerpt.last_line, excerpt.first_line + max_listed_lines - 1))
+
+  // The limit has Postgres look up each excerpt's lines. With a plain join, it may read them all.
   found = tx.all<ListedLine>("""
     select wanted.position, number, text, is_cut, fingerprint
     from unnest({build_ids}::int8[], {firsts}::int8[], {lasts}::int8[])
       with ordinality as wanted (build_id, first_line, last_line, position)
-    join {viewer.lines()} on excerpt_line.build_id = wanted.build_id
-      and number between wanted.first_line and wanted.last_line
+    cross join lateral (
+      select * from {viewer.lines()}
+      where excerpt_line.build_id = wanted.build_id
+        and number between wanted.first_line and wanted.last_line
+      order by number limit {max_listed_lines}) line
     order by wanted.position, number
     """)
 

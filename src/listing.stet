@@ -4,7 +4,7 @@ import server/db_query
 import server/http
 
 // A full page of long lines is tens of megabytes, and a search may read all of a project's lines.
-pub const options = http.Options { time_limit: 30s, cpu: 5s, memory: 512 << 20 }
+pub const options = http.Options { time_limit: 2m, cpu: 5s, memory: 512 << 20 }
 
 // An engineer's own condition and order, as in ?filter=error_count > 5&sort=-error_count.
 pub data Selection is http.Query { filter: Text? = none, sort: Text? = none }

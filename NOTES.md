@@ -14,3 +14,33 @@
 5. Blanking a blanked line changes nothing.
 6. A log that was accepted is kept byte for byte, and gets its excerpts even if the server crashes.
 7. Only a project's members see its logs, and a CI key can upload only to its own project.
+
+## Other rules
+**Logs and excerpts**
+- A step's marker line is never an error, and is in no excerpt. Lines before the first marker are in a step whose name is empty. Two steps with one name are still two steps.
+- Lines are numbered from 1 through the whole log.
+- Terminal color and cursor codes are removed before a line is matched or shown. Other control characters but tabs become spaces, and bytes that aren't UTF-8 are shown as U+FFFD.
+- Patterns see the whole of a line. An excerpt shows its first 4,096 bytes and marks it `is_cut`, and a `text` search sees only those. A step's name is cut at 200 bytes.
+- A `text` search ignores case, and has to match within one line. An empty query parameter filters nothing, so the unnamed step is found by `filter=step = ""`.
+- Excerpts are listed with the newest upload first, and then in the log's order.
+- A project has 1 to 50 patterns of up to 200 bytes, and 0 to 20 lines of context on each side. It starts with patterns for common compilers and test runners, and 3 lines.
+
+**Fingerprints**
+- A path becomes `<path>`. It's a word with a slash or a backslash, or a dotted name before a line number, as in `main.c:12`.
+- A number or a hash becomes `<n>`. A hash is a UUID or a word of hex digits, and has to have a decimal digit, so the rare one that's all letters isn't blanked.
+- A fingerprint comes from the first 4,096 bytes of the blanked line, of which at most 64 KiB is read. It doesn't depend on the step.
+- First and last go by build number, and not by upload time. A pending build isn't counted yet.
+- Fingerprints are listed by their last build and then their count, highest first.
+
+**Uploads**
+- A new build gets 202, the same log again 200, and a different log under the same branch and number 409.
+- A gzip file that's sent without `Content-Encoding: gzip` gets 415, since it would pass for a log with no errors.
+- A branch's name has 1 to 255 bytes, and a build number is 0 or more.
+- Builds are kept until an owner deletes them, and there's no quota.
+- A failed extraction is tried again until it works.
+
+**People and keys**
+- Nobody signs up by themselves. Any engineer may create a project, and its owners may add any account to it. The admin sees only the projects that they're in.
+- A project's last owner can't leave or step down. But the admin can disable their account, so give a project two.
+- A CI key can only upload, and nothing else can. It works until it's revoked, even if its maker leaves.
+- The `Idempotency-Key` header is ignored.

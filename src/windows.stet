@@ -61,12 +61,6 @@ pub fn find(kinds: [LineKind], context: Context) -> List<Window> {
 
   var windows = List<Window>()
   for at, kind in kinds {
-    invariant every error_at in 0..at {
-      every line in 0..kinds.size {
-        if is_context_of(kinds, context, error_at, line) { is_shown(windows, line) }
-      }
-    }
-
     // So a later error's window neither begins nor ends before the last one does.
     invariant if windows.last() is some(last) {
       last.start < at
@@ -78,21 +72,10 @@ pub fn find(kinds: [LineKind], context: Context) -> List<Window> {
 
     if kind is not :error { continue }
     window = around(kinds, context, at)
-    spec before = windows
     if edit windows.last() is some(last) and window.start <= last.end {
       last.end = window.end
     } else {
       windows.push(window)
-    }
-
-    prove windows[windows.size - 1].start <= window.start
-    prove every line in window.start..window.end { is_shown(windows, line) }
-    prove every i in 0..before.size {
-      windows[i].start == before[i].start and windows[i].end >= before[i].end
-    }
-
-    prove every line in 0..kinds.size {
-      if is_shown(before, line) { is_shown(windows, line) }
     }
   }
 

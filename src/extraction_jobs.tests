@@ -56,3 +56,16 @@ test "whatever fails, an accepted log is extracted, and only once" {
     expect test_db.rows("select count from tally") == List.filled(3, [some("1")])
   })
 }
+
+test "the server starts again even if its connections are reset as it adds the admin" {
+  with_server(() => {
+    web = new_project()
+    faults = "random_fault(step, 1), random_fault(step, 8), random_fault(step, 9), order(3708519648), dice(390259)"
+    simulate(replay: faults, () => {
+      _ = web.upload("main", 1, sample)
+      wait(1s)
+    })
+
+    expect web.extracted(web.upload("main", 1, sample).int_at("id")).int_at("error_count") == 3
+  })
+}

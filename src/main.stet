@@ -1,6 +1,7 @@
 // An archive of build logs and their errors, on Postgres. Any number of copies can share the
 // database. NOTES.md lists the rules that must always hold.
 
+import backoff
 import cores
 import settings
 import system
@@ -40,6 +41,15 @@ fn add_routes(edit router: http.Router<Text>) {
   router.health("/healthz", () => true)
 }
 
+// This is safe to repeat, so a dropped connection needn't stop the server from starting.
+fn add_first_admin() {
+  backoff.retry(
+    () => members.add_admin_from_env("ADMIN_NAME", "ADMIN_PASSWORD", database.accounts),
+    should_retry: e => e.status is 502..=504,
+    max_attempts: 10,
+  )
+}
+
 // HOSTS lists the names that the server answers to, and DATABASE_URL names the database.
 fn main() {
   system.private_file_modes()  // so that this machine's other users can't read what it saves
@@ -58,7 +68,7 @@ fn main() {
   opened.migrate<database.Migrations>()
 
   with Db = opened, session.Sessions = session_sql.in_db() {
-    members.add_admin_from_env("ADMIN_NAME", "ADMIN_PASSWORD", database.accounts)
+    add_first_admin()
     cores.each(config.core_count(port), _ => {
       http.serve(
         host,

@@ -45,6 +45,13 @@ class Project:
     def get(self, path):
         return self.send("GET", path)
 
+    def promptly(self, path):
+        start = time.monotonic()
+        page = self.get(path)
+        seconds = time.monotonic() - start
+        assert seconds < 2, f"{path} took {seconds:.1f} s"
+        return page
+
     def upload(self, branch, number, body, is_gzipped=False):
         headers = {"content-encoding": "gzip"} if is_gzipped else {}
         return call("POST", f"{self.path}/builds?branch={branch}&number={number}", self.key, body, headers)
@@ -70,6 +77,12 @@ def running_server():
     finally:
         server.terminate()
         server.wait()
+
+
+def psql(statement):
+    """Runs a statement on the server's database, and returns what it prints."""
+    command = ["psql", "-XAtqc", statement, os.environ["DATABASE_URL"]]
+    return subprocess.run(command, check=True, stdout=subprocess.PIPE, text=True).stdout
 
 
 @contextlib.contextmanager

@@ -2,10 +2,8 @@
 """Runs the logs that make the most rows through the built server, which takes several minutes.
 
 It needs what the scripts in test/ are given: PROGRAM, PORT, URL and an empty DATABASE_URL.
-It also needs psql.
 """
 import os
-import subprocess
 import sys
 
 sys.path.insert(0, os.path.join(os.path.dirname(os.path.realpath(__file__)), "..", "test"))
@@ -23,9 +21,6 @@ def try_log(project, branch, log, errors, excerpts):
         build = project.extracted(project.upload(branch, 1, log))
     assert (build["error_count"], build["excerpt_count"]) == (errors, excerpts), build
 
-    # Autovacuum would do this, but it's off in a test database. Without statistics, Postgres sorts
-    # millions of tallies on disk and doesn't use their index.
-    subprocess.run(["psql", "-qc", "analyze excerpt, excerpt_line, tally", os.environ["DATABASE_URL"]], check=True)
     for path in [
         "/excerpts",
         f"/excerpts?branch={branch}&sort=-error_count",

@@ -14,6 +14,8 @@
 5. Blanking a blanked line changes nothing.
 6. A log that was accepted is kept byte for byte, and gets its excerpts even if the server crashes.
 7. Only a project's members see its logs, and a CI key can upload only to its own project.
+8. A list or a search is as prompt in a new project as in an old one of the same size, whatever other projects have stored. That holds from the moment that its builds are extracted, with nothing for an operator to do.
+9. A project with twice the excerpts takes no more than about twice as long to search. With 200 builds of 500 excerpts, every list and filter answers within two seconds.
 
 ## Other rules
 **Logs and excerpts**

@@ -85,6 +85,11 @@ and a backslash makes the next one literal.
   run time.
 - Each route keeps projects and roles apart.
 - Filters, sorting, paging and compression.
+- Speed in a new project. test/new_project_search.py times searches in projects of 12 and 200
+  builds. test/list_costs.py counts what Postgres reads for each list and filter, with statistics
+  that are missing, stale or another project's. Both need `psql`. If those statistics are from a
+  nearly empty archive, a filter by branch or fingerprint may pass once through its project's rows.
 - Size. test/largest_log.py sends a 256 MiB log, which takes a few seconds. slow/densest_logs.py
   sends one of five million different errors, which takes about five minutes to extract, and half
-  a minute to list the fingerprints of.
+  a minute to list the fingerprints of. A search of one build of 2.5 million excerpts takes up to
+  about seven seconds.

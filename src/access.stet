@@ -35,7 +35,7 @@ pub type Memberships = tables.Seats<Membership>
 
 data InProject { project: Text }
 
-// An engineer who may read the project.
+// An engineer who may read the project. What a read costs mustn't depend on other projects' rows.
 pub check Viewer { project: Tenant }
 
 pub Viewer is verbs.Caller<Text> {
@@ -44,6 +44,7 @@ pub Viewer is verbs.Caller<Text> {
   fn admit(take by: SignedIn<Text>, given: InProject, edit tx: Tx) -> Viewer {
     (project, membership) = Memberships.admit_in(edit tx, by.owner(), given.project)
     if membership.role is :runner { fail error.forbidden() }
+    database.follow_indexes(edit tx)
     Viewer { project }
   }
 }

@@ -1,6 +1,6 @@
 // The tables. Every statement in the program is checked against them.
 import server/api_keys_sql
-import server/db
+import server/db { Tx }
 import server/idempotency_sql
 import server/jobs_sql
 import server/members_sql
@@ -8,6 +8,17 @@ import server/owned
 import server/session_sql
 
 pub const accounts = members_sql.Accounts {}
+
+// Has the rest of a transaction read its rows by index, and in an index's order where one fits.
+// Postgres would otherwise choose by its statistics, which may say that a new project has one row,
+// or that it has all of them. It still sorts where it has to, but prices that so high that it would
+// spend longer compiling the statement than running it, so jit is off too.
+pub fn follow_indexes(edit tx: Tx) {
+  _ = tx.all<Text>("""
+    select set_config(name, 'off', true)
+    from unnest(array['enable_seqscan', 'enable_bitmapscan', 'enable_sort', 'jit']) as setting (name)
+    """)
+}
 
 pub type Migrations {}
 

@@ -9,7 +9,7 @@ import server/db_query { column }
 import server/http
 import server/owned
 import server/verbs { Verbs }
-import ./access { Excerpts, Viewer }
+import ./access { Excerpts, Lines, Viewer }
 import ./builds { Branch, Build }
 import ./listing { Selection }
 import ./windows { Context }
@@ -75,29 +75,59 @@ fn list_excerpts(
   Page { items: with_lines(edit tx, viewer, page.items), next: page.next }
 }
 
-fn matching(viewer: Viewer, search: Search) -> sql.Rows<Excerpts> {
-  var rows = viewer.excerpts()
+fn matching(viewer: Viewer, search: Search) -> sql.Rows<Excerpt> {
+  // An excerpt needs a line from each of these. A fingerprint's go first, since they have an index.
+  var sought = List<sql.Rows<Lines>>()
+  if search.fingerprint is some(fingerprint) {
+    sought.push(viewer.lines().where("fingerprint = {fingerprint}"))
+  }
+
+  if search.text is some(text) {
+    sought.push(viewer.lines().where("text ilike '%' || {db.escape_like(text)} || '%'"))
+  }
+
+  var excerpts = viewer.excerpts()
+  for lines in sought { excerpts = having_line(excerpts, lines) }
+
+  var rows: sql.Rows<Excerpt> = "select * from {excerpts}"
+  if sought.first() is some(lines) { rows = from_first_match(viewer, excerpts, lines) }
   if search.branch is some(branch) { rows = rows.where("branch = {branch}") }
   if search.step is some(step) { rows = rows.where("step = {step}") }
-  if search.text is some(text) {
-    rows =
-      having_line(rows, viewer.lines().where("text ilike '%' || {db.escape_like(text)} || '%'"))
-  }
-
-  if search.fingerprint is some(fingerprint) {
-    rows = having_line(rows, viewer.lines().where("fingerprint = {fingerprint}"))
-  }
-
   rows
 }
 
-fn having_line(take rows: sql.Rows<Excerpts>, lines: sql.Rows<access.Lines>) -> sql.Rows<Excerpts> {
+// The offset has Postgres look up each excerpt's own lines. Without it this becomes a join, which
+// may read all of the project's lines for each excerpt.
+fn having_line(take rows: sql.Rows<Excerpts>, lines: sql.Rows<Lines>) -> sql.Rows<Excerpts> {
   rows.where("""
     exists (
       select 1 from {lines}
       where excerpt_line.build_id = excerpt.build_id
-        and excerpt_line.number between excerpt.first_line and excerpt.last_line)
+        and excerpt_line.number between excerpt.first_line and excerpt.last_line
+      offset 0)
     """)
+}
+
+// Leaves out the excerpts that end before the first of `lines` in their build, and the builds that
+// have none. One pass through a build's lines costs less than a lookup for each of its excerpts.
+// The build's own columns are selected, so that a filter or a full page spares whole builds. Each
+// order keeps its subquery a lookup by key.
+fn from_first_match(
+  viewer: Viewer,
+  excerpts: sql.Rows<Excerpts>,
+  lines: sql.Rows<Lines>,
+) -> sql.Rows<Excerpt> {
+  """
+    select build.id as build_id, build.branch, build.number as build_number,
+      step, first_line, last_line, found.error_count
+    from {viewer.builds()}
+    cross join lateral (
+      select number from {lines} where excerpt_line.build_id = build.id
+      order by number limit 1) first_match
+    cross join lateral (
+      select * from {excerpts} where excerpt.build_id = build.id and last_line >= first_match.number
+      order by first_line) found
+    """
 }
 
 data ListedLine is Row { position: Int, line: Line }

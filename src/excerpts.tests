@@ -1,4 +1,5 @@
 import keys { FakeKeys }
+import random
 import server/scenarios
 import ./fingerprints
 import ./scenes { Project, new_project, with_server }
@@ -71,6 +72,44 @@ test "an engineer's own filter and order are applied, or refused if they make no
       == ["fix/1#1/cc", "main#2/cc", "main#1/cc"]
     for query in ["sort=project_id", "filter=step%3D1", "filter=1;drop", "after=x", "text=%00"] {
       expect web.get("/excerpts?{query}").status() == 400
+    }
+  })
+}
+
+// Follows every page.
+fn all_items(project: Project, query: Str) -> List<Listed> {
+  var items = List<Listed>(), after = ""
+  loop {
+    page = json.parse(project.get("/excerpts?limit=3&{query}&after={after}").body)
+    items.append(page.at("items").decode<List<Listed>>())
+    after = page.at("next").opt_text() else return items
+  }
+}
+
+test "a search lists just the excerpts that have its lines, wherever in a build those are" {
+  set_time_limit(2m)
+  with_server(() => {
+    web = new_project()
+    var rng = random.new(1)
+    kinds = ["##[step] s", "##[step] t", "error: a", "error: b", "hint", "ok", "ok", "ok"]
+    for number in [3, 1, 6, 2, 5, 4] {
+      log = List.filled_by(12 * number, _ => kinds[rng.below(kinds.size)]).join("\n")
+      _ = web.store(if number > 4 { "dev" } else { "main" }, number, log)
+    }
+
+    a = fingerprints.of_blanked("error: a")
+    for rest in ["", "sort=-error_count,build_number", "branch=main&step=s"] {
+      unsearched = all_items(web, rest)
+      for (text, fingerprint) in [("hint", ""), (": b", ""), ("", a), ("hint", a)] {
+        expected = unsearched.filter(item => {
+          item.lines.any(line => line.text.contains(text))
+            and (fingerprint == "" or item.lines.any(line => line.fingerprint == some(a)))
+        })
+
+        expect 0 < expected.size < unsearched.size
+        query = "{rest}&text={text.percent_encode()}&fingerprint={fingerprint}"
+        expect json.encode(all_items(web, query)) == json.encode(expected)
+      }
     }
   })
 }

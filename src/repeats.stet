@@ -58,6 +58,7 @@ fn list_repeats(
 }
 
 // A fingerprint's tallies all have the same text, so a search keeps all of a branch's or none.
+// The order has Postgres add them up along their index, and not in temporary files.
 fn matching(viewer: Viewer, search: Search) -> sql.Rows<Repeat> {
   var tallies = viewer.tallies()
   if search.branch is some(branch) { tallies = tallies.where("branch = {branch}") }
@@ -68,6 +69,6 @@ fn matching(viewer: Viewer, search: Search) -> sql.Rows<Repeat> {
   """
     select branch, fingerprint, min(text) as text, sum(count) as count, count(*) as build_count,
       min(build_number) as first_build, max(build_number) as last_build
-    from {tallies} group by branch, fingerprint
+    from {tallies} group by branch, fingerprint order by branch, fingerprint
     """
 }

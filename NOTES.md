@@ -1,11 +1,5 @@
 # Notes
 
-## Open questions
-- **How is a log marked into steps?** The spec gives no format. A line that begins with `##[step]` starts a step, and the rest of that line is its name.
-- **What is a pattern?** Text that may appear anywhere in a line, with `*` and `?` as wildcards. It isn't a regular expression.
-- **Do new patterns apply to old builds?** No. A build keeps the patterns that its project had at its upload, so a count never changes unless a build is added or deleted.
-- **What if a build number is uploaded twice?** The same log is taken as a retry. A different one is refused until an owner deletes the first.
-
 ## Rules that must always hold
 1. No error is lost: every error line is in an excerpt, and every excerpt contains an error line that produced it.
 2. Context windows that overlap or touch within a step are one excerpt, so no line is shown twice.
@@ -19,9 +13,12 @@
 
 ## Other rules
 **Logs and excerpts**
+- A line that begins with `##[step]` starts a step, and the rest of that line is its name.
 - A step's marker line is never an error, and is in no excerpt. Lines before the first marker are in a step whose name is empty. Two steps with one name are still two steps.
 - Lines are numbered from 1 through the whole log.
 - Terminal color and cursor codes are removed before a line is matched or shown. Other control characters but tabs become spaces, and bytes that aren't UTF-8 are shown as U+FFFD.
+- A pattern is text that may appear anywhere in a line, with `*` and `?` as wildcards. It isn't a regular expression.
+- New patterns apply only to later uploads. A build keeps those that its project had at its upload, so a count never changes unless a build is added or deleted.
 - Patterns see the whole of a line. An excerpt shows its first 4,096 bytes and marks it `is_cut`, and a `text` search sees only those. A step's name is cut at 200 bytes.
 - A `text` search ignores case, and has to match within one line. An empty query parameter filters nothing, so the unnamed step is found by `filter=step = ""`.
 - Excerpts are listed with the newest upload first, and then in the log's order.
@@ -35,7 +32,7 @@
 - Fingerprints are listed by their last build and then their count, highest first.
 
 **Uploads**
-- A new build gets 202, the same log again 200, and a different log under the same branch and number 409.
+- A new build gets 202. The same log again is taken as a retry, and gets 200. A different log under the same branch and number gets 409, until an owner deletes the first.
 - A gzip file that's sent without `Content-Encoding: gzip` gets 415, since it would pass for a log with no errors.
 - A branch's name has 1 to 255 bytes, and a build number is 0 or more.
 - Builds are kept until an owner deletes them, and there's no quota.

@@ -1,21 +1,16 @@
 // Gives the same name to errors that differ only in their numbers, paths and hashes.
+part blanking_spec
+
 import codec
 import sha256
 
 // Returns 32 hex digits that stand for a blanked line.
 pub fn of_blanked(blanked: [u8]) -> Text { codec.hex(sha256.sha256(blanked)[..16]) }
 
-spec fn has_no_digit(text: [u8]) -> Bool {
-  every byte in text { not ('0' <= byte <= '9') }
-}
-
-spec fn has_no_slash(text: [u8]) -> Bool {
-  every byte in text { byte != '/' and byte != '\\' }
-}
-
 // Replaces each path with <path>, and each number or hash with <n>. Those two share a placeholder,
 // because one short commit hash in thirty has only digits.
 pub fn blank(line: [u8]) -> List<u8> {
+  claim result == blanked_form(line)
   claim has_no_digit(result) and has_no_slash(result)
   claim if has_no_digit(line) and has_no_slash(line) { result == line }
 
@@ -30,16 +25,20 @@ const path_bytes =
 const word_bytes = ascii_set_where(byte => byte.is_letter() or byte.is_digit())
 
 fn blank_paths(line: [u8]) -> List<u8> {
+  claim result == without_paths(line)
   claim has_no_slash(result)
   claim if has_no_digit(line) and has_no_slash(line) { result == line }
 
   var out = List<u8>(), at = 0
   while at < line.size {
+    invariant at <= line.size and out + without_paths(line[at..]) == without_paths(line)
+
     var end = at + 1
     if is_in_path(line[at]) {
       while end < line.size and is_in_path(line[end]) { end += 1 }
     }
 
+    prove end - at == max(name_size(line[at..]), 1)
     if is_path(line[at..end], line[end..]) {
       out.extend("<path>")
     } else {
@@ -53,7 +52,11 @@ fn blank_paths(line: [u8]) -> List<u8> {
 }
 
 // A file's name may have any character outside ASCII.
-fn is_in_path(byte: u8) -> Bool { byte >= 128 or path_bytes.has(byte) }
+fn is_in_path(byte: u8) -> Bool {
+  claim result == may_be_in_path(byte)
+
+  byte >= 128 or path_bytes.has(byte)
+}
 
 // A name with no folder counts only if a line number follows it, as in main.c:12. Otherwise it
 // can't be told from a name such as java.io.IOException.
@@ -68,13 +71,17 @@ fn is_separator_and_digit(text: [u8], separators: [u8]) -> Bool {
 // A hash is a UUID or a word of hex digits, with or without 0x, that has a decimal digit in it.
 // Words such as "face" and "added" stay. Each hash becomes a 0, which is then blanked as a number.
 fn zero_hashes(line: [u8]) -> List<u8> {
+  claim result == without_hashes(line)
   claim if has_no_slash(line) { has_no_slash(result) }
   claim if has_no_digit(line) { result == line }
 
   var out = List<u8>(), at = 0
   while at < line.size {
+    invariant at <= line.size and out + without_hashes(line[at..]) == without_hashes(line)
+
     is_uuid = starts_with_uuid(line[at..])
     end = if is_uuid { at + uuid_shape.size } else { max(line.skip(at, word_bytes), at + 1) }
+    prove if not is_uuid { end - at == max(word_size(line[at..]), 1) }
     word = line[at..end]
     if word.any(byte => byte.is_digit()) and (is_uuid or is_hex(word)) {
       out.push('0')
@@ -91,7 +98,7 @@ fn zero_hashes(line: [u8]) -> List<u8> {
 const uuid_shape: [u8] = "xxxxxxxx-xxxx-xxxx-xxxx-xxxxxxxxxxxx"
 
 fn starts_with_uuid(text: [u8]) -> Bool {
-  claim if result { text.size >= uuid_shape.size }
+  claim result == has_uuid_first(text)
 
   if text.size < uuid_shape.size or text[8] != '-' { return false }
   for at, wanted in uuid_shape {
@@ -102,6 +109,8 @@ fn starts_with_uuid(text: [u8]) -> Bool {
 }
 
 fn is_hex(word: [u8]) -> Bool {
+  claim result == is_hex_word(word)
+
   (word.strip_prefix("0x") else word).all(byte => is_hex_digit(byte))
 }
 
@@ -109,15 +118,21 @@ fn is_hex_digit(byte: u8) -> Bool { byte is '0'..='9' | 'a'..='f' | 'A'..='F' }
 
 // A number may have points and commas inside it, so 1,024 and 1.5 are blanked as 7 is.
 fn blank_numbers(line: [u8]) -> List<u8> {
+  claim result == without_numbers(line)
   claim has_no_digit(result)
   claim if has_no_slash(line) { has_no_slash(result) }
   claim if has_no_digit(line) { result == line }
 
   var out = List<u8>(), at = 0
   while at < line.size {
+    invariant at <= line.size and out + without_numbers(line[at..]) == without_numbers(line)
+
     if line[at].is_digit() {
       out.extend("<n>")
+      spec rest = after_number(line[at + 1..])
       while at < line.size and (line[at].is_digit() or is_separator_and_digit(line[at..], ".,")) {
+        invariant after_number(line[at..]) == rest
+
         at += 1
       }
     } else {

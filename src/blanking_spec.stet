@@ -1,0 +1,101 @@
+// What blanking has to give, stated slowly and apart from the code, which is proved to match it.
+part of fingerprints
+
+spec fn blanked_form(line: [u8]) -> [u8] { without_numbers(without_hashes(without_paths(line))) }
+
+spec fn is_decimal(byte: u8) -> Bool { '0' <= byte <= '9' }
+spec fn is_hexadecimal(byte: u8) -> Bool { byte is '0'..='9' | 'a'..='f' | 'A'..='F' }
+spec fn is_alphanumeric(byte: u8) -> Bool { byte is '0'..='9' | 'a'..='z' | 'A'..='Z' }
+spec fn is_slash(byte: u8) -> Bool { byte == '/' or byte == '\\' }
+
+spec fn has_no_digit(text: [u8]) -> Bool {
+  every byte in text { not is_decimal(byte) }
+}
+
+spec fn has_no_slash(text: [u8]) -> Bool {
+  every byte in text { not is_slash(byte) }
+}
+
+// ## Paths
+
+spec fn may_be_in_path(byte: u8) -> Bool {
+  byte >= 128
+    or is_alphanumeric(byte)
+    or is_slash(byte)
+    or byte is '.' | '_' | '-' | '~' | '+' | '@' | '%'
+}
+
+// How many of the first bytes could be a path.
+spec fn name_size(text: [u8]) -> Int {
+  claim 0 <= result <= text.size and (result == text.size or not may_be_in_path(text[result]))
+  claim every at in 0..result { may_be_in_path(text[at]) }
+
+  if text.size > 0 and may_be_in_path(text[0]) { 1 + name_size(text[1..]) } else { 0 }
+}
+
+spec fn starts_with_line_number(text: [u8]) -> Bool {
+  text.size >= 2 and text[0] == ':' and is_decimal(text[1])
+}
+
+spec fn without_paths(text: [u8]) -> [u8] {
+  if text.size == 0 { return [] }
+  size = max(name_size(text), 1)
+  (name, rest) = (text[..size], text[size..])
+  names_a_file = not has_no_slash(name) or (name.has('.') and starts_with_line_number(rest))
+  (if names_a_file { "<path>".bytes } else { name }) + without_paths(rest)
+}
+
+// ## Hashes
+
+// How many of the first bytes are letters and digits.
+spec fn word_size(text: [u8]) -> Int {
+  claim 0 <= result <= text.size and (result == text.size or not is_alphanumeric(text[result]))
+  claim every at in 0..result { is_alphanumeric(text[at]) }
+
+  if text.size > 0 and is_alphanumeric(text[0]) { 1 + word_size(text[1..]) } else { 0 }
+}
+
+spec fn has_uuid_first(text: [u8]) -> Bool {
+  text.size >= 36 and every at in 0..36 {
+    if at == 8 or at == 13 or at == 18 or at == 23 {
+      text[at] == '-'
+    } else {
+      is_hexadecimal(text[at])
+    }
+  }
+}
+
+spec fn is_hex_word(word: [u8]) -> Bool {
+  prefix = if word.size >= 2 and word[0] == '0' and word[1] == 'x' { 2 } else { 0 }
+  every at in prefix..word.size { is_hexadecimal(word[at]) }
+}
+
+// Each hash becomes a number.
+spec fn without_hashes(text: [u8]) -> [u8] {
+  if text.size == 0 { return [] }
+  size = if has_uuid_first(text) { 36 } else { max(word_size(text), 1) }
+  word = text[..size]
+  is_hash = not has_no_digit(word) and (has_uuid_first(text) or is_hex_word(word))
+  (if is_hash { "0".bytes } else { word }) + without_hashes(text[size..])
+}
+
+// ## Numbers
+
+spec fn continues_number(text: [u8]) -> Bool {
+  (text.size >= 1 and is_decimal(text[0]))
+    or (text.size >= 2 and (text[0] == '.' or text[0] == ',') and is_decimal(text[1]))
+}
+
+spec fn after_number(text: [u8]) -> [u8] {
+  claim result.size <= text.size
+
+  if continues_number(text) { after_number(text[1..]) } else { text }
+}
+
+spec fn without_numbers(text: [u8]) -> [u8] {
+  decreases text.size
+
+  if text.size == 0 { return [] }
+  if not is_decimal(text[0]) { return [text[0]] + without_numbers(text[1..]) }
+  "<n>".bytes + without_numbers(after_number(text[1..]))
+}

@@ -1,5 +1,5 @@
 // Gives the same name to errors that differ only in their numbers, paths and hashes.
-part blanking_spec
+part blanking_spec, blanking_proofs
 
 import codec
 import sha256

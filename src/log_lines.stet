@@ -15,11 +15,52 @@ const escape_parameters = ascii_set_where(byte => byte is ' '..='?')
 
 pub fn split(log: [u8]) -> List<[u8]> { (log.strip_prefix(byte_order_mark) else log).lines() }
 
+spec fn is_control(byte: u8) -> Bool { byte is 0..=8 | 10..=31 | 127 }
+
+// Where the parameters of a terminal's code end, if they go on from `at`.
+spec fn parameters_end(text: [u8], at: Int) -> Int {
+  decreases text.size - at
+  claim result >= at
+
+  if 0 <= at < text.size and 32 <= text[at] <= 63 { parameters_end(text, at + 1) } else { at }
+}
+
+spec fn code_size(text: [u8]) -> Int? {
+  last = parameters_end(text, 2)
+  is_code = last < text.size and text[0] == 27 and text[1] == '[' and 64 <= text[last] <= 126
+  if is_code { last + 1 } else { none }
+}
+
+// What's shown of a line, a byte or a code at a time.
+pub spec fn cleaned_form(line: [u8]) -> [u8] {
+  decreases line.size
+  claim result.size <= line.size and every byte in result { not is_control(byte) }
+
+  if line.size == 0 { return [] }
+  if code_size(line) is some(size) { return cleaned_form(line[size..]) }
+  [if is_control(line[0]) { ' ' } else { line[0] }] + cleaned_form(line[1..])
+}
+
+proof fn plain_start_is_kept(line: [u8], size: Int) {
+  require 0 <= size <= line.size, every at in 0..size { not is_control(line[at]) }
+  claim cleaned_form(line) == line[..size] + cleaned_form(line[size..])
+  decreases size
+
+  if size > 0 { plain_start_is_kept(line[1..], size - 1) }
+}
+
 // Returns the line without a terminal's color and cursor codes, which often sit inside the words
 // that a pattern looks for. Any other control character but a tab becomes a space.
 pub fn clean(line: [u8]) -> List<u8> {
+  claim result == cleaned_form(line)
+  claim every byte in result { not is_control(byte) }
+  claim if every byte in line { not is_control(byte) } { result == line }
+
   var out = List<u8>(), rest = line
   while rest.find_in(controls) is some(at) {
+    invariant out + cleaned_form(rest) == cleaned_form(line)
+
+    proof plain_start_is_kept(rest, at)
     out.extend(rest[..at])
     rest = rest[at..]
     if terminal_code_size(rest) is some(size) {
@@ -30,19 +71,29 @@ pub fn clean(line: [u8]) -> List<u8> {
     }
   }
 
+  proof plain_start_is_kept(rest, rest.size)
+  prove if every byte in line { not is_control(byte) } { cleaned_form(line) == line } by {
+    plain_start_is_kept(line, line.size)
+  }
+
   out.extend(rest)
   out
 }
 
 // A code is an escape, a [, any parameters and a final letter, as in ESC[1;31m.
 fn terminal_code_size(text: [u8]) -> Size? {
+  claim result == code_size(text)
+
   if not text.starts_with([escape, '[']) { return none }
   last = text.skip(2, escape_parameters)
+  prove last == parameters_end(text, 2)
   if text.get(last) is some('@'..='~') { last + 1 } else { none }
 }
 
 // A marker is never an error, whatever its step is called.
 pub fn kind_of(cleaned: [u8], patterns: [Pattern]) -> LineKind {
+  claim (result == :marker) == cleaned.starts_with("##[step]")
+
   if cleaned.starts_with(step_marker) { return :marker }
   if patterns.any(pattern => glob.find_wildcard(pattern, cleaned) is not none) { return :error }
   :plain

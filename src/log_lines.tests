@@ -31,3 +31,52 @@ test "only a line that begins with the marker starts a step" {
   expect step_name("##[step] unit tests ") == "unit tests".bytes
   expect kind_of("+ echo '##[step] build'", ["error:"]) == :plain
 }
+
+// ## Patterns, against a plain matcher
+
+type Letter = a | capital_a | accented | star | backslash
+type Piece = literal(Letter) | any_run | any_one
+type Pieces = List<Piece> where 1 <= it.size <= 5
+type Letters = List<Letter> where it.size <= 8
+
+table spelling(letter: Letter) -> Str {
+  :a         => "a"
+  :capital_a => "A"
+  :accented  => "é"
+  :star      => "*"
+  :backslash => `\`
+}
+
+fn pattern_of(pieces: Pieces) -> Pattern {
+  pieces
+    .map(piece => match piece {
+      :literal(letter) if letter is :star | :backslash => "\\{spelling(letter)}"
+      :literal(letter) => "{spelling(letter)}"
+      :any_run => "*"
+      :any_one => "?"
+    })
+    .join("")
+}
+
+fn matches_start(pieces: [Piece], line: [Letter]) -> Bool {
+  piece = pieces.first() else return true
+  match piece {
+    :any_run => matches_anywhere(pieces[1..], line)
+    :any_one => not line.is_empty() and matches_start(pieces[1..], line[1..])
+    :literal(letter) => line.first() == some(letter) and matches_start(pieces[1..], line[1..])
+  }
+}
+
+fn matches_anywhere(pieces: [Piece], line: [Letter]) -> Bool {
+  matches_start(pieces, line) or (not line.is_empty() and matches_anywhere(pieces, line[1..]))
+}
+
+test "a line is an error just when a plain matcher finds a pattern in it" (
+  first: Pieces,
+  second: Pieces,
+  line: Letters,
+) {
+  text = line.map(letter => spelling(letter)).join("")
+  is_found = matches_anywhere(first, line) or matches_anywhere(second, line)
+  expect (kind_of(text, [pattern_of(first), pattern_of(second)]) == :error) == is_found
+}

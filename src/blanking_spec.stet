@@ -1,7 +1,9 @@
 // What blanking has to give, stated slowly and apart from the code, which is proved to match it.
 part of fingerprints
 
-spec fn blanked_form(line: [u8]) -> [u8] { without_numbers(without_hashes(without_paths(line))) }
+pub spec fn blanked_form(line: [u8]) -> [u8] {
+  without_numbers(without_hashes(without_paths(line)))
+}
 
 spec fn is_decimal(byte: u8) -> Bool { '0' <= byte <= '9' }
 spec fn is_hexadecimal(byte: u8) -> Bool { byte is '0'..='9' | 'a'..='f' | 'A'..='F' }

@@ -1,5 +1,7 @@
 // Turns a log into the rows of its excerpts. It takes two passes, so that a log that's all errors
 // never has all of its rows in memory.
+part extraction_spec
+
 import json { Json }
 import sql { Row }
 import ./fingerprints
@@ -30,8 +32,24 @@ pub data Batch { excerpts: List<Excerpt> = [], lines: List<Line> = [] }
 
 // What the first pass found: the kind of each line, and the lines of each excerpt.
 pub type Outline { log: Frozen<List<u8>>, kinds: List<LineKind>, windows: List<Window> }
+  claim every window in @windows { window.start < window.end <= @kinds.size }
+  claim every later in 0..@windows.size {
+    every earlier in 0..later { @windows[earlier].end < @windows[later].start }
+  }
+
+  claim every window in @windows {
+    every at in window.start..window.end { @kinds[at] != :marker }
+  }
 
 pub fn outline(log: Frozen<List<u8>>, rules: Rules) -> Outline {
+  spec lines = log_lines.split(log)
+  claim result.log == log and result.kinds.size == lines.size
+  claim every at in 0..lines.size {
+    result.kinds[at] == log_lines.kind_of(log_lines.clean(lines[at]), rules.patterns)
+  }
+
+  claim result.windows == windows.find(result.kinds, rules.context_lines)
+
   kinds = log_lines.split(log).map(line => log_lines.kind_of(log_lines.clean(line), rules.patterns))
   found = windows.find(kinds, rules.context_lines)
   Outline { log, kinds, windows: found }
@@ -40,30 +58,79 @@ pub fn outline(log: Frozen<List<u8>>, rules: Rules) -> Outline {
 pub fn Outline.error_count(self) -> Int { @kinds.count(kind => kind is :error) }
 pub fn Outline.excerpt_count(self) -> Int { @windows.size }
 
-// Gives `save` every excerpt and each of their lines, in the log's order.
-pub fn Outline.each_batch<E>(self, batch_lines: Size, save: fn(Batch) fails E) fails E {
+// Gives `save` every excerpt and each of their lines, in the log's order. For the claims' sake, it
+// returns all that it gave.
+pub fn Outline.each_batch<E>(self, batch_lines: Size, save: fn(Batch) fails E) -> ProofOnly<Saved>
+    fails E {
+  spec log = log_lines.split(@log)
+  claim if succeeds { are_excerpts_of(result.excerpts, @windows, @kinds, log) }
+  claim if succeeds {
+    are_lines_at(result.lines, numbers_in(@windows), @kinds, log)
+  }
+
   lines = log_lines.split(@log)
   var batch = Batch {}, step = "", previous_end = 0
-  for window in @windows {
+  var saved: ProofOnly<Saved> = proof_only(Saved {})
+  spec var made = Saved {}
+  for i, window in @windows {
+    invariant previous_end == if i == 0 { 0 } else { @windows[i - 1].end }
+    invariant is_step_of(step, @kinds, lines, previous_end)
+    invariant made == saved.with_batch(batch)
+    invariant are_excerpts_of(made.excerpts, @windows[..i], @kinds, lines)
+    invariant are_lines_at(made.lines, numbers_in(@windows[..i]), @kinds, lines)
+    invariant batch.excerpts.is_empty() or not batch.lines.is_empty()
+
     if @kinds[previous_end..window.start].find_last(:marker) is some(offset) {
       step = step_at(lines[previous_end + offset])
+      prove marker_above(@kinds, window.start) == some(previous_end + offset)
+    } else {
+      prove marker_above(@kinds, window.start) == marker_above(@kinds, previous_end)
     }
 
+    prove marker_above(@kinds, window.start) == marker_above(@kinds, window.end)
     previous_end = window.end
-    batch.excerpts.push(Excerpt {
+    excerpt = Excerpt {
       step,
       first_line: window.start + 1,
       last_line: window.end,
       error_count: @kinds[window.start..window.end].count(kind => kind is :error),
-    })
+    }
 
+    prove is_row_of(excerpt, window, @kinds, lines)
+    spec made.excerpts += [excerpt]
+    batch.excerpts.push(excerpt)
     for at in window.start..window.end {
-      batch.lines.push(read_line(at + 1, lines[at], @kinds[at]))
-      if batch.lines.size >= batch_lines { save(replace(edit batch, Batch {})) }
+      invariant made == saved.with_batch(batch)
+      invariant are_excerpts_of(made.excerpts, @windows[..i + 1], @kinds, lines)
+      invariant are_lines_at(
+        made.lines,
+        numbers_in(@windows[..i]) + range_list(window.start + 1, at + 1),
+        @kinds,
+        lines,
+      )
+      invariant at == window.start or batch.excerpts.is_empty() or not batch.lines.is_empty()
+
+      line = read_line(at + 1, lines[at], @kinds[at])
+      prove is_from_log(line, @kinds, lines)
+      spec made.lines += [line]
+      batch.lines.push(line)
+      if batch.lines.size >= batch_lines {
+        hand_over(replace(edit batch, Batch {}), edit saved, save)
+      }
     }
   }
 
-  if not batch.lines.is_empty() { save(batch) }
+  if not batch.lines.is_empty() { hand_over(replace(edit batch, Batch {}), edit saved, save) }
+  prove saved == made
+  saved
+}
+
+// This is the only call of `save`, so `saved` has all that it was given.
+fn hand_over<E>(batch: Batch, edit saved: ProofOnly<Saved>, save: fn(Batch) fails E) fails E {
+  claim saved == (old saved).with_batch(batch)
+
+  saved = proof_only(saved.with_batch(batch))
+  save(batch)
 }
 
 // Returns how many of the lines are errors with each blanked text.
@@ -81,10 +148,17 @@ pub fn count_errors(lines: [Line]) -> Map<Text, Int> {
 }
 
 fn step_at(marker: [u8]) -> Text {
+  claim result.bytes == name_in(marker)
+
   shorten(log_lines.step_name(log_lines.clean(marker)), max_step_bytes).0
 }
 
 fn read_line(number: Int, raw: [u8], kind: LineKind) -> Line {
+  claim result.number == number and shows(result, raw, kind)
+  claim if result.blanked is some(text) {
+    result.fingerprint == some(fingerprints.of_blanked(text))
+  }
+
   cleaned = log_lines.clean(raw)
   (text, is_cut) = shorten(cleaned, max_line_bytes)
   if kind is not :error {
@@ -99,6 +173,10 @@ fn read_line(number: Int, raw: [u8], kind: LineKind) -> Line {
 
 // Returns the start of `bytes` as valid text, and whether any was left out.
 fn shorten(bytes: [u8], max_bytes: Size) -> (Text, Bool) {
+  claim result.0.bytes == start_of(bytes, max_bytes) and result.0.size <= max_bytes
+  claim if is_utf8(bytes) and bytes.size <= max_bytes { result.0.bytes == bytes and not result.1 }
+  claim if bytes.size > max_bytes { result.1 }
+
   // The extra bytes complete a character that lies across the limit.
   text = bytes.first_items(max_bytes + 4).utf8_lossy()
   (copy text.first_bytes(max_bytes), text.size > max_bytes)

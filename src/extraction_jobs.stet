@@ -77,7 +77,7 @@ fn save_excerpts(edit tx: Tx, extractor: Extractor, build_id: Int, outline: Outl
   build = tx.find_for_update<Build>(extractor.builds(), build_id) else return
   if build.status is :extracted { return }
 
-  outline.each_batch(batch_lines, batch => {
+  _ = outline.each_batch(batch_lines, batch => {
     _ = tx.insert_all(
       extractor.excerpts(),
       batch.excerpts.map(excerpt => {

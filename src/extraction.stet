@@ -1,6 +1,6 @@
 // Turns a log into the rows of its excerpts. It takes two passes, so that a log that's all errors
 // never has all of its rows in memory.
-part extraction_spec
+part extraction_spec, extraction_proofs
 
 import json { Json }
 import sql { Row }
@@ -30,16 +30,12 @@ pub Line is Row { skip blanked }
 
 pub data Batch { excerpts: List<Excerpt> = [], lines: List<Line> = [] }
 
+// How many errors have each blanked text.
+pub type Counts = Map<Text, Int>
+
 // What the first pass found: the kind of each line, and the lines of each excerpt.
 pub type Outline { log: Frozen<List<u8>>, kinds: List<LineKind>, windows: List<Window> }
-  claim every window in @windows { window.start < window.end <= @kinds.size }
-  claim every later in 0..@windows.size {
-    every earlier in 0..later { @windows[earlier].end < @windows[later].start }
-  }
-
-  claim every window in @windows {
-    every at in window.start..window.end { @kinds[at] != :marker }
-  }
+  claim are_in_order(@windows, @kinds) and hold_the_errors(@windows, @kinds)
 
 pub fn outline(log: Frozen<List<u8>>, rules: Rules) -> Outline {
   spec lines = log_lines.split(log)
@@ -55,29 +51,54 @@ pub fn outline(log: Frozen<List<u8>>, rules: Rules) -> Outline {
   Outline { log, kinds, windows: found }
 }
 
-pub fn Outline.error_count(self) -> Int { @kinds.count(kind => kind is :error) }
+pub fn Outline.error_count(self) -> Int {
+  claim result == errors_in(@kinds)
+
+  @kinds.count(kind => kind is :error)
+}
+
 pub fn Outline.excerpt_count(self) -> Int { @windows.size }
 
-// Gives `save` every excerpt and each of their lines, in the log's order. For the claims' sake, it
-// returns all that it gave.
-pub fn Outline.each_batch<E>(self, batch_lines: Size, save: fn(Batch) fails E) -> ProofOnly<Saved>
-    fails E {
+// Gives `save` every excerpt and each of their lines, in the log's order, with the counts of each
+// batch's errors. For the claims' sake, it returns all that it gave.
+pub fn Outline.each_batch<E>(
+  self,
+  batch_lines: Size,
+  save: fn(Batch, Counts) fails E,
+) -> ProofOnly<Saved> fails E {
   spec log = log_lines.split(@log)
   claim if succeeds { are_excerpts_of(result.excerpts, @windows, @kinds, log) }
   claim if succeeds {
     are_lines_at(result.lines, numbers_in(@windows), @kinds, log)
   }
 
+  // However the lines are batched, the counts add up to the number of such errors in the whole log,
+  // and to the number among the lines that were given.
+  claim every text: Text {
+    if succeeds {
+      total_of(text, result.counts)
+        == occurrences(text, @kinds, log)
+        == errors_with(text, result.lines)
+    }
+  }
+
+  // The excerpts' counts add up to the build's, and none is 0.
+  claim if succeeds {
+    result.excerpts.sum(excerpt => excerpt.error_count) == errors_in(@kinds)
+      and every excerpt in result.excerpts { excerpt.error_count > 0 }
+  }
+
   lines = log_lines.split(@log)
   var batch = Batch {}, step = "", previous_end = 0
   var saved: ProofOnly<Saved> = proof_only(Saved {})
-  spec var made = Saved {}
+  spec var excerpts = List<Excerpt>(), rows = List<Line>()
   for i, window in @windows {
     invariant previous_end == if i == 0 { 0 } else { @windows[i - 1].end }
     invariant is_step_of(step, @kinds, lines, previous_end)
-    invariant made == saved.with_batch(batch)
-    invariant are_excerpts_of(made.excerpts, @windows[..i], @kinds, lines)
-    invariant are_lines_at(made.lines, numbers_in(@windows[..i]), @kinds, lines)
+    invariant excerpts == saved.excerpts + batch.excerpts and rows == saved.lines + batch.lines
+    invariant saved.is_counted()
+    invariant are_excerpts_of(excerpts, @windows[..i], @kinds, lines)
+    invariant are_lines_at(rows, numbers_in(@windows[..i]), @kinds, lines)
     invariant batch.excerpts.is_empty() or not batch.lines.is_empty()
 
     if @kinds[previous_end..window.start].find_last(:marker) is some(offset) {
@@ -97,13 +118,14 @@ pub fn Outline.each_batch<E>(self, batch_lines: Size, save: fn(Batch) fails E) -
     }
 
     prove is_row_of(excerpt, window, @kinds, lines)
-    spec made.excerpts += [excerpt]
+    spec excerpts += [excerpt]
     batch.excerpts.push(excerpt)
     for at in window.start..window.end {
-      invariant made == saved.with_batch(batch)
-      invariant are_excerpts_of(made.excerpts, @windows[..i + 1], @kinds, lines)
+      invariant excerpts == saved.excerpts + batch.excerpts and rows == saved.lines + batch.lines
+      invariant saved.is_counted()
+      invariant are_excerpts_of(excerpts, @windows[..i + 1], @kinds, lines)
       invariant are_lines_at(
-        made.lines,
+        rows,
         numbers_in(@windows[..i]) + range_list(window.start + 1, at + 1),
         @kinds,
         lines,
@@ -112,7 +134,7 @@ pub fn Outline.each_batch<E>(self, batch_lines: Size, save: fn(Batch) fails E) -
 
       line = read_line(at + 1, lines[at], @kinds[at])
       prove is_from_log(line, @kinds, lines)
-      spec made.lines += [line]
+      spec rows += [line]
       batch.lines.push(line)
       if batch.lines.size >= batch_lines {
         hand_over(replace(edit batch, Batch {}), edit saved, save)
@@ -121,23 +143,36 @@ pub fn Outline.each_batch<E>(self, batch_lines: Size, save: fn(Batch) fails E) -
   }
 
   if not batch.lines.is_empty() { hand_over(replace(edit batch, Batch {}), edit saved, save) }
-  prove saved == made
+  prove saved.excerpts == excerpts and saved.lines == rows
+  proof excerpts_have_every_error(excerpts, @windows, @kinds, lines)
+  prove every text: Text { errors_with(text, rows) == occurrences(text, @kinds, lines) } by {
+    lines_have_every_error(text, rows, @windows, @kinds, lines)
+  }
+
   saved
 }
 
 // This is the only call of `save`, so `saved` has all that it was given.
-fn hand_over<E>(batch: Batch, edit saved: ProofOnly<Saved>, save: fn(Batch) fails E) fails E {
-  claim saved == (old saved).with_batch(batch)
+fn hand_over<E>(batch: Batch, edit saved: ProofOnly<Saved>, save: fn(Batch, Counts) fails E)
+    fails E {
+  claim saved.excerpts == old saved.excerpts + batch.excerpts
+  claim saved.lines == old saved.lines + batch.lines
+  claim if (old saved).is_counted() { saved.is_counted() }
 
-  saved = proof_only(saved.with_batch(batch))
-  save(batch)
+  counts = count_errors(batch.lines)
+  saved = proof_only(
+    Saved {
+      excerpts: saved.excerpts + batch.excerpts,
+      lines: saved.lines + batch.lines,
+      counts: saved.counts + [counts],
+    }
+  )
+  save(batch, counts)
 }
 
 // Returns how many of the lines are errors with each blanked text.
-pub fn count_errors(lines: [Line]) -> Map<Text, Int> {
-  claim every text: Text {
-    (result.get(text) else 0) == lines.count(line => line.blanked == some(text))
-  }
+fn count_errors(lines: [Line]) -> Counts {
+  claim every text: Text { (result.get(text) else 0) == errors_with(text, lines) }
 
   var counts = Map<Text, Int>()
   for line in lines {
@@ -155,9 +190,6 @@ fn step_at(marker: [u8]) -> Text {
 
 fn read_line(number: Int, raw: [u8], kind: LineKind) -> Line {
   claim result.number == number and shows(result, raw, kind)
-  claim if result.blanked is some(text) {
-    result.fingerprint == some(fingerprints.of_blanked(text))
-  }
 
   cleaned = log_lines.clean(raw)
   (text, is_cut) = shorten(cleaned, max_line_bytes)

@@ -1,7 +1,7 @@
 fn extract(log: [u8], context_lines: Context, batch_lines: Size = 100) -> Batch {
   var all = Batch {}
   rules = Rules { patterns: ["error"], context_lines }
-  _ = outline(Frozen.of(copy log), rules).each_batch(batch_lines, batch => {
+  _ = outline(Frozen.of(copy log), rules).each_batch(batch_lines, (batch, _) => {
     all.excerpts.extend(batch.excerpts)
     all.lines.extend(batch.lines)
   })

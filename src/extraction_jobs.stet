@@ -77,7 +77,7 @@ fn save_excerpts(edit tx: Tx, extractor: Extractor, build_id: Int, outline: Outl
   build = tx.find_for_update<Build>(extractor.builds(), build_id) else return
   if build.status is :extracted { return }
 
-  _ = outline.each_batch(batch_lines, batch => {
+  _ = outline.each_batch(batch_lines, (batch, counts) => {
     _ = tx.insert_all(
       extractor.excerpts(),
       batch.excerpts.map(excerpt => {
@@ -85,7 +85,7 @@ fn save_excerpts(edit tx: Tx, extractor: Extractor, build_id: Int, outline: Outl
       }),
     )
     _ = tx.insert_all(extractor.lines(), batch.lines.map(line => LineRow { build_id, line }))
-    add_tallies(edit tx, extractor, build, batch.lines)
+    add_tallies(edit tx, extractor, build, counts)
   })
 
   tx.must_change("""
@@ -98,8 +98,7 @@ fn save_excerpts(edit tx: Tx, extractor: Extractor, build_id: Int, outline: Outl
 
 // Each batch adds its own counts. Counting a whole build in SQL could need gigabytes of temporary
 // files.
-fn add_tallies(edit tx: Tx, extractor: Extractor, build: Build, lines: [extraction.Line]) {
-  counts = extraction.count_errors(lines)
+fn add_tallies(edit tx: Tx, extractor: Extractor, build: Build, counts: extraction.Counts) {
   texts = counts.keys()
   names = texts.map(text => fingerprints.of_blanked(text))
   tx.execute("""

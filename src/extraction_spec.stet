@@ -1,6 +1,27 @@
 // What the rows of a log have to say, stated apart from the code that makes them.
 part of extraction
 
+spec fn are_in_order(found: [Window], kinds: [LineKind]) -> Bool {
+  (every window in found { window.start < window.end <= kinds.size })
+    and (every later in 0..found.size {
+      every earlier in 0..later { found[earlier].end < found[later].start }
+    })
+    and every window in found {
+      every at in window.start..window.end { kinds[at] != :marker }
+    }
+}
+
+spec fn hold_the_errors(found: [Window], kinds: [LineKind]) -> Bool {
+  (every at in 0..kinds.size {
+    if kinds[at] == :error {
+      any window in found { window.start <= at < window.end }
+    }
+  })
+    and every window in found {
+      any at in window.start..min(window.end, kinds.size) { kinds[at] == :error }
+    }
+}
+
 // The start of `bytes` as text, in at most `max_bytes`.
 spec fn start_of(bytes: [u8], max_bytes: Int) -> [u8] {
   opaque
@@ -55,23 +76,20 @@ spec fn is_from_log(line: Line, kinds: [LineKind], lines: [[u8]]) -> Bool {
 }
 
 spec fn shows(line: Line, raw: [u8], kind: LineKind) -> Bool {
-  line.text.bytes == start_of(log_lines.cleaned_form(raw), 4_096)
+  cleaned = log_lines.cleaned_form(raw)
+  line.text.bytes == start_of(cleaned, 4_096)
+    and (line.is_cut or cleaned.size <= 4_096)
     and (line.fingerprint is not none) == (kind is :error)
     and (line.blanked is not none) == (kind is :error)
-    and if line.blanked is some(text) { text.bytes == counted_as(raw) }
+    and if line.blanked is some(text) {
+      text.bytes == counted_as(raw) and line.fingerprint == some(fingerprints.of_blanked(text))
+    }
 }
 
 // The numbers of the windows' lines, in order.
 spec fn numbers_in(found: [Window]) -> [Int] {
   last = found.last() else return []
   numbers_in(found[..found.size - 1]) + range_list(last.start + 1, last.end + 1)
-}
-
-// All that has been handed over to be saved.
-spec data Saved { excerpts: List<Excerpt> = [], lines: List<Line> = [] }
-
-spec fn Saved.with_batch(self, batch: Batch) -> Saved {
-  Saved { excerpts: @excerpts + batch.excerpts, lines: @lines + batch.lines }
 }
 
 spec fn are_excerpts_of(
@@ -88,4 +106,32 @@ spec fn are_lines_at(rows: [Line], numbers: [Int], kinds: [LineKind], lines: [[u
   rows.size == numbers.size and every i in 0..rows.size {
     rows[i].number == numbers[i] and is_from_log(rows[i], kinds, lines)
   }
+}
+
+// ## Counts
+
+spec fn is_occurrence(text: Str, kinds: [LineKind], lines: [[u8]], at: Int) -> Bool {
+  0 <= at < min(kinds.size, lines.size)
+    and kinds[at] == :error
+    and counted_as(lines[at]) == text.bytes
+}
+
+// How many of a log's lines are errors that are counted under `text`.
+spec fn occurrences(text: Str, kinds: [LineKind], lines: [[u8]]) -> Int {
+  range_list(1, kinds.size + 1).count(number => is_occurrence(text, kinds, lines, number - 1))
+}
+
+spec fn errors_with(text: Text, rows: [Line]) -> Int {
+  rows.count(row => row.blanked == some(text))
+}
+
+spec fn total_of(text: Text, batches: [Counts]) -> Int {
+  batches.sum(counts => counts.get(text) else 0)
+}
+
+// All that has been handed over to be saved.
+spec data Saved { excerpts: List<Excerpt> = [], lines: List<Line> = [], counts: List<Counts> = [] }
+
+spec fn Saved.is_counted(self) -> Bool {
+  every text: Text { total_of(text, @counts) == errors_with(text, @lines) }
 }

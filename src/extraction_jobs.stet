@@ -72,6 +72,18 @@ data ExcerptRow is Row {
 data LineRow is Row { build_id: Int, line: extraction.Line }
 
 fn save_excerpts(edit tx: Tx, extractor: Extractor, build_id: Int, outline: Outline) {
+  // Rows are added only to a build that has been locked and found pending.
+  claim before Outline.each_batch(_, _, _) {
+    any Tx.find_for_update<Build>(_, _, _) returned found {
+      found is some(locked) and locked.status is :pending
+    }
+  }
+
+  // Once they're added, the build is updated in the same transaction.
+  claim if succeeds {
+    after Outline.each_batch(_, _, _) returned _ { Tx.must_change called }
+  }
+
   // With the lock, a deletion or another try of this job comes wholly before this or wholly after.
   // A job is tried again if the server dies between this commit and the job's end.
   build = tx.find_for_update<Build>(extractor.builds(), build_id) else return

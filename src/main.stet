@@ -25,6 +25,12 @@ import ./projects
 import ./repeats
 import ./uploads
 
+// Only a build's job adds its excerpts, lines and tallies, and only its upload writes its log.
+claim never uses access.Extractor.excerpts except [extraction_jobs.save_excerpts]
+claim never uses access.Extractor.lines except [extraction_jobs.save_excerpts]
+claim never uses access.Extractor.tallies except [extraction_jobs.save_excerpts]
+claim never uses access.Runner.log_chunks except [uploads.add_build]
+
 fn add_routes(edit router: http.Router<Text>) {
   // An upload is identified by its branch and number, so CI can retry one without a key.
   router.ignore_idempotency_keys()

@@ -74,6 +74,9 @@ fn check_log(log: [u8], max_lines: Int) {
 
 // Returns none if the branch already has a build with this number.
 fn add_build(edit tx: Tx, runner: Runner, tag: Tag, log: [u8], digest: Str) -> Build? {
+  // A new build's job is saved in the same transaction.
+  claim if succeeds and result is not none { Queue.add returned _ }
+
   rules = row.required(tx.one<Rules>("select patterns, context_lines from {runner.own_project()}"))
   build = try tx.execute_one<Build>("""
     insert into {runner.builds()} (branch, number, size_bytes, sha256, patterns, context_lines)

@@ -1,0 +1,187 @@
+// A plain model of one project, written from the spec's words. It calls none of the program's code.
+import codec
+import json { Json }
+import sha256
+import ./scenes { Project }
+
+pub type Digit = Int where 0 <= it <= 9
+
+// A flood is one error again and again, for longer than a batch of lines.
+pub type Entry =
+  | compile_step
+  | test_step
+  | no_foo(Digit)
+  | no_bar
+  | failure(Digit)
+  | progress
+  | quiet
+  | flood
+
+// `blanked` is written out by hand.
+data LogLine { text: Text, blanked: Text = "", begins: Text? = none }
+
+fn Entry.lines(self) -> List<LogLine> {
+  foo = "<path>:<n>: error: no foo"
+  match self {
+    :compile_step => [LogLine { text: "##[step] cc", begins: "cc" }]
+    :test_step => [LogLine { text: "##[step] FAIL Tests", begins: "FAIL Tests" }]
+    :no_foo(n) => [LogLine { text: "src/a{n}.c:1{n}: error: no foo", blanked: foo }]
+    :no_bar => [LogLine { text: "b.c:2: error: No bar_", blanked: "<path>:<n>: error: No bar_" }]
+    :failure(n) => [LogLine { text: "FAIL at 3fa9c1e{n}", blanked: "FAIL at <n>" }]
+    :progress => [LogLine { text: "100% Done" }]
+    :quiet => [LogLine { text: "" }]
+    :flood => List.filled(2_001, LogLine { text: "c.c:3: error: no foo", blanked: foo })
+  }
+}
+
+pub fn log_of(entries: [Entry]) -> Text {
+  entries.flat_map(entry => entry.lines()).map(line => "{line.text}\n").join("")
+}
+
+pub fn fingerprint_of(blanked: Str) -> Text { codec.hex(sha256.sha256(blanked)[..16]) }
+
+// The usual rules, as far as these logs can tell.
+pub data Rules { patterns: List<Text> = ["error:", "FAIL"], context_lines: Int = 3 }
+
+pub data Line { number: Int, text: Text, is_cut: Bool, fingerprint: Text? }
+
+pub data Excerpt {
+  build_id: Int,
+  branch: Text,
+  build_number: Int,
+  step: Text,
+  first_line: Int,
+  last_line: Int,
+  error_count: Int,
+  lines: List<Line>,
+  has_more_lines: Bool,
+}
+
+pub data Repeat {
+  branch: Text,
+  fingerprint: Text,
+  text: Text,
+  count: Int,
+  build_count: Int,
+  first_build: Int,
+  last_build: Int,
+}
+
+pub data Summary { id: Int, branch: Text, number: Int, error_count: Int, excerpt_count: Int }
+
+pub Line is Json
+pub Excerpt is Json
+pub Repeat is Json
+pub Summary is Json
+
+// Its excerpts have all of their lines, and `errors` has the blanked text of each error line.
+pub data Build {
+  id: Int,
+  branch: Text,
+  number: Int,
+  log: Text,
+  excerpts: List<Excerpt>,
+  errors: List<Text>,
+}
+
+// The builds are in the order of their uploads.
+pub data Archive { rules: Rules = Rules {}, builds: List<Build> = [] }
+
+// A line is shown if it's near an error of its step, and each run of such lines is an excerpt.
+pub fn Archive.add(edit self, id: Int, branch: Str, number: Int, entries: [Entry]) {
+  lines = entries.flat_map(entry => entry.lines())
+  is_error = lines.map(line => {
+    line.begins is none and @rules.patterns.any(pattern => line.text.contains(pattern))
+  })
+
+  var excerpts = List<Excerpt>(), errors = List<Text>(), step = ""
+  for at, line in lines {
+    if line.begins is some(name) { step = name }
+    if is_error[at] { errors.push(line.blanked) }
+
+    var is_shown = false
+    for near in max(at - @rules.context_lines, 0)..min(at + @rules.context_lines + 1, lines.size) {
+      span = lines[min(at, near)..max(at, near) + 1]
+      if is_error[near] and span.all(each => each.begins is none) { is_shown = true }
+    }
+
+    if not is_shown { continue }
+    if excerpts.last()?.last_line != some(at) {
+      excerpts.push(Excerpt {
+        build_id: id,
+        branch,
+        build_number: number,
+        step,
+        first_line: at + 1,
+        last_line: at,
+        error_count: 0,
+        lines: [],
+        has_more_lines: false,
+      })
+    }
+
+    edit excerpt = excerpts[excerpts.size - 1]
+    fingerprint = if is_error[at] { some(fingerprint_of(line.blanked)) } else { none }
+    excerpt.lines.push(Line { number: at + 1, text: line.text, is_cut: false, fingerprint })
+    excerpt.last_line += 1
+    if is_error[at] { excerpt.error_count += 1 }
+  }
+
+  @builds.push(Build { id, branch, number, log: log_of(entries), excerpts, errors })
+}
+
+pub fn Archive.summaries(self) -> List<Summary> {
+  @builds.reversed().map(build => Summary {
+    id: build.id,
+    branch: build.branch,
+    number: build.number,
+    error_count: build.errors.size,
+    excerpt_count: build.excerpts.size,
+  })
+}
+
+pub fn Archive.excerpts(self) -> List<Excerpt> {
+  @builds.reversed().flat_map(build => copy build.excerpts)
+}
+
+pub fn Excerpt.as_listed(self) -> Excerpt {
+  Excerpt { ..self, lines: copy @lines.first_items(50), has_more_lines: @lines.size > 50 }
+}
+
+pub fn Archive.repeats(self) -> List<Repeat> {
+  var seen = Set<(Text, Text)>()
+  for build in @builds {
+    for text in build.errors { seen.add((build.branch, text)) }
+  }
+
+  repeats = seen.keys().map(((branch, text)) => {
+    having = @builds.filter(build => build.branch == branch and build.errors.has(text))
+    numbers = having.map(build => build.number).sorted()
+    Repeat {
+      branch,
+      fingerprint: fingerprint_of(text),
+      text,
+      count: having.sum(build => build.errors.count(error => error == text)),
+      build_count: having.size,
+      first_build: numbers[0],
+      last_build: numbers[numbers.size - 1],
+    }
+  })
+
+  repeats
+    .sorted_by(each => (each.last_build, each.count, each.branch[..], each.fingerprint[..]))
+    .reversed()
+}
+
+// Follows every page of one of the server's lists. Each but the last has to be full.
+pub fn all_pages<T: Json + Owned>(project: Project, path: Str, query: Str, limit: Int) -> List<T> {
+  var items = List<T>(), after = ""
+  loop {
+    reply = project.get("{path}?limit={limit}&{query}&after={after}")
+    expect reply.status() == 200 and reply.int_at("items.size") <= limit
+    page = json.parse(reply.body)
+    items.append(page.at("items").decode<List<T>>())
+    after = page.at("next").opt_text() else return items
+    expect reply.int_at("items.size") == limit
+  }
+}

@@ -1,6 +1,8 @@
 // Drawn sequences of uploads, retries, deletions, new rules and crashes, against the model.
 import json
 import keys { FakeKeys }
+import sim
+import tasks
 import server/scenarios { kill, start, wait }
 import server/test_db
 import ./archive_model { Archive, Entry, Excerpt, Repeat, Rules, Summary, all_pages, log_of }
@@ -126,4 +128,85 @@ test "an error is counted across batches and builds that are retried, deleted an
     :compare,
     :upload(:main, 0, [:no_foo(3), :failure(3)]),
   ])
+}
+
+// No request is repeated, so only the server itself can finish what a fault cut short.
+fn upload_and_delete_with_faults(log: Log, except: [sim.FaultKind]) {
+  with_server(() => {
+    web = new_project()
+    var model = Archive {}
+    act(web, edit model, :upload(:main, 1, [:no_foo(1), :failure(1)]))
+    doomed = web.extracted(model.builds[0].id).int_at("id")
+
+    replies = simulate(except: except, () => {
+      sent = tasks.map_index(2, i => {
+        if i == 0 {
+          web.upload("main", 2, log_of(log))
+        } else {
+          web.owner.delete("{web.path}/builds/{doomed}")
+        }
+      })
+
+      wait(1s)
+      sent
+    })
+
+    // A request that got no answer may have taken effect.
+    left = web.get("/builds")
+    ids = List.filled_by(left.int_at("items.size"), i => left.int_at("items.{i}.id"))
+    if not ids.has(doomed) { model.builds.clear() }
+    if ids.first_where(id => id != doomed) is some(id) { model.add(id, "main", 2, log) }
+
+    if replies[0].end is :status(202) { expect ids.has(replies[0].int_at("id")) }
+    if replies[1].end is :status(204) { expect not ids.has(doomed) }
+    expect_same(web, model)
+    expect_tallies_to_match_lines()
+  })
+}
+
+test "whatever fails, an upload and a deletion each happen wholly or not at all" {
+  set_time_limit(10m)
+  upload_and_delete_with_faults([:failure(2), :no_foo(2), :test_step, :no_bar], [])
+}
+
+// Each of these runs is long, so they're spent on the faults that end a job between two batches.
+test "a build of several batches is counted wholly or not at all, wherever its job is cut off" {
+  set_time_limit(10m)
+  upload_and_delete_with_faults(
+    [:failure(2), :flood, :test_step, :no_bar],
+    [:slow, :outage, :late_request, :clock_jump, :silence, :error, :cancel, :power_loss],
+  )
+}
+
+test "uploads, retries and deletions at the same time leave the counts right, in any order" {
+  set_time_limit(5m)
+  with_server(() => {
+    web = new_project()
+    log: Log = [:no_foo(1), :no_foo(2), :failure(1)]
+    first = web.upload("main", 1, log_of(log)).int_at("id")
+
+    // One caller deletes the build as it's extracted, while two others send it again.
+    replies = simulate(only: [], () => {
+      tasks.map_index(3, i => {
+        if i == 0 {
+          web.owner.delete("{web.path}/builds/{first}")
+        } else {
+          web.upload("main", 1, log_of(log))
+        }
+      })
+    })
+
+    expect replies[0].status() == 204
+    var model = Archive {}
+    for reply in replies[1..] {
+      // It's a 503 if the build that it met was deleted before it could be compared.
+      expect reply.status() is 200 | 202 | 503
+      if reply.status() == 202 { model.add(reply.int_at("id"), "main", 1, log) }
+    }
+
+    // Whoever won, the next upload is a retry just if one of those was stored.
+    act(web, edit model, :upload(:main, 1, log))
+    expect_same(web, model)
+    expect_tallies_to_match_lines()
+  })
 }

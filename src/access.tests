@@ -1,6 +1,7 @@
 import keys { FakeKeys }
 import server/access_test { Customer }
 import server/scenarios
+import server/two_worlds
 import ./scenes { add_account, add_engineer, logged_in, new_project_of, with_server }
 
 with scenarios, Keys, KeyChecks = FakeKeys.with_keys([("DATABASE_URL", "".bytes)])
@@ -42,4 +43,40 @@ test "each route keeps projects apart" {
     :shared_input("PUT /projects/:project/members/:account", "account"),
     :untested("/accounts/*"),  // Only an admin can call these, which accounts.tests covers.
   ])
+}
+
+const secret_log: Str = "##[step] cc\nerror: shared\nFAIL secret"
+
+// Build ids come from one counter, so an outsider can tell that some project uploaded something.
+// So both worlds have an upload, and what's secret is all that it says.
+test "nothing that an outsider is sent depends on another project's log" {
+  set_time_limit(10m)
+  two_worlds.run(with_server, worlds => {
+    guest_id = add_account("guest")
+    (ann, admin) = (new_project_of(add_engineer("ann")), new_project_of(logged_in("admin")))
+    _ = worlds.secretly_either(
+      owner: ann.owner,
+      outsiders: [admin.owner, admin.runner],
+      () => ann.extracted(ann.upload("main", 1, secret_log).int_at("id")),
+      () => ann.extracted(ann.upload("dev", 2, "all good").int_at("id")),
+    )
+
+    // The admin's own build has the branch, the number and an error of one of those. Then they
+    // send a right guess at the whole log.
+    _ = admin.store("main", 1, "##[step] cc\nerror: shared")
+    guess = admin.upload("guess", 1, secret_log)
+    if guess.status() == 202 { _ = admin.extracted(guess.int_at("id")) }
+
+    _ = admin.owner.put("{admin.path}/members/{guest_id}", `{"role":"viewer"}`)
+    for project in [ann.path, admin.path] {
+      _ = admin.owner.delete("{project}/members/{guest_id}")
+      worlds.also_get([
+        "{project}/excerpts?text=secret",
+        "{project}/excerpts?branch=main&step=cc&sort=-error_count",
+        "{project}/fingerprints?text=secret",
+        "{project}/fingerprints?filter=count%3E1",
+        "{project}/builds/1/lines",
+      ])
+    }
+  })
 }

@@ -1,6 +1,7 @@
 // The tables. Every statement in the program is checked against them.
 import server/api_keys_sql
 import server/db { Tx }
+import server/db_rules
 import server/idempotency_sql
 import server/jobs_sql
 import server/members_sql
@@ -121,6 +122,24 @@ pub Migrations is db.Schema {
           foreign key (project_id, build_id) references build on delete cascade);
         create index tally_by_branch on tally (project_id, branch, fingerprint)
         """,
+    ),
+
+    // No rule reads the lines or the tallies. One that added them up made a dense log's extraction
+    // over a third slower.
+    db_rules.on_insert(
+      "log_is_whole",
+      "build",
+      """
+        new.size_bytes = (
+          select coalesce(sum(octet_length(bytes)), 0) from log_chunk
+          where project_id = new.project_id and build_id = new.id)
+        """,
+    ),
+    db_rules.on_update("log_is_final", "log_chunk", "false"),
+    db_rules.on_update(
+      "build_is_extracted_once",
+      "build",
+      "old.status = 'pending' and new.status = 'extracted'",
     ),
   ]
 }

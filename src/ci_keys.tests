@@ -35,3 +35,14 @@ test "a key isn't a member, and a member can't be a runner" {
     expect scenes.runner_with(key).get("{project}/rules").status() == 401
   })
 }
+
+test "a key goes on working when the owner who made it leaves" {
+  with_server(() => {
+    (admin, bo_id, bo) = (logged_in("admin"), add_account("bo"), logged_in("bo"))
+    project = add_project(admin)
+    _ = admin.put("{project}/members/{bo_id}", `{"role":"owner"}`)
+    runner = scenes.runner_with(scenes.new_key(bo, project))
+    expect admin.delete("{project}/members/{bo_id}").status() == 204
+    expect runner.post("{project}/builds?branch=main&number=1", "ok", :text).status() == 202
+  })
+}

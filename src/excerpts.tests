@@ -140,3 +140,14 @@ test "a page is compressed for a client that accepts gzip" {
     expect zipped.bytes().size * 5 < web.get("/excerpts").bytes().size
   })
 }
+
+test "a search has to match within one line, and within the part that's shown" {
+  with_server(() => {
+    web = new_project()
+    _ = web.store("main", 1, "error: one\ntwo\n{"x".repeat(4_092)}seenhidden")
+    expect listed(web, "text=seen") == ["main#1/"]
+    for text in ["one\ntwo", "one two", "hidden"] {
+      expect listed(web, "text={text.percent_encode()}").is_empty()
+    }
+  })
+}

@@ -70,3 +70,24 @@ test "a last line counts toward the limit even if it has no newline" {
   check_log("a\nb\n", 2)
   expect check_log("a\nb\nc", 2) fails error.Error { status: 413, .. }
 }
+
+test "a branch's name may have 255 bytes, and no more" {
+  with_server(() => {
+    web = new_project()
+    _ = web.store("{"é".repeat(127)}a", 1, sample)
+    expect web.upload("é".repeat(128), 1, sample).status() == 400
+  })
+}
+
+test "two builds with one Idempotency-Key are both stored" {
+  with_server(() => {
+    web = new_project()
+    runner = web.runner.with_header("idempotency-key", "the-same-key-for-both-of-these-builds")
+    for number in 1..=2 {
+      expect runner.post("{web.path}/builds?branch=a&number={number}", sample, :text).status()
+        == 202
+    }
+
+    expect web.get("/builds").int_at("items.size") == 2
+  })
+}

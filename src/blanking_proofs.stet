@@ -37,9 +37,6 @@ pub proof fn different_words_stay_different(left: [u8], one: [u8], other: [u8], 
 
   words_are_kept(left, one, right)
   words_are_kept(left, other, right)
-  spec start = blanked_form(left).size + 1
-  prove between(blanked_form(left), one, blanked_form(right))[start..start + one.size] == one
-  prove between(blanked_form(left), other, blanked_form(right))[start..start + other.size] == other
 }
 
 spec fn is_whole_path(word: [u8]) -> Bool {
@@ -60,9 +57,11 @@ pub proof fn repeats_are_merged(left: [u8], one: [u8], other: [u8], right: [u8])
   blanked_between(left, one, right)
   blanked_between(left, other, right)
   if is_whole_path(one) and is_whole_path(other) {
+    // Both become <path>.
     path_is_blanked(one)
     path_is_blanked(other)
   } else {
+    // Both become <n>.
     hash_is_blanked(one)
     hash_is_blanked(other)
   }
@@ -95,9 +94,6 @@ proof fn path_is_blanked(word: [u8]) {
   require is_whole_path(word)
   claim blanked_form(word) == "<path>".bytes
 
-  prove name_size(word) == word.size
-  prove without_paths(word) == "<path>".bytes
-
   plain_text_is_kept("<path>".bytes)
 }
 
@@ -105,11 +101,7 @@ proof fn hash_is_blanked(word: [u8]) {
   require is_whole_hash(word)
   claim blanked_form(word) == "<n>".bytes
 
-  prove name_size(word) == word.size
-  prove without_paths(word) == word
-  prove word_size(word) == word.size
   prove not has_uuid_first(word)
-  prove without_hashes(word) == "0".bytes
 }
 
 proof fn paths_stop_at(left: [u8], gap: u8, right: [u8]) {
@@ -118,10 +110,8 @@ proof fn paths_stop_at(left: [u8], gap: u8, right: [u8]) {
   decreases left.size
 
   line = left + [gap] + right
-  prove name_size(line) == name_size(left)
   if left.size > 0 {
     size = max(name_size(left), 1)
-    prove line[..size] == left[..size] and line[size..] == left[size..] + [gap] + right
     prove starts_with_line_number(line[size..]) == starts_with_line_number(left[size..])
     paths_stop_at(left[size..], gap, right)
   }
@@ -133,12 +123,9 @@ proof fn hashes_stop_at(left: [u8], gap: u8, right: [u8]) {
   decreases left.size
 
   line = left + [gap] + right
-  prove line[left.size] == gap
-  prove word_size(line) == word_size(left)
   prove has_uuid_first(line) == has_uuid_first(left)
   if left.size > 0 {
     size = if has_uuid_first(left) { 36 } else { max(word_size(left), 1) }
-    prove line[..size] == left[..size] and line[size..] == left[size..] + [gap] + right
     hashes_stop_at(left[size..], gap, right)
   }
 }
@@ -150,7 +137,6 @@ proof fn numbers_stop_at(left: [u8], gap: u8, right: [u8]) {
   decreases left.size
 
   if left.size > 0 {
-    prove (left + [gap] + right)[1..] == left[1..] + [gap] + right
     number_ends_by(left[1..], gap, right)
     numbers_stop_at(left[1..], gap, right)
     numbers_stop_at(after_number(left[1..]), gap, right)
@@ -161,10 +147,5 @@ proof fn number_ends_by(left: [u8], gap: u8, right: [u8]) {
   require is_gap(gap)
   claim after_number(left + [gap] + right) == after_number(left) + [gap] + right
 
-  prove continues_number(left + [gap] + right) == continues_number(left)
-
-  if left.size > 0 {
-    prove (left + [gap] + right)[1..] == left[1..] + [gap] + right
-    number_ends_by(left[1..], gap, right)
-  }
+  if left.size > 0 { number_ends_by(left[1..], gap, right) }
 }

@@ -93,7 +93,6 @@ pub fn Outline.each_batch<E>(
   var saved: ProofOnly<Saved> = proof_only(Saved {})
   spec var excerpts = List<Excerpt>(), rows = List<Line>()
   for i, window in @windows {
-    invariant previous_end == if i == 0 { 0 } else { @windows[i - 1].end }
     invariant is_step_of(step, @kinds, lines, previous_end)
     invariant excerpts == saved.excerpts + batch.excerpts and rows == saved.lines + batch.lines
     invariant saved.is_counted()
@@ -103,12 +102,8 @@ pub fn Outline.each_batch<E>(
 
     if @kinds[previous_end..window.start].find_last(:marker) is some(offset) {
       step = step_at(lines[previous_end + offset])
-      prove marker_above(@kinds, window.start) == some(previous_end + offset)
-    } else {
-      prove marker_above(@kinds, window.start) == marker_above(@kinds, previous_end)
     }
 
-    prove marker_above(@kinds, window.start) == marker_above(@kinds, window.end)
     previous_end = window.end
     excerpt = Excerpt {
       step,
@@ -117,13 +112,10 @@ pub fn Outline.each_batch<E>(
       error_count: @kinds[window.start..window.end].count(kind => kind is :error),
     }
 
-    prove is_row_of(excerpt, window, @kinds, lines)
     spec excerpts += [excerpt]
     batch.excerpts.push(excerpt)
     for at in window.start..window.end {
       invariant excerpts == saved.excerpts + batch.excerpts and rows == saved.lines + batch.lines
-      invariant saved.is_counted()
-      invariant are_excerpts_of(excerpts, @windows[..i + 1], @kinds, lines)
       invariant are_lines_at(
         rows,
         numbers_in(@windows[..i]) + range_list(window.start + 1, at + 1),
@@ -133,7 +125,6 @@ pub fn Outline.each_batch<E>(
       invariant at == window.start or batch.excerpts.is_empty() or not batch.lines.is_empty()
 
       line = read_line(at + 1, lines[at], @kinds[at])
-      prove is_from_log(line, @kinds, lines)
       spec rows += [line]
       batch.lines.push(line)
       if batch.lines.size >= batch_lines {
@@ -143,7 +134,6 @@ pub fn Outline.each_batch<E>(
   }
 
   if not batch.lines.is_empty() { hand_over(replace(edit batch, Batch {}), edit saved, save) }
-  prove saved.excerpts == excerpts and saved.lines == rows
   proof excerpts_have_every_error(excerpts, @windows, @kinds, lines)
   prove every text: Text { errors_with(text, rows) == occurrences(text, @kinds, lines) } by {
     lines_have_every_error(text, rows, @windows, @kinds, lines)

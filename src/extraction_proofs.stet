@@ -27,14 +27,6 @@ proof fn excerpts_have_every_error(
   claim excerpts.sum(excerpt => excerpt.error_count) == errors_in(kinds)
   claim every excerpt in excerpts { excerpt.error_count > 0 }
 
-  prove every i in 0..found.size {
-    excerpts[i].error_count == errors_in(kinds[found[i].start..found[i].end])
-  }
-
-  prove every i in 0..found.size { excerpts[i].error_count > 0 } by {
-    count_range(kinds[found[i].start..found[i].end], kind => kind is :error)
-  }
-
   first_excerpts_have_their_errors(excerpts, found, kinds, found.size)
 }
 
@@ -55,14 +47,10 @@ proof fn first_excerpts_have_their_errors(
     == errors_in(kinds[..start_of_next(found, kinds, count)])
   decreases count
 
-  gap_has_no_error(found, kinds, count)
   (end, next) = (end_of(found, count), start_of_next(found, kinds, count))
   prove errors_in(kinds[end..next]) == 0
-  prove errors_in(kinds[..next]) == errors_in(kinds[..end])
   if count > 0 {
     first_excerpts_have_their_errors(excerpts, found, kinds, count - 1)
-    start = found[count - 1].start
-    prove errors_in(kinds[..end]) == errors_in(kinds[..start]) + errors_in(kinds[start..end])
   }
 }
 
@@ -98,8 +86,6 @@ proof fn rows_count_as_their_lines(
 
   if rows.size > 0 {
     last = rows.size - 1
-    prove is_from_log(rows[last], kinds, lines)
-    prove (rows[last].blanked == some(text)) == is_occurrence(text, kinds, lines, numbers[last] - 1)
     rows_count_as_their_lines(text, rows[..last], numbers[..last], kinds, lines)
   }
 }

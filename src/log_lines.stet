@@ -72,9 +72,6 @@ pub fn clean(line: [u8]) -> List<u8> {
   }
 
   proof plain_start_is_kept(rest, rest.size)
-  prove if every byte in line { not is_control(byte) } { cleaned_form(line) == line } by {
-    plain_start_is_kept(line, line.size)
-  }
 
   out.extend(rest)
   out
@@ -86,7 +83,6 @@ fn terminal_code_size(text: [u8]) -> Size? {
 
   if not text.starts_with([escape, '[']) { return none }
   last = text.skip(2, escape_parameters)
-  prove last == parameters_end(text, 2)
   if text.get(last) is some('@'..='~') { last + 1 } else { none }
 }
 

@@ -20,8 +20,9 @@
 - A pattern is text that may appear anywhere in a line, with `*` and `?` as wildcards. It isn't a regular expression.
 - New patterns apply only to later uploads. A build keeps those that its project had at its upload, so a count never changes unless a build is added or deleted.
 - Patterns see the whole of a line. An excerpt shows its first 4,096 bytes and marks it `is_cut`, and a `text` search sees only those. A step's name is cut at 200 bytes.
-- A `text` search ignores case, and has to match within one line. An empty query parameter filters nothing, so the unnamed step is found by `filter=step = ""`.
+- A `text` search ignores case, and has to match within one line. Outside ASCII, the database's locale decides which letters have a case. An empty query parameter filters nothing, so the unnamed step is found by `filter=step = ""`.
 - Excerpts are listed with the newest upload first, and then in the log's order.
+- Rows that a sort leaves tied go by build id and first line, or by branch and fingerprint, in the direction of the sort's last field. Texts sort by their bytes.
 - A project has 1 to 50 patterns of up to 200 bytes, and 0 to 20 lines of context on each side. It starts with patterns for common compilers and test runners, and 3 lines.
 
 **Fingerprints**
@@ -32,9 +33,10 @@
 - Fingerprints are listed by their last build and then their count, highest first.
 
 **Uploads**
-- A new build gets 202. The same log again is taken as a retry, and gets 200. A different log under the same branch and number gets 409, until an owner deletes the first.
+- A new build gets 202. The same log again is taken as a retry, and gets 200. A different log under the same branch and number gets 409, until an owner deletes the first. An upload that meets that deletion may get 503, and can be sent again.
 - A gzip file that's sent without `Content-Encoding: gzip` gets 415, since it would pass for a log with no errors.
 - A branch's name has 1 to 255 bytes, and a build number is 0 or more.
+- All projects' build ids come from one counter, so gaps in them show roughly how many uploads other projects had.
 - Builds are kept until an owner deletes them, and there's no quota.
 - A failed extraction is tried again until it works.
 

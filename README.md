@@ -71,20 +71,45 @@ and a backslash makes the next one literal.
 
 - **Excerpts' bounds.** Given which lines are errors and which begin steps, every error is in an
   excerpt and every excerpt has an error. Excerpts hold exactly the errors' context, never cross a
-  step boundary, and never overlap or touch. Splitting a log into lines, matching the patterns and
-  saving the rows are only tested, partly against a plain model.
-- **Blanking** a blanked line changes nothing. No digit or slash is left, and a line that has
-  neither is unchanged. Which text counts as a path, a hash or a number is only tested.
-- **Counting** within one batch of a build's lines gives the number of errors with each blanked
-  text. Adding those up across batches and builds is done in SQL, and is only tested.
+  step boundary, and never overlap or touch. Splitting a log into lines and matching the patterns
+  are only tested.
+- **Excerpts' rows.** Each excerpt is handed over for saving once, with its own first and last line,
+  its step's name and its number of errors. So is each of its lines, with its number and its text,
+  less terminal codes and cut at 4,096 bytes. A line has a fingerprint just if it's an error.
+- **Counts within a build.** However its lines are batched, the counts that are handed over for a
+  blanked text add up to the number of such errors in the whole log. The excerpts' error counts add
+  up to the build's.
+- **Blanking** follows the rules for paths, hashes and numbers that src/blanking_spec.stet spells
+  out. No digit or slash is left, and blanking a blanked line changes nothing. Words between spaces
+  that have no digit or slash stay in place, so two errors that differ only in those are blanked
+  differently. Two that differ only in a path with a slash, or only in a whole number or a hash of
+  hex digits, are blanked alike if it stands between spaces. Errors that differ only past the cut
+  still share a fingerprint, and SHA-256 is trusted to tell the others apart.
+- **The order of the work.** An upload that adds a build also adds a job. A job hands over rows only
+  after it has locked a build and found it pending, and no other code adds excerpts, lines or counts.
+
+The proofs stop at SQL. What a statement saves or returns is only tested, and that includes adding up
+the counts across batches and builds.
+
+## What's checked at run time
+
+Postgres refuses a commit that would store a build with more or fewer bytes than its log, change a
+log's bytes, or mark a build as extracted twice. Its keys refuse a second build with one branch and
+number, a line that's saved twice, and rows of a build that's gone.
 
 ## What's only tested
 
-- An accepted log is kept byte for byte and extracted exactly once, through simulated crashes, lost
-  replies, and uploads and deletions at the same time. Unique and foreign keys check part of that at
-  run time.
-- Each route keeps projects and roles apart.
-- Filters, sorting, paging and compression.
+src/archive_model.tests is a plain model of a project, which shares no code with the service.
+
+- Counts, excerpts and logs match the model after drawn sequences of uploads, retries, deletions, new
+  rules and crashes. After each step, each stored count has to equal its stored error lines.
+- An accepted log is kept byte for byte and extracted exactly once, through a sample of simulated
+  crashes and lost replies, and through uploads and deletions at the same time.
+- Each list matches the model for drawn builds, searches, filters, orders and page sizes.
+- Patterns match as a plain matcher says.
+- Each route keeps projects and roles apart, and nothing that an outsider is sent depends on what
+  another project's log says. How long a reply takes isn't compared.
+- Accounts, keys, the limits on uploads, and compression.
 - Speed in a new project. test/new_project_search.py times searches in projects of 12 and 200
   builds. test/list_costs.py counts what Postgres reads for each list and filter, with statistics
   that are missing, stale or another project's. Both need `psql`. If those statistics are from a

@@ -117,4 +117,4 @@ src/archive_model.tests is a plain model of a project, which shares no code with
 - Size. test/largest_log.py sends a 256 MiB log, which takes a few seconds. slow/densest_logs.py
   sends one of five million different errors, which takes about five minutes to extract, and half
   a minute to list the fingerprints of. A search of one build of 2.5 million excerpts takes up to
-  about seven seconds.
+  about twelve seconds.

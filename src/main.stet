@@ -3,6 +3,7 @@
 
 import backoff
 import cores
+import serving
 import settings
 import system
 import server/account
@@ -19,6 +20,7 @@ import ./builds
 import ./ci_keys
 import ./database
 import ./excerpts
+import ./extraction
 import ./extraction_jobs
 import ./project_rules
 import ./projects
@@ -30,6 +32,9 @@ claim never uses access.Extractor.excerpts except [extraction_jobs.save_excerpts
 claim never uses access.Extractor.lines except [extraction_jobs.save_excerpts]
 claim never uses access.Extractor.tallies except [extraction_jobs.save_excerpts]
 claim never uses access.Runner.log_chunks except [uploads.add_build]
+
+// Reading a log's lines can take many seconds, so it's only done where it pauses for other tasks.
+claim before extraction.read_line(_, _, _) inside serving.yielding { true }
 
 fn add_routes(edit router: http.Router<Text>) {
   // An upload is identified by its branch and number, so CI can retry one without a key.

@@ -21,6 +21,12 @@ pub fn follow_indexes(edit tx: Tx) {
     """)
 }
 
+// A bulk transaction may otherwise be idle until its task's deadline, so a copy of the server that
+// froze or lost its network would keep its locks for that long.
+pub fn limit_idle_time(edit tx: Tx) {
+  _ = tx.one<Text>("select set_config('idle_in_transaction_session_timeout', '1min', true)")
+}
+
 pub type Migrations {}
 
 // At startup the server runs any of these that it hasn't run before. To change a table, add a step

@@ -3,6 +3,7 @@
 import cores
 import error
 import json { Json }
+import serving
 import sql { Row }
 import tasks
 import server/db { Tx }
@@ -11,6 +12,7 @@ import server/jobs_sql
 import server/owned { Tenant }
 import ./access { Extractor }
 import ./builds { Build }
+import ./database
 import ./extraction { Outline, Rules }
 import ./fingerprints
 
@@ -38,11 +40,16 @@ pub fn run() {
   Extractions {}.run_calls(:exact, extract, options)
 }
 
-// This opens its own transaction, because the one that ends a job may take only 30 s.
+// This opens its own transaction, because the one that ends a job may take only 30 s. It's a bulk
+// one, since a batch's lines may take several seconds to read, and any other may be idle for
+// only 3.
 fn extract(extractor: Extractor, job: jobs.Job<Upload>) {
   build_id = job.value.build_id
   outline = find_errors(extractor, build_id) else return
-  db.transaction(tx => save_excerpts(edit tx, extractor, build_id, outline))
+  db.bulk_transaction(tx => {
+    database.limit_idle_time(edit tx)
+    serving.yielding(() => save_excerpts(edit tx, extractor, build_id, outline))
+  })
 }
 
 // Returns none if the build has been deleted.

@@ -1,8 +1,9 @@
 import keys { FakeKeys }
 import tasks
+import server/db
 import server/scenarios { wait }
 import server/test_db
-import ./scenes { new_project, with_server }
+import ./scenes { Project, new_project, with_server }
 
 with scenarios, Keys, KeyChecks = FakeKeys.with_keys([("DATABASE_URL", "".bytes)])
 
@@ -51,5 +52,36 @@ test "a build that's deleted as it's being extracted leaves nothing behind" {
       union all select id from st_jobs
       """)
       .is_empty()
+  })
+}
+
+// Holds the build's lock for two minutes, as a dense log's job does, and deletes it meanwhile.
+fn during_slow_deletion(web: Project, act: concurrent fn()) {
+  id = web.store("main", 1, "error: 1")
+  _ = tasks.map_index(3, i => {
+    wait(1s * i)
+    match i {
+      0 => with db.Pool = db.new_pool(), db.Db = test_db.of_scene() {
+        db.transaction_no_retry(
+          tx => for _ in 0..60 {
+            _ = tx.all<Int>("select id from build for update")
+            wait(2s)
+          }
+        )
+      }
+      1 => expect web.owner.delete("{web.path}/builds/{id}").status() == 204
+      else => act()
+    }
+  })
+}
+
+test "a key can be revoked while a deletion waits for its build's job" {
+  with_server(() => {
+    web = new_project()
+    key = web.get("/keys").text_at("items.0.id")
+    during_slow_deletion(web, () => {
+      expect web.owner.delete("{web.path}/keys/{key}").status() == 204
+      expect web.upload("main", 2, "").status() == 401
+    })
   })
 }

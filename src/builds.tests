@@ -3,7 +3,7 @@ import tasks
 import server/db
 import server/scenarios { wait }
 import server/test_db
-import ./scenes { Project, new_project, with_server }
+import ./scenes { Project, add_account, logged_in, new_key, new_project, with_server }
 
 with scenarios, Keys, KeyChecks = FakeKeys.with_keys([("DATABASE_URL", "".bytes)])
 
@@ -55,33 +55,81 @@ test "a build that's deleted as it's being extracted leaves nothing behind" {
   })
 }
 
-// Holds the build's lock for two minutes, as a dense log's job does, and deletes it meanwhile.
-fn during_slow_deletion(web: Project, act: concurrent fn()) {
+// Holds a build's lock for 50 s, as a dense log's job does, and deletes it meanwhile. `outcome` is
+// the deletion's status.
+fn during_slow_deletion(web: Project, outcome: Int, act: concurrent fn()) {
   id = web.store("main", 1, "error: 1")
   _ = tasks.map_index(3, i => {
     wait(1s * i)
     match i {
       0 => with db.Pool = db.new_pool(), db.Db = test_db.of_scene() {
         db.transaction_no_retry(
-          tx => for _ in 0..60 {
-            _ = tx.all<Int>("select id from build for update")
+          tx => for _ in 0..25 {
+            _ = tx.all<Int>("select id from build where id = {id} for update")
             wait(2s)
           }
         )
       }
-      1 => expect web.owner.delete("{web.path}/builds/{id}").status() == 204
+      1 => expect web.owner.delete("{web.path}/builds/{id}").status() == outcome
       else => act()
     }
   })
+
+  expect test_db.rows("select id from build where number = 1").is_empty() == (outcome == 204)
 }
 
 test "a key can be revoked while a deletion waits for its build's job" {
   with_server(() => {
     web = new_project()
     key = web.get("/keys").text_at("items.0.id")
-    during_slow_deletion(web, () => {
+    during_slow_deletion(web, 204, () => {
       expect web.owner.delete("{web.path}/keys/{key}").status() == 204
       expect web.upload("main", 2, "").status() == 401
+    })
+  })
+}
+
+type Meanwhile =
+  | add_member
+  | demote_deleter
+  | remove_deleter
+  | log_out_deleter
+  | set_rules
+  | add_key
+  | delete_other_build
+  | upload
+  | list
+
+test "a slow deletion holds up nothing else, and is refused if its caller loses the right" {
+  with_server(() => {
+    web = new_project()
+    deleter = "{web.path}/members/{web.get("/members").text_at("items.0.id")}"
+    (ann_id, ann, bo_id) = (add_account("ann"), logged_in("ann"), add_account("bo"))
+    _ = web.owner.put("{web.path}/members/{ann_id}", `{"role":"owner"}`)
+    other = web.store("main", 2, "error: 2")
+
+    meanwhile = each(Meanwhile.all)
+    outcome = match meanwhile {
+      :demote_deleter | :remove_deleter => 404
+      :log_out_deleter => 401
+      else => 204
+    }
+
+    during_slow_deletion(web, outcome, () => {
+      start = Clock.monotonic()
+      reply = match meanwhile {
+        :add_member => ann.put("{web.path}/members/{bo_id}", `{"role":"viewer"}`)
+        :demote_deleter => ann.put(deleter, `{"role":"viewer"}`)
+        :remove_deleter => ann.delete(deleter)
+        :log_out_deleter => web.owner.post("/logout", "")
+        :set_rules => ann.put("{web.path}/rules", `{"patterns":["x"],"context_lines":0}`)
+        :add_key => new_key(ann, web.path)
+        :delete_other_build => ann.delete("{web.path}/builds/{other}")
+        :upload => web.upload("main", 3, "error: 3")
+        :list => ann.get("{web.path}/fingerprints")
+      }
+
+      expect reply.status() is 200..=204 and Clock.monotonic() - start < 5s
     })
   })
 }

@@ -2,6 +2,7 @@
 import error
 import json { Json }
 import sql { Row }
+import tasks
 import server/db { Page, Tx }
 import server/http
 import server/owned
@@ -13,7 +14,7 @@ pub fn add_routes(edit router: http.Router<Text>) {
   router.query("GET /projects/:project/builds/:id", show_build)
   router.stream("GET /projects/:project/builds/:id/log", download_log)
   router.with(http.Options { time_limit: 10m }, group => {
-    group.change("DELETE /projects/:project/builds/:id", delete_build)
+    group.write("DELETE /projects/:project/builds/:id", delete_build)
   })
 }
 
@@ -74,7 +75,20 @@ fn download_log(viewer: Viewer, edit out: http.Stream, id: Int) {
   })
 }
 
+// A build's job may have it locked for minutes. A transaction that waited for that would hold up
+// changes to its caller's session, and a `change` would lock the project too. So this waits between
+// transactions.
+fn delete_build(owner: Owner, id: Int) {
+  while not db.transaction(tx => delete_unless_locked(edit tx, owner, id)) {
+    if tasks.sleep(500ms) is not :woke { fail error.unavailable("the build is still locked") }
+  }
+}
+
 // Foreign keys delete its log, excerpts and tallies. If it's pending, its job finds nothing to do.
-fn delete_build(owner: Owner, edit tx: Tx, id: Int) {
-  tx.must_change("delete from {owner.builds()} where id = {id}")
+fn delete_unless_locked(edit tx: Tx, owner: Owner, id: Int) -> Bool {
+  build = error.found(tx.find<Build>(owner.builds(), id))
+  free = tx.one<Int>("select id from {owner.builds()} where id = {build.id} for update skip locked")
+  if free is none { return false }
+  tx.must_change("delete from {owner.builds()} where id = {build.id}")
+  true
 }

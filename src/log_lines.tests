@@ -11,6 +11,13 @@ test "terminal codes are removed, and other control characters become spaces" {
   expect clean("cut \u{1B}[31") == "cut  [31".bytes
 }
 
+// These are what `tput sgr0` prints for xterm, and for screen, tmux and Linux's console.
+test "an error or a marker is found beside the usual code that ends a color" {
+  reset = each("\u{1B}(B\u{1B}[m", "\u{1B}[m\u{F}")
+  expect kind_of(clean("\u{1B}[31merror{reset}: boom"), ["error:"]) == :error
+  expect kind_of(clean("{reset}##[step] test"), ["error:"]) == :marker
+}
+
 test "a clean line has no control character but tabs" (line: List<u8>) {
   expect clean(line).all(byte => byte >= ' ' or byte == '\t')
 }

@@ -25,10 +25,37 @@ spec fn parameters_end(text: [u8], at: Int) -> Int {
   if 0 <= at < text.size and 32 <= text[at] <= 63 { parameters_end(text, at + 1) } else { at }
 }
 
+// Where the next control character is, or the end if there's none.
+spec fn next_control(text: [u8], at: Int) -> Int {
+  decreases text.size - at
+  claim result >= at
+
+  if 0 <= at < text.size and not is_control(text[at]) { next_control(text, at + 1) } else { at }
+}
+
+spec fn has_at(text: [u8], at: Int, low: u8, high: u8) -> Bool {
+  0 <= at < text.size and low <= text[at] <= high
+}
+
+// The size of the terminal's code that `text` begins with, if it begins with a whole one.
 spec fn code_size(text: [u8]) -> Int? {
-  last = parameters_end(text, 2)
-  is_code = last < text.size and text[0] == 27 and text[1] == '[' and 64 <= text[last] <= 126
-  if is_code { last + 1 } else { none }
+  claim if result is some(size) { 1 <= size <= text.size }
+
+  if has_at(text, 0, 14, 15) { return 1 }
+  if text.size < 2 or text[0] != 27 { return none }
+  if text[1] == '[' {
+    last = parameters_end(text, 2)
+    return if has_at(text, last, 64, 126) { last + 1 } else { none }
+  }
+
+  if text[1] == ']' {
+    end = next_control(text, 2)
+    if has_at(text, end, 7, 7) { return end + 1 }
+    return if has_at(text, end, 27, 27) and has_at(text, end + 1, 92, 92) { end + 2 } else { none }
+  }
+
+  if has_at(text, 1, 40, 43) and has_at(text, 2, 48, 126) { return 3 }
+  if has_at(text, 1, 48, 126) { 2 } else { none }
 }
 
 // What's shown of a line, a byte or a code at a time.

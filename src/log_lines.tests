@@ -39,6 +39,47 @@ test "only a line that begins with the marker starts a step" {
   expect kind_of("+ echo '##[step] build'", ["error:"]) == :plain
 }
 
+// ## Codes that real programs print
+
+// Nearly all are from terminfo, for xterm, screen and vt100. Compilers print the links.
+table Code       | printed: Str {
+  red            | "\u{1B}[31m"
+  true_color     | "\u{1B}[38:2::255:0:0m"
+  xterm_reset    | "\u{1B}(B\u{1B}[m"
+  screen_reset   | "\u{1B}[m\u{F}"
+  xterm_boxes    | "\u{1B}(0"
+  vt100_boxes    | "\u{1B})0\u{E}"
+  erase_line     | "\u{1B}[K"
+  hide_cursor    | "\u{1B}[?25l"
+  cursor_shape   | "\u{1B}[2 q"
+  save_cursor    | "\u{1B}7"
+  restore_cursor | "\u{1B}8"
+  scroll_back    | "\u{1B}M"
+  keypad         | "\u{1B}="
+  full_reset     | "\u{1B}c"
+  cursor_color   | "\u{1B}]12;red\u{7}"
+  title          | "\u{1B}]0;make: é\u{7}"
+  link           | "\u{1B}]8;;https://example.org/E1\u{1B}\\"
+  link_end       | "\u{1B}]8;;\u{1B}\\"
+}
+
+test "codes make no difference to a line, wherever they stand" (parts: List<(Text, List<Code>)>) {
+  var plain = "", colored = ""
+  for (text, codes) in parts {
+    words = text.bytes.filter(byte => byte >= ' ' and byte != 0x7F).utf8_lossy()
+    plain.add(words)
+    colored.add(words + codes.map(code => "{code.printed}").join(""))
+  }
+
+  expect clean(colored) == plain.bytes
+}
+
+test "a code that's cut off hides none of the line" {
+  expect clean("\u{1B}]8;;error: x") == " ]8;;error: x".bytes
+  expect clean("\u{1B}]0;error: x\u{1B}[m\u{7}") == " ]0;error: x ".bytes
+  expect clean("\u{1B} error: x\u{1B}(") == "  error: x (".bytes
+}
+
 // ## Patterns, against a plain matcher
 
 type Letter = a | capital_a | accented | star | backslash

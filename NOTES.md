@@ -16,7 +16,7 @@
 - A line that begins with `##[step]` starts a step, and the rest of that line is its name.
 - A step's marker line is never an error, and is in no excerpt. Lines before the first marker are in a step whose name is empty. Two steps with one name are still two steps.
 - Lines are numbered from 1 through the whole log.
-- Terminal color and cursor codes are removed before a line is matched or shown. Other control characters but tabs become spaces, and bytes that aren't UTF-8 are shown as U+FFFD.
+- A terminal's codes for color, the cursor, character sets, links and titles are removed before a line is matched or shown. Other control characters but tabs become spaces, and bytes that aren't UTF-8 are shown as U+FFFD.
 - A pattern is text that may appear anywhere in a line, with `*` and `?` as wildcards. It isn't a regular expression.
 - New patterns apply only to later uploads. A build keeps those that its project had at its upload, so a count never changes unless a build is added or deleted.
 - Patterns see the whole of a line. An excerpt shows its first 4,096 bytes and marks it `is_cut`, and a `text` search sees only those. A step's name is cut at 200 bytes.

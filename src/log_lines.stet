@@ -8,6 +8,9 @@ pub type Pattern = Text where 1 <= it.size <= 200
 
 const step_marker: Str = "##[step]"
 const byte_order_mark: [u8] = [0xEF, 0xBB, 0xBF]
+const bell: u8 = 0x07
+const shift_out: u8 = 0x0E
+const shift_in: u8 = 0x0F
 const escape: u8 = 0x1B
 
 const controls = ascii_set_where(byte => (byte < ' ' and byte != '\t') or byte == 0x7F)
@@ -76,8 +79,8 @@ proof fn plain_start_is_kept(line: [u8], size: Int) {
   if size > 0 { plain_start_is_kept(line[1..], size - 1) }
 }
 
-// Returns the line without a terminal's color and cursor codes, which often sit inside the words
-// that a pattern looks for. Any other control character but a tab becomes a space.
+// Returns the line without a terminal's codes, which often sit inside the words that a pattern
+// looks for. Any other control character but a tab becomes a space.
 pub fn clean(line: [u8]) -> List<u8> {
   claim result == cleaned_form(line)
   claim every byte in result { not is_control(byte) }
@@ -104,13 +107,29 @@ pub fn clean(line: [u8]) -> List<u8> {
   out
 }
 
-// A code is an escape, a [, any parameters and a final letter, as in ESC[1;31m.
 fn terminal_code_size(text: [u8]) -> Size? {
   claim result == code_size(text)
 
-  if not text.starts_with([escape, '[']) { return none }
-  last = text.skip(2, escape_parameters)
-  if text.get(last) is some('@'..='~') { last + 1 } else { none }
+  if text.first() == some(shift_out) or text.first() == some(shift_in) { return 1 }
+  if text.first() != some(escape) { return none }
+  match try text.get(1) {
+    // Any parameters and a final letter, as in ESC[1;31m.
+    '[' => {
+      last = text.skip(2, escape_parameters)
+      if text.get(last) is some('@'..='~') { last + 1 } else { none }
+    }
+
+    // A link's address or a window's title, up to a bell or ESC\.
+    ']' => {
+      end = 2 + (try text[2..].find_in(controls))
+      if text[end] == bell { return end + 1 }
+      if text[end..].starts_with([escape, '\\']) { end + 2 } else { none }
+    }
+
+    '('..='+' if text.get(2) is some('0'..='~') => 3  // a character set, as in ESC(B
+    '0'..='~' => 2                                    // such as ESC7, which saves the cursor
+    else => none
+  }
 }
 
 // A marker is never an error, whatever its step is called.

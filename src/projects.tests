@@ -43,3 +43,16 @@ test "when both owners leave at once, one has to stay" {
     expect statuses.sorted() == [204, 409]
   })
 }
+
+test "an owner can't leave or step down if the only other one is disabled" {
+  with_server(() => {
+    (ann_id, ann, bo_id) = (add_account("ann"), logged_in("ann"), add_account("bo"))
+    project = scenes.add_project(ann)
+    expect ann.put("{project}/members/{bo_id}", `{"role":"owner"}`).status() == 204
+    expect logged_in("admin").post("/accounts/{bo_id}/disable", "").status() == 204
+
+    expect ann.put("{project}/members/{ann_id}", `{"role":"viewer"}`).status() == 409
+    expect ann.delete("{project}/members/{ann_id}").status() == 409
+    expect ann.delete("{project}/members/{bo_id}").status() == 204
+  })
+}

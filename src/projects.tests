@@ -1,6 +1,7 @@
+import json
 import keys { FakeKeys }
 import tasks
-import server/scenarios { anonymous }
+import server/scenarios { TestClient, anonymous }
 import ./scenes { add_account, logged_in, with_server }
 
 with scenarios, Keys, KeyChecks = FakeKeys.with_keys([("DATABASE_URL", "".bytes)])
@@ -54,5 +55,33 @@ test "an owner can't leave or step down if the only other one is disabled" {
     expect ann.put("{project}/members/{ann_id}", `{"role":"viewer"}`).status() == 409
     expect ann.delete("{project}/members/{ann_id}").status() == 409
     expect ann.delete("{project}/members/{bo_id}").status() == 204
+  })
+}
+
+type Standing = outsider | viewer | owner
+
+fn give(caller: TestClient, member: Str, standing: Standing) -> Int {
+  if standing is :outsider { return caller.delete(member).status() }
+  caller.put(member, json.object().put("role", standing.name).finish()).status()
+}
+
+test "a change of members is refused just if it would leave no owner who can log in" {
+  set_time_limit(5m)
+  with_server(() => {
+    (ids, ann) = ([add_account("ann"), add_account("bo")], logged_in("ann"))
+    project = scenes.add_project(ann)
+    members = ids.map(id => "{project}/members/{id}")
+    var standings = [Standing.owner, each(Standing.viewer, Standing.owner)]
+    expect give(ann, members[1], standings[1]) == 204
+
+    is_bo_disabled = each(false, true)
+    if is_bo_disabled {
+      expect logged_in("admin").post("/accounts/{ids[1]}/disable", "").status() == 204
+    }
+
+    whom = each(0..2)
+    standings[whom] = each(Standing.all)
+    has_owner = standings[0] is :owner or (standings[1] is :owner and not is_bo_disabled)
+    expect give(ann, members[whom], standings[whom]) == if has_owner { 204 } else { 409 }
   })
 }

@@ -42,6 +42,6 @@
 
 **People and keys**
 - Nobody signs up by themselves. Any engineer may create a project, and its owners may add any account to it. The admin sees only the projects that they're in.
-- A project's last owner can't leave or step down. But the admin can disable their account, so give a project two.
+- An owner can't leave or step down unless there's another whose account isn't disabled. But the admin can disable the last one, so give a project two.
 - A CI key can only upload, and nothing else can. It works until it's revoked, even if its maker leaves.
 - The `Idempotency-Key` header is ignored.

@@ -3,7 +3,8 @@ import error
 import json { Json }
 import sql { Row }
 import server/db { Page, Tx }
-import server/http { Created, SignedIn }
+import server/http { CallKey, Created, SignedIn }
+import server/members_sql
 import server/owned
 import server/row
 import server/verbs { Verbs }
@@ -13,8 +14,8 @@ pub fn add_routes(edit router: http.Router<Text>) {
   router.change("POST /projects", add_project)
   router.query("GET /projects", list_projects)
   router.query("GET /projects/:project/members", list_members)
-  router.change("PUT /projects/:project/members/:account", set_member)
-  router.change("DELETE /projects/:project/members/:account", remove_member)
+  router.change_after("PUT /projects/:project/members/:account", plan_role, change_member)
+  router.change_after("DELETE /projects/:project/members/:account", plan_removal, change_member)
 }
 
 type Paging = owned.Wanted<100>
@@ -46,23 +47,35 @@ fn list_members(viewer: Viewer, edit tx: Tx, paging: Paging) -> Page<Member> {
 type EngineerRole = Role where it is not :runner, "must be viewer or owner"
 data NewRole is Json { role: EngineerRole }
 
-fn set_member(owner: Owner, edit tx: Tx, account: Str, new: NewRole) {
-  if not owner.is_account(edit tx, account) { fail error.not_found() }
-  tx.execute("""
-    insert into {owner.memberships()} (who, role) values ({account}, {new.role})
-    on conflict (tenant, who) do update set role = excluded.role
-    """)
-  check_has_owner(edit tx, owner)
+// With no role, the account is removed. Whether an account is disabled can't be read in a
+// transaction, so the owners who can log in are found first.
+data MemberChange { account: Text, role: Role?, active_owners: List<Text> }
+
+fn plan_role(owner: Owner, take _: CallKey, account: Str, new: NewRole) -> MemberChange {
+  MemberChange { account, role: new.role, active_owners: active_owners(owner) }
 }
 
-fn remove_member(owner: Owner, edit tx: Tx, account: Str) {
-  if not owner.is_account(edit tx, account) { fail error.not_found() }
-  tx.must_change("delete from {owner.memberships()} where who = {account}")
-  check_has_owner(edit tx, owner)
+fn plan_removal(owner: Owner, take _: CallKey, account: Str) -> MemberChange {
+  MemberChange { account, role: none, active_owners: active_owners(owner) }
 }
 
-fn check_has_owner(edit tx: Tx, owner: Owner) {
-  if tx.one<Text>("select who from {owner.memberships()} where role = 'owner' limit 1") is none {
-    fail error.conflict("A project needs an owner.", code: "last_owner")
+fn active_owners(owner: Owner) -> List<Text> {
+  db.all<Text>("select who from {owner.memberships()} where role = 'owner'")
+    .filter(id => members_sql.get(id) is some(account) and not account.disabled)
+}
+
+fn change_member(owner: Owner, edit tx: Tx, change: MemberChange) {
+  if not owner.is_account(edit tx, change.account) { fail error.not_found() }
+  match change.role {
+    some(role) => tx.execute("""
+      insert into {owner.memberships()} (who, role) values ({change.account}, {role})
+      on conflict (tenant, who) do update set role = excluded.role
+      """)
+    none => tx.must_change("delete from {owner.memberships()} where who = {change.account}")
+  }
+
+  remaining = tx.all<Text>("select who from {owner.memberships()} where role = 'owner'")
+  if not remaining.any(id => change.active_owners.has(id)) {
+    fail error.conflict("A project needs an owner who can log in.", code: "last_owner")
   }
 }

@@ -33,6 +33,7 @@ test "a member reads a project until they're removed, and only an owner changes 
 }
 
 test "when both owners leave at once, one has to stay" {
+  set_time_limit(5m)
   with_server(() => {
     ids = [add_account("ann"), add_account("bo")]
     owners = [logged_in("ann"), logged_in("bo")]
@@ -40,7 +41,10 @@ test "when both owners leave at once, one has to stay" {
     expect owners[0].put("{project}/members/{ids[0]}", `{"role":"viewer"}`).status() == 409
     expect owners[0].put("{project}/members/{ids[1]}", `{"role":"owner"}`).status() == 204
 
-    statuses = tasks.map_index(2, i => owners[i].delete("{project}/members/{ids[i]}").status())
+    statuses = simulate(only: [], () => {
+      tasks.map_index(2, i => owners[i].delete("{project}/members/{ids[i]}").status())
+    })
+
     expect statuses.sorted() == [204, 409]
   })
 }

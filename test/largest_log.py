@@ -1,6 +1,8 @@
 #!/usr/bin/env python3
 """Runs a log of the largest size through the built server, and then ones that are too large."""
+import concurrent.futures
 import gzip
+import os
 
 from archive_client import MAX_LOG_BYTES, MAX_LOG_LINES, Project, running_server, timed
 
@@ -17,6 +19,7 @@ def largest_log():
     return b"".join(parts).ljust(MAX_LOG_BYTES, b".")
 
 
+os.environ["STET_MEMORY"] = "2G"  # as README.md says
 with running_server():
     project, log = Project(), largest_log()
     assert len(log) == MAX_LOG_BYTES
@@ -39,6 +42,11 @@ with running_server():
     assert len(page["items"]) == ERRORS_PER_STEP
     assert all("error:" in excerpt["lines"][3]["text"] for excerpt in page["items"])
 
+    # A build's jobs often end together, and gzipped logs are too small for the server to hold back.
+    with timed("upload eight at once"), concurrent.futures.ThreadPoolExecutor(8) as runners:
+        uploads = list(runners.map(lambda n: project.upload("matrix", n, zipped, is_gzipped=True), range(8)))
+    assert [status for status, _ in uploads] == [202] * 8, uploads
+
     assert project.upload("main", 2, gzip.compress(log + b".", 1), is_gzipped=True)[0] == 413
     assert project.upload("main", 2, b"\n" * (MAX_LOG_LINES + 1))[0] == 413
 
@@ -48,3 +56,4 @@ with running_server():
     with timed("read the largest page"):
         page = project.get("/excerpts?branch=wide")
     assert sum(len(excerpt["lines"]) for excerpt in page["items"]) == 5000
+    assert all(project.extracted(upload)["error_count"] == build["error_count"] for upload in uploads)

@@ -14,6 +14,7 @@ import server/http
 import server/members
 import server/session
 import server/session_sql
+import server/slots
 import ./access
 import ./accounts
 import ./builds
@@ -35,6 +36,9 @@ claim never uses access.Runner.log_chunks except [uploads.add_build]
 
 // Reading a log's lines can take many seconds, so it's only done where it pauses for other tasks.
 claim before extraction.read_line(_, _, _) inside serving.yielding { true }
+
+// A small body can decompress to a whole log, so each waits for a turn at the memory.
+claim before compression.with_decompressed_body(_, _, _) inside slots.run_when_free { true }
 
 fn add_routes(edit router: http.Router<Text>) {
   // An upload is identified by its branch and number, so CI can retry one without a key.

@@ -35,6 +35,7 @@
 **Uploads**
 - A new build gets 202. The same log again is taken as a retry, and gets 200. A different log under the same branch and number gets 409, until an owner deletes the first. An upload that meets that deletion may get 503, and can be sent again.
 - A gzip file that's sent without `Content-Encoding: gzip` gets 415, since it would pass for a log with no errors.
+- Each copy of the server stores two logs at a time. Other uploads wait, and get 503 after five minutes.
 - A branch's name has 1 to 255 bytes, and a build number is 0 or more.
 - All projects' build ids come from one counter, so gaps in them show roughly how many uploads other projects had.
 - Builds are kept until an owner deletes them, and there's no quota.

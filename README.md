@@ -15,7 +15,7 @@ Build it with `stet release`, which writes the program to out/. It takes these s
 | `HOST`, `PORT` | Where it listens, by default 127.0.0.1 and 8080 |
 | `HOSTS` | The host names that it answers to, once it's deployed |
 
-Give it 2 GB of memory for logs of the largest size. Then, with `ADMIN_NAME=admin`:
+Give it 3 GB of memory for logs of the largest size. Then, with `ADMIN_NAME=admin`:
 
 ```sh
 API=http://127.0.0.1:${PORT:-8080}

@@ -82,7 +82,8 @@ fn main() {
   var opened = db.open_from_settings(db.all_read_committed())
   opened.migrate<database.Migrations>()
 
-  with Db = opened, session.Sessions = session_sql.in_db() {
+  // Each core would otherwise have slots of its own.
+  with Db = opened, session.Sessions = session_sql.in_db(), slots.Slots = slots.SlotTable.new() {
     add_first_admin()
     cores.each(config.core_count(port), _ => {
       http.serve(

@@ -8,6 +8,7 @@ import server/db { Tx }
 import server/http { Request }
 import server/jobs_sql { Queue }
 import server/row
+import server/slots
 import server/verbs { Verbs }
 import ./access { Runner }
 import ./builds { Branch, Build }
@@ -17,6 +18,9 @@ import ./extraction_jobs { Extractions, Upload }
 // These are for the log once it's decompressed. Each line may become a row.
 const max_log_bytes = 256 << 20
 const max_log_lines = 5_000_000
+
+// Each upload holds its whole log in memory, as each extraction does. Other uploads wait.
+const max_uploads_at_once = 2
 
 const chunk_bytes = 1 << 20
 
@@ -43,16 +47,22 @@ fn upload(
   tag: Tag,
   body: http.Later<http.Body>,
 ) -> http.Response {
-  compression.with_decompressed_body(body, max_log_bytes, log => {
-    digest = request.compute(() => {
-      check_log(log.bytes, max_log_lines)
-      codec.hex(sha256.sha256(log.bytes))
+  slots.run_when_free("uploads", () => max_uploads_at_once, 5m, () => {
+    compression.with_decompressed_body(body, max_log_bytes, log => {
+      store(runner, request, tag, log.bytes)
     })
+  }) else fail error.unavailable("too many logs are waiting to be stored")
+}
 
-    db.transaction(tx => match add_build(edit tx, runner, tag, log.bytes, digest) {
-      some(build) => http.json(202, json.encode(build))
-      none => http.json(200, json.encode(earlier_upload(edit tx, runner, tag, digest)))
-    })
+fn store(runner: Runner, request: Request, tag: Tag, log: [u8]) -> http.Response {
+  digest = request.compute(() => {
+    check_log(log, max_log_lines)
+    codec.hex(sha256.sha256(log))
+  })
+
+  db.transaction(tx => match add_build(edit tx, runner, tag, log, digest) {
+    some(build) => http.json(202, json.encode(build))
+    none => http.json(200, json.encode(earlier_upload(edit tx, runner, tag, digest)))
   })
 }
 

@@ -19,7 +19,7 @@ def largest_log():
     return b"".join(parts).ljust(MAX_LOG_BYTES, b".")
 
 
-os.environ["STET_MEMORY"] = "2G"  # as README.md says
+os.environ["STET_MEMORY"] = "3G"  # as README.md says
 with running_server():
     project, log = Project(), largest_log()
     assert len(log) == MAX_LOG_BYTES

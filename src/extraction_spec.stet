@@ -78,7 +78,7 @@ spec fn is_from_log(line: Line, kinds: [LineKind], lines: [[u8]]) -> Bool {
 spec fn shows(line: Line, raw: [u8], kind: LineKind) -> Bool {
   cleaned = log_lines.cleaned_form(raw)
   line.text.bytes == start_of(cleaned, 4_096)
-    and (line.is_cut or cleaned.size <= 4_096)
+    and (if cleaned.size > 4_096 { line.is_cut } else { not (is_utf8(cleaned) and line.is_cut) })
     and (line.fingerprint is not none) == (kind is :error)
     and (line.blanked is not none) == (kind is :error)
     and if line.blanked is some(text) {

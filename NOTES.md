@@ -1,5 +1,14 @@
 # Notes
 
+## Open questions
+- **What should happen to a log that isn't UTF-8 text?** One in UTF-16, as Windows PowerShell writes, or packed as zip, xz or bzip2, is stored and said to have no errors. It could get 415 as unlabeled gzip does, or UTF-16 could be converted.
+- **Should a lone carriage return end a line?** It's shown as a space. So a step marker straight after a progress bar's CR is missed, and its step joins the one before. So is a marker after a byte order mark, where files were joined. A log with only CRs is one line. Ending lines there would number them differently from an editor.
+- **Who takes over a project whose last owner is disabled?** Nobody can. Its keys go on working and can't be revoked, and no route enables an account again. The admin could be allowed to name an owner, or be refused the disabling.
+- **Should a path end at a character outside ASCII?** It doesn't, so that names like `café` are blanked. But in a language without spaces a path takes the whole sentence with it, and different errors share the fingerprint of `error: <path>`.
+- **Should more be blanked as a hash?** One that's all letters, about one short commit hash in 1,000, or that's joined to a letter, as in `git describe`'s `g3fa9c1e`, splits an error's count. Blanking those could merge errors that differ in a word.
+- **Should a long line be cut around its error?** Only its start is kept. An error that begins past 4,096 bytes is counted, but its words aren't shown or found, and it shares a fingerprint with others that start alike.
+- **Does rule 9's two seconds hold for any amount of context?** It's met with the usual 3 lines. With 20, a text search that finds nothing reads four million lines, and takes nearly 3 s. A trigram index should help, but needs an extension in Postgres, and would slow extraction.
+
 ## Rules that must always hold
 1. No error is lost: every error line is in an excerpt, and every excerpt contains an error line that produced it.
 2. Context windows that overlap or touch within a step are one excerpt, so no line is shown twice.
@@ -10,12 +19,14 @@
 7. Only a project's members see its logs, and a CI key can upload only to its own project.
 8. A list or a search is as prompt in a new project as in an old one of the same size, whatever other projects have stored. That holds from the moment that its builds are extracted, with nothing for an operator to do.
 9. A project with twice the excerpts takes no more than about twice as long to search. With 200 builds of 500 excerpts, every list and filter answers within two seconds.
+10. A project always has an owner who can log in, unless the admin disables the last one.
+11. No extraction, and no deletion that waits for one, keeps an owner from revoking a key or removing a member.
 
 ## Other rules
 **Logs and excerpts**
 - A line that begins with `##[step]` starts a step, and the rest of that line is its name.
 - A step's marker line is never an error, and is in no excerpt. Lines before the first marker are in a step whose name is empty. Two steps with one name are still two steps.
-- Lines are numbered from 1 through the whole log.
+- A line ends at LF or CR LF. Lines are numbered from 1 through the whole log.
 - A terminal's codes for color, the cursor, character sets, links and titles are removed before a line is matched or shown. Other control characters but tabs become spaces, and bytes that aren't UTF-8 are shown as U+FFFD.
 - A pattern is text that may appear anywhere in a line, with `*` and `?` as wildcards. It isn't a regular expression.
 - New patterns apply only to later uploads. A build keeps those that its project had at its upload, so a count never changes unless a build is added or deleted.
@@ -38,7 +49,7 @@
 - Each copy of the server stores two logs at a time. Other uploads wait, and get 503 after five minutes.
 - A branch's name has 1 to 255 bytes, and a build number is 0 or more.
 - All projects' build ids come from one counter, so gaps in them show roughly how many uploads other projects had.
-- Builds are kept until an owner deletes them, and there's no quota.
+- Builds are kept until an owner deletes them, and there's no quota. A deletion waits for an extraction that's under way, and is refused if its caller stops being an owner or logs out meanwhile.
 - A failed extraction is tried again until it works.
 
 **People and keys**

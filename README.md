@@ -73,29 +73,32 @@ and a backslash makes the next one literal.
   excerpt and every excerpt has an error. Excerpts hold exactly the errors' context, never cross a
   step boundary, and never overlap or touch. Splitting a log into lines and matching the patterns
   are only tested.
-- **Excerpts' rows.** Each excerpt is handed over for saving once, with its own first and last line,
-  its step's name and its number of errors. So is each of its lines, with its number and its text,
-  less terminal codes and cut at 4,096 bytes. A line has a fingerprint just if it's an error.
-- **Counts within a build.** However its lines are batched, the counts that are handed over for a
-  blanked text add up to the number of such errors in the whole log. The excerpts' error counts add
-  up to the build's.
+- **Excerpts' rows.** Each excerpt gets one row, with its own first and last line, its step's name
+  and its number of errors. So does each of its lines, with its number and its text, less the
+  terminal codes that src/log_lines.stet spells out, and cut at 4,096 bytes. A line has a
+  fingerprint just if it's an error.
+- **Counts within a build.** However its lines are batched, the batches' counts for a blanked text
+  add up to the number of such errors in the whole log. The excerpts' error counts add up to the
+  build's.
 - **Blanking** follows the rules for paths, hashes and numbers that src/blanking_spec.stet spells
   out. No digit or slash is left, and blanking a blanked line changes nothing. Words between spaces
   that have no digit or slash stay in place, so two errors that differ only in those are blanked
   differently. Two that differ only in a path with a slash, or only in a whole number or a hash of
   hex digits, are blanked alike if it stands between spaces. Errors that differ only past the cut
   still share a fingerprint, and SHA-256 is trusted to tell the others apart.
-- **The order of the work.** An upload that adds a build also adds a job. A job hands over rows only
+- **The order of the work.** An upload that adds a build also adds a job. A job makes rows only
   after it has locked a build and found it pending, and no other code adds excerpts, lines or counts.
 
-The proofs stop at SQL. What a statement saves or returns is only tested, and that includes adding up
+The proofs stop once the rows are made. It's only tested that a job is for the right build, that all
+of its rows are sent to the database, and what a statement saves or returns. That includes adding up
 the counts across batches and builds.
 
 ## What's checked at run time
 
-Postgres refuses a commit that would store a build with more or fewer bytes than its log, change a
-log's bytes, or mark a build as extracted twice. Its keys refuse a second build with one branch and
-number, a line that's saved twice, and rows of a build that's gone.
+Postgres refuses a commit that would add a build with more or fewer bytes than its log, overwrite a
+log's bytes, or mark a build as extracted twice. It wouldn't stop a part of a stored log from being
+deleted, which no route does. Its keys refuse a second build with one branch and number, a line
+that's saved twice, and rows of a build that's gone.
 
 ## What's only tested
 
@@ -106,15 +109,17 @@ src/archive_model.tests is a plain model of a project, which shares no code with
 - An accepted log is kept byte for byte and extracted exactly once, through a sample of simulated
   crashes and lost replies, and through uploads and deletions at the same time.
 - Each list matches the model for drawn builds, searches, filters, orders and page sizes.
-- Patterns match as a plain matcher says.
+- Patterns match as a plain matcher says, and codes that real terminals use make no difference.
 - Each route keeps projects and roles apart, and nothing that an outsider is sent depends on what
   another project's log says. How long a reply takes isn't compared.
 - Accounts, keys, the limits on uploads, and compression.
+- A deletion that waits for its build's job holds up no other request.
 - Speed in a new project. test/new_project_search.py times searches in projects of 12 and 200
   builds. test/list_costs.py counts what Postgres reads for each list and filter, with statistics
   that are missing, stale or another project's. Both need `psql`. If those statistics are from a
   nearly empty archive, a filter by branch or fingerprint may pass once through its project's rows.
-- Size. test/largest_log.py sends a 256 MiB log, which takes a few seconds. slow/densest_logs.py
-  sends one of five million different errors, which takes about five minutes to extract, and half
-  a minute to list the fingerprints of. A search of one build of 2.5 million excerpts takes up to
-  about twelve seconds.
+- Size. test/largest_log.py sends a 256 MiB log, which takes a few seconds, and then eight at once.
+  test/costly_lines.py sends the lines that take longest to read. slow/densest_logs.py sends a log
+  of five million different errors, which takes about five minutes to extract, and half a minute to
+  list the fingerprints of. A search of one build of 2.5 million excerpts takes up to about twelve
+  seconds.

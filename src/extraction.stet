@@ -96,7 +96,11 @@ pub fn Outline.each_batch<E>(
     invariant is_step_of(step, @kinds, lines, previous_end)
     invariant excerpts == saved.excerpts + batch.excerpts and rows == saved.lines + batch.lines
     invariant saved.is_counted()
+
+    // The windows so far have their excerpts,
     invariant are_excerpts_of(excerpts, @windows[..i], @kinds, lines)
+
+    // and their lines.
     invariant are_lines_at(rows, numbers_in(@windows[..i]), @kinds, lines)
     invariant batch.excerpts.is_empty() or not batch.lines.is_empty()
 

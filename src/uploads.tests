@@ -91,3 +91,84 @@ test "two builds with one Idempotency-Key are both stored" {
     expect web.get("/builds").int_at("items.size") == 2
   })
 }
+
+// ## Logs that can't be read
+
+const failed_build: Str = "##[step] cc\nerror: no foo\n"
+
+// That log in other forms, in hex.
+const unreadable_forms: List<Text> = [
+  // UTF-16, as Windows PowerShell writes it
+  "fffe230023005b0073007400650070005d002000630063000a006500720072006f0072003a0020006e006f00"
+    + "200066006f006f000a00",
+
+  // UTF-16, big-endian
+  "feff00230023005b0073007400650070005d002000630063000a006500720072006f0072003a0020006e006f"
+    + "00200066006f006f000a",
+
+  // UTF-32
+  "fffe000023000000230000005b000000730000007400000065000000700000005d0000002000000063000000"
+    + "630000000a0000006500000072000000720000006f000000720000003a000000200000006e0000006f000000"
+    + "20000000660000006f0000006f0000000a000000",
+
+  // UTF-32, big-endian
+  "0000feff00000023000000230000005b000000730000007400000065000000700000005d0000002000000063"
+    + "000000630000000a0000006500000072000000720000006f000000720000003a000000200000006e0000006f"
+    + "00000020000000660000006f0000006f0000000a",
+
+  // zip
+  "504b030414000000080000002100a0fde2d41c0000001a000000010000006153568e2e2e492d8855484ee64a"
+    + "2d2aca2fb252c8cb5748cbcfe70200504b0102140314000000080000002100a0fde2d41c0000001a00000001"
+    + "000000000000000000000080010000000061504b050600000000010001002f0000003b0000000000",
+
+  // xz
+  "fd377a585a000004e6d6b4460200210116000000742fe5a301001923235b737465705d2063630a6572726f72"
+    + "3a206e6f20666f6f0a000000e7041113c0e7a0410001321a201894301fb6f37d010000000004595a",
+
+  // bzip2
+  "425a6839314159265359ac9cdfdb000002db80001048000010000a0b01dc002000314c000147a99a21b49d88"
+    + "058d6aa26c8c4a5c4c02bf8bb9229c2848564e6fed80",
+
+  // The start of a zstd file
+  "28b52ffd0458",
+]
+
+const gzipped_utf16: Text =
+  "1f8b0800000000000203fbff4f994199219aa198a1842195a18021964181211908b980bc2220cc07622ba058"
+    + "1e90a5c0900624f38172004380e6b836000000"
+
+fn from_hex(hex: Str) -> List<u8> { codec.from_hex(hex) else panic("it's hex") }
+
+test "a log that isn't UTF-8 text is refused, with advice, and nothing is stored" {
+  with_server(() => {
+    web = new_project()
+    path = "{web.path}/builds?branch=win&number=1"
+    for form in unreadable_forms {
+      reply = web.runner.call_with_bytes("POST", path, from_hex(form))
+      expect reply.status() == 415 and reply.contains("UTF-8")
+    }
+
+    zipping = web.runner.with_header("content-encoding", "gzip")
+    expect zipping.call_with_bytes("POST", path, from_hex(gzipped_utf16)).status() == 415
+    expect web.get("/builds?branch=win").int_at("items.size") == 0
+
+    reply = web.upload("win", 1, failed_build)
+    expect reply.status() == 202 and web.extracted(reply.int_at("id")).int_at("error_count") == 1
+  })
+}
+
+test "a log that only begins like a packed file, or has a stray byte, is read" {
+  with_server(() => {
+    web = new_project()
+    logs = [
+      concat(["BZh9 is a word\nerror: x\n"]),
+      concat(["PK error: x\n"]),
+      concat(["error: caf", [0xE9], "\n"]),
+    ]
+
+    for i, log in logs {
+      reply = web.runner.call_with_bytes("POST", "{web.path}/builds?branch=b{i}&number=1", log)
+      expect reply.status() == 202 and web.extracted(reply.int_at("id")).int_at("error_count") == 1
+    }
+  })
+}

@@ -172,3 +172,52 @@ test "a log that only begins like a packed file, or has a stray byte, is read" {
     }
   })
 }
+
+fn is_refused(log: [u8]) -> Bool {
+  check_log(log, max_log_lines) catch e { return e.status == 415 }
+  false
+}
+
+// Each character takes one unit of `width` bytes, or in UTF-16 perhaps two.
+fn wide_text(text: Str, width: Int, is_big_endian: Bool) -> List<u8> {
+  units = text.char_list().flat_map(char => {
+    (point, above) = (Int(char), Int(char) - 0x10000)
+    if width == 4 or above < 0 { return [point] }
+    [0xD800 + above / 0x400, 0xDC00 + above % 0x400]
+  })
+
+  units.flat_map(unit => {
+    bytes = u32(unit).le_bytes()
+    if is_big_endian { bytes[..width].reversed() } else { copy bytes[..width] }
+  })
+}
+
+test "any text is refused in UTF-16 and UTF-32, and accepted in UTF-8" (text: Text) {
+  marked = "\u{FEFF}{text}"
+  expect is_refused(wide_text(marked, each(2, 4), each(false, true)))
+  expect not is_refused(marked)
+}
+
+// How the files that can't be read begin: gzip, UTF-16 and UTF-32, zip, xz, zstd and bzip2.
+fn signatures() -> List<List<u8>> {
+  ["1f8b", "fffe", "feff", "0000feff", "504b0304", "fd377a585a00", "28b52ffd"].map(from_hex)
+    + List.filled_by(9, i => concat(["BZh{i + 1}1AY&SY"]))
+}
+
+test "a log is refused just if it begins with a whole signature" (rest: List<u8>) {
+  all = signatures()
+  for signature in all {
+    expect is_refused(signature + rest)
+    expect not is_refused(concat(["\n", signature, rest]))
+    for at in 0..signature.size {
+      expect not is_refused(signature[..at])
+      for change in [1, 0x20, 0xFF] {
+        var log = signature + rest
+        log[at] +%= u8(change)
+        expect is_refused(log) == all.any(other => log.starts_with(other))
+      }
+    }
+  }
+
+  expect not is_refused("BZh01AY&SY")
+}

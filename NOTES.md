@@ -1,7 +1,6 @@
 # Notes
 
 ## Open questions
-- **What should happen to a log that isn't UTF-8 text?** One in UTF-16, as Windows PowerShell writes, or packed as zip, xz or bzip2, is stored and said to have no errors. It could get 415 as unlabeled gzip does, or UTF-16 could be converted.
 - **Should a lone carriage return end a line?** It's shown as a space. So a step marker straight after a progress bar's CR is missed, and its step joins the one before. So is a marker after a byte order mark, where files were joined. A log with only CRs is one line. Ending lines there would number them differently from an editor.
 - **Who takes over a project whose last owner is disabled?** Nobody can. Its keys go on working and can't be revoked, and no route enables an account again. The admin could be allowed to name an owner, or be refused the disabling.
 - **Should a path end at a character outside ASCII?** It doesn't, so that names like `café` are blanked. But in a language without spaces a path takes the whole sentence with it, and different errors share the fingerprint of `error: <path>`.
@@ -21,6 +20,7 @@
 9. A project with twice the excerpts takes no more than about twice as long to search. With 200 builds of 500 excerpts, every list and filter answers within two seconds.
 10. A project always has an owner who can log in, unless the admin disables the last one.
 11. No extraction, and no deletion that waits for one, keeps an owner from revoking a key or removing a member.
+12. A log whose first bytes show that it can't be read is refused, so that it doesn't pass for a clean build.
 
 ## Other rules
 **Logs and excerpts**
@@ -45,7 +45,6 @@
 
 **Uploads**
 - A new build gets 202. The same log again is taken as a retry, and gets 200. A different log under the same branch and number gets 409, until an owner deletes the first. An upload that meets that deletion may get 503, and can be sent again.
-- A gzip file that's sent without `Content-Encoding: gzip` gets 415, since it would pass for a log with no errors.
 - Each copy of the server stores two logs at a time. Other uploads wait, and get 503 after five minutes.
 - A branch's name has 1 to 255 bytes, and a build number is 0 or more.
 - All projects' build ids come from one counter, so gaps in them show roughly how many uploads other projects had.

@@ -67,6 +67,13 @@ and a `sort` on their fields, such as `filter=count > 5 and text contains "link"
 A pattern is found anywhere in a line, and case matters. `*` stands for any characters, `?` for one,
 and a backslash makes the next one literal.
 
+## Logs
+
+Send a log as UTF-8, either plain or with `Content-Encoding: gzip`. Once that's undone, a log gets
+415 and isn't stored if its first bytes are those of UTF-16, UTF-32, gzip, zip, xz, zstd or bzip2.
+Any other is accepted, stray bytes and all. UTF-16 without a byte order mark isn't recognized, so
+such a log is stored and shows no errors.
+
 ## What's proved
 
 - **Excerpts' bounds.** Given which lines are errors and which begin steps, every error is in an
@@ -112,7 +119,7 @@ src/archive_model.tests is a plain model of a project, which shares no code with
 - Patterns match as a plain matcher says, and codes that real terminals use make no difference.
 - Each route keeps projects and roles apart, and nothing that an outsider is sent depends on what
   another project's log says. How long a reply takes isn't compared.
-- Accounts, keys, the limits on uploads, and compression.
+- Accounts, keys, the limits on uploads, the formats that are refused, and compression.
 - A deletion that waits for its build's job holds up no other request.
 - Speed in a new project. test/new_project_search.py times searches in projects of 12 and 200
   builds. test/list_costs.py counts what Postgres reads for each list and filter, with statistics

@@ -66,12 +66,35 @@ fn store(runner: Runner, request: Request, tag: Tag, log: [u8]) -> http.Response
   })
 }
 
+type Format = utf8 | utf16_or_32 | gzip | zip | xz | zstd | bzip2
+
+// Goes by the first bytes alone, so a log with stray bytes is still taken for UTF-8.
+fn format_of(log: [u8]) -> Format {
+  match log {
+    [0xFF, 0xFE, ..] | [0xFE, 0xFF, ..] | [0x00, 0x00, 0xFE, 0xFF, ..] => :utf16_or_32
+    [0x1F, 0x8B, ..] => :gzip
+    [0x50, 0x4B, 0x03, 0x04, ..] => :zip
+    [0xFD, 0x37, 0x7A, 0x58, 0x5A, 0x00, ..] => :xz
+    [0x28, 0xB5, 0x2F, 0xFD, ..] => :zstd
+    ['B', 'Z', 'h', '1'..='9', '1', 'A', 'Y', '&', 'S', 'Y', ..] => :bzip2
+    else => :utf8
+  }
+}
+
 fn check_log(log: [u8], max_lines: Int) {
-  // Read as text, this would pass for a build with no errors.
-  if log.starts_with([0x1F, 0x8B]) {
-    fail error.new(
+  // Read as UTF-8, any other format would pass for a build with no errors.
+  match format_of(log) {
+    :utf8 => {}
+    :utf16_or_32 =>
+      fail error.new(415, "Send the log as UTF-8, and not as UTF-16 or UTF-32.", code: "not_utf8")
+    :gzip => fail error.new(
       415,
       "Send a compressed log with content-encoding: gzip.",
+      code: "still_compressed",
+    )
+    :zip | :xz | :zstd | :bzip2 => fail error.new(
+      415,
+      "Unpack the log and send it as UTF-8, either plain or with content-encoding: gzip.",
       code: "still_compressed",
     )
   }

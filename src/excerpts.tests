@@ -151,3 +151,40 @@ test "a search has to match within one line, and within the part that's shown" {
     }
   })
 }
+
+// ## However the lines end
+
+// Stores a log on a branch of its own, and gives each excerpt as STEP FIRST-LAST: LINE|LINE.
+fn excerpts_of(project: Project, branch: Str, log: Str) -> List<Text> {
+  id = project.store(branch, 1, log)
+  expect project.get("/builds/{id}/log").body == log
+  all_items(project, "branch={branch}").map(item => {
+    (excerpt, lines) = (item.excerpt.value, item.lines.map(line => copy line.text).join("|"))
+    "{excerpt.step} {excerpt.first_line}-{excerpt.last_line}: {lines}"
+  })
+}
+
+test "a step begins after a progress bar" {
+  with_server(() => {
+    log = "##[step] fetch\nerror: slow mirror\n10%\r100%\r##[step] cc\nerror: no foo\n"
+    expect excerpts_of(new_project(), "bar", log)
+      == ["fetch 2-4: error: slow mirror|10%|100%", "cc 6-6: error: no foo"]
+  })
+}
+
+test "lines may end in CR alone, or in several before an LF" {
+  with_server(() => {
+    web = new_project()
+    expect excerpts_of(web, "cr", "##[step] cc\rerror: no foo\rok\r")
+      == ["cc 2-3: error: no foo|ok"]
+    expect excerpts_of(web, "mixed", "a\r\r\n\r\nerror: x\n\rb") == [" 1-5: a||error: x||b"]
+  })
+}
+
+test "a step begins after a byte order mark, where two files were joined" {
+  with_server(() => {
+    log = "##[step] fetch\nerror: slow mirror\n\u{FEFF}##[step] cc\nerror: no foo\n"
+    expect excerpts_of(new_project(), "joined", log)
+      == ["fetch 2-2: error: slow mirror", "cc 4-4: error: no foo"]
+  })
+}

@@ -48,3 +48,12 @@ test "counts add up when several builds are uploaded at once, each of them twice
     expect summary(web, "") == ["main: 7000 of 'error: <n>' in 0..3"]
   })
 }
+
+test "a progress bar before an error doesn't change its fingerprint" {
+  with_server(() => {
+    web = new_project()
+    _ = web.store("cargo", 1, "Building 3/90: libc\r\u{1B}[Kerror[E0308]: mismatched types\n")
+    _ = web.store("cargo", 2, "Building 61/90: serde\r\u{1B}[Kerror[E0308]: mismatched types\n")
+    expect summary(web, "") == ["cargo: 2 of 'error[<n>]: mismatched types' in 1..2"]
+  })
+}

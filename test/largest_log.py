@@ -49,6 +49,9 @@ with running_server():
 
     assert project.upload("main", 2, gzip.compress(log + b".", 1), is_gzipped=True)[0] == 413
     assert project.upload("main", 2, b"\n" * (MAX_LOG_LINES + 1))[0] == 413
+    assert project.upload("main", 2, b"a\r" * (MAX_LOG_LINES + 1))[0] == 413
+    assert project.upload("main", 2, b"a\r" * (MAX_LOG_BYTES // 2))[0] == 413
+    assert project.get("/builds?branch=main")["items"] == [build]
 
     # The largest page: 100 excerpts of 50 lines, each cut and needing escapes.
     step = b"##[step] wide\n" + (b"error: " + b'"' * 5000 + b"\n") * 51

@@ -6,7 +6,8 @@ import ./scenes { Project }
 
 pub type Digit = Int where 0 <= it <= 9
 
-// A flood is one error again and again, for longer than a batch of lines.
+// A flood is one error again and again, for longer than a batch of lines. A joined file has a byte
+// order mark, and was written on Windows.
 pub type Entry =
   | compile_step
   | test_step
@@ -14,11 +15,20 @@ pub type Entry =
   | no_bar
   | failure(Digit)
   | progress
+  | progress_bar
+  | joined_file
   | quiet
   | flood
 
-// `blanked` is written out by hand.
-data LogLine { text: Text, blanked: Text = "", begins: Text? = none }
+// `blanked` is written out by hand. The log has `before` and `after` around the text, and neither is
+// part of the line.
+data LogLine {
+  text: Text,
+  blanked: Text = "",
+  begins: Text? = none,
+  before: Text = "",
+  after: Text = "\n",
+}
 
 fn Entry.lines(self) -> List<LogLine> {
   foo = "<path>:<n>: error: no foo"
@@ -29,13 +39,25 @@ fn Entry.lines(self) -> List<LogLine> {
     :no_bar => [LogLine { text: "b.c:2: error: No bar_", blanked: "<path>:<n>: error: No bar_" }]
     :failure(n) => [LogLine { text: "FAIL at 3fa9c1e{n}", blanked: "FAIL at <n>" }]
     :progress => [LogLine { text: "100% Done" }]
+    :progress_bar => [LogLine { text: "10%", after: "\r" }, LogLine { text: "90%", after: "\r\r" }]
+    :joined_file => [
+      LogLine { text: "##[step] cc", begins: "cc", before: "\u{FEFF}", after: "\r\n" },
+      LogLine { text: "d.c:4: error: no foo", blanked: foo, after: "\r\r\n" },
+    ]
     :quiet => [LogLine { text: "" }]
     :flood => List.filled(2_001, LogLine { text: "c.c:3: error: no foo", blanked: foo })
   }
 }
 
 pub fn log_of(entries: [Entry]) -> Text {
-  entries.flat_map(entry => entry.lines()).map(line => "{line.text}\n").join("")
+  var log = ""
+  for line in entries.flat_map(entry => entry.lines()) {
+    // An empty line's LF would otherwise be part of the ending before it.
+    if line.text.is_empty() and log.ends_with("\r") { log.add("\n") }
+    log.add("{line.before}{line.text}{line.after}")
+  }
+
+  log
 }
 
 pub fn fingerprint_of(blanked: Str) -> Text { codec.hex(sha256.sha256(blanked)[..16]) }

@@ -130,6 +130,13 @@ test "an error is counted across batches and builds that are retried, deleted an
   ])
 }
 
+test "a build matches the model however its lines end" {
+  play([
+    :upload(:main, 0, [:joined_file, :progress_bar, :test_step, :progress_bar, :no_foo(1)]),
+    :upload(:main, 1, [:no_bar, :progress_bar, :quiet, :progress_bar, :joined_file, :progress_bar]),
+  ])
+}
+
 // No request is repeated, so only the server itself can finish what a fault cut short.
 fn upload_and_delete_with_faults(log: Log, except: [sim.FaultKind]) {
   with_server(() => {

@@ -16,7 +16,34 @@ const escape: u8 = 0x1B
 const controls = ascii_set_where(byte => (byte < ' ' and byte != '\t') or byte == 0x7F)
 const escape_parameters = ascii_set_where(byte => byte is ' '..='?')
 
-pub fn split(log: [u8]) -> List<[u8]> { (log.strip_prefix(byte_order_mark) else log).lines() }
+spec fn is_line_end(byte: u8) -> Bool { byte is 10 | 13 }
+
+// Whether `start..end` is all of the text between two line ends, or the log's own ends.
+spec fn is_whole_text(log: [u8], start: Int, end: Int) -> Bool {
+  0 <= start < end <= log.size
+    and (start == 0 or is_line_end(log[start - 1]))
+    and (end == log.size or is_line_end(log[end]))
+    and every at in start..end { not is_line_end(log[at]) }
+}
+
+spec fn without_mark(text: [u8]) -> [u8] { text.strip_prefix([0xEF, 0xBB, 0xBF]) else text }
+
+pub fn split(log: [u8]) -> List<[u8]> {
+  // No marker or error is lost, or hidden behind what was printed before it.
+  claim every start in 0..log.size {
+    every end in 0..=log.size {
+      if is_whole_text(log, start, end) {
+        any line in result { line == without_mark(log[start..end]) }
+      }
+    }
+  }
+
+  claim every line in result {
+    every byte in line { not is_line_end(byte) }
+  }
+
+  (log.strip_prefix(byte_order_mark) else log).lines()
+}
 
 spec fn is_control(byte: u8) -> Bool { byte is 0..=8 | 10..=31 | 127 }
 

@@ -5,6 +5,16 @@ test "lines end at LF or CR LF, and the last needs neither" {
   expect split("\u{FEFF}##[step]a")[0] == "##[step]a".bytes
 }
 
+const fragments: List<Text> = ["\r", "\n", "\u{FEFF}", "a"]
+
+test "a log has the lines that it would have if each ended in one LF" (picks: List<u8>) {
+  log = picks.map(pick => copy fragments[pick % 4]).join("")
+  var plain = copy log
+  while plain.contains("\r\r") { plain = plain.replace("\r\r", "\r") }
+  plain = plain.replace("\r\n", "\n").replace("\r", "\n")
+  expect split(log) == plain.lines().map(line => line.trim_prefix("\u{FEFF}").bytes)
+}
+
 test "terminal codes are removed, and other control characters become spaces" {
   expect clean("\u{1B}[1;31merror\u{1B}[0m\u{1B}[K: x") == "error: x".bytes
   expect clean("a\u{0}b\rc\td") == "a b c\td".bytes

@@ -1,6 +1,7 @@
 import keys { FakeKeys }
 import tasks
 import server/scenarios { anonymous }
+import ./log_lines
 import ./scenes { new_project, with_server }
 
 with scenarios, Keys, KeyChecks = FakeKeys.with_keys([("DATABASE_URL", "".bytes)])
@@ -69,6 +70,15 @@ test "an upload needs a branch and a number" {
 test "a last line counts toward the limit even if it has no newline" {
   check_log("a\nb\n", 2)
   expect check_log("a\nb\nc", 2) fails error.Error { status: 413, .. }
+}
+
+test "the limit goes by the lines that are extracted, however they end" (picks: List<u8>) {
+  log = picks.map(pick => "a\r\n"[pick % 3])
+  line_count = log_lines.split(log).size
+  check_log(log, line_count)
+  if line_count > 0 {
+    expect check_log(log, line_count - 1) fails error.Error { status: 413, .. }
+  }
 }
 
 test "a branch's name may have 255 bytes, and no more" {

@@ -1,7 +1,6 @@
 # Notes
 
 ## Open questions
-- **Should a lone carriage return end a line?** It's shown as a space. So a step marker straight after a progress bar's CR is missed, and its step joins the one before. So is a marker after a byte order mark, where files were joined. A log with only CRs is one line. Ending lines there would number them differently from an editor.
 - **Who takes over a project whose last owner is disabled?** Nobody can. Its keys go on working and can't be revoked, and no route enables an account again. The admin could be allowed to name an owner, or be refused the disabling.
 - **Should a path end at a character outside ASCII?** It doesn't, so that names like `café` are blanked. But in a language without spaces a path takes the whole sentence with it, and different errors share the fingerprint of `error: <path>`.
 - **Should more be blanked as a hash?** One that's all letters, about one short commit hash in 1,000, or that's joined to a letter, as in `git describe`'s `g3fa9c1e`, splits an error's count. Blanking those could merge errors that differ in a word.
@@ -9,9 +8,9 @@
 - **Does rule 9's two seconds hold for any amount of context?** It's met with the usual 3 lines. With 20, a text search that finds nothing reads four million lines, and takes nearly 3 s. A trigram index should help, but needs an extension in Postgres, and would slow extraction.
 
 ## Rules that must always hold
-1. No error is lost: every error line is in an excerpt, and every excerpt contains an error line that produced it.
+1. No error is lost, however the log's lines end: every error line is in an excerpt, and every excerpt contains an error line that produced it.
 2. Context windows that overlap or touch within a step are one excerpt, so no line is shown twice.
-3. An excerpt never crosses a step boundary.
+3. An excerpt never crosses a step boundary, however the log's lines end.
 4. A fingerprint's count is the number of error lines that map to it in the branch's stored builds, whatever was retried, crashed, deleted or uploaded out of order.
 5. Blanking a blanked line changes nothing.
 6. A log that was accepted is kept byte for byte, and gets its excerpts even if the server crashes.
@@ -26,7 +25,8 @@
 **Logs and excerpts**
 - A line that begins with `##[step]` starts a step, and the rest of that line is its name.
 - A step's marker line is never an error, and is in no excerpt. Lines before the first marker are in a step whose name is empty. Two steps with one name are still two steps.
-- A line ends at LF or CR LF. Lines are numbered from 1 through the whole log.
+- Lines are numbered from 1 through the whole log. A line loses only one byte order mark, and one that has nothing else is an empty line.
+- A build that's extracted keeps its excerpts and counts when a new version reads logs differently. To redo one, delete it and upload it again.
 - A terminal's codes for color, the cursor, character sets, links and titles are removed before a line is matched or shown. Other control characters but tabs become spaces, and bytes that aren't UTF-8 are shown as U+FFFD.
 - A pattern is text that may appear anywhere in a line, with `*` and `?` as wildcards. It isn't a regular expression.
 - New patterns apply only to later uploads. A build keeps those that its project had at its upload, so a count never changes unless a build is added or deleted.

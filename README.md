@@ -74,12 +74,18 @@ Send a log as UTF-8, either plain or with `Content-Encoding: gzip`. Once that's 
 Any other is accepted, stray bytes and all. UTF-16 without a byte order mark isn't recognized, so
 such a log is stored and shows no errors.
 
+A line ends at an LF, or at a run of CRs together with an LF if one follows directly. So CR LF and
+CR CR LF each end one line, and so does a progress bar's CR. Line numbers, context and the limit on
+lines all go by those, so the numbers can differ from those of a tool that counts only LFs. A UTF-8
+byte order mark at the start of any line is dropped. A download is still the log as it was sent.
+
 ## What's proved
 
+- **Lines.** No line has a CR or an LF in it, and any text that stands between those is a line,
+  less its byte order mark. The lines' order and number, and so the empty ones, are only tested.
 - **Excerpts' bounds.** Given which lines are errors and which begin steps, every error is in an
   excerpt and every excerpt has an error. Excerpts hold exactly the errors' context, never cross a
-  step boundary, and never overlap or touch. Splitting a log into lines and matching the patterns
-  are only tested.
+  step boundary, and never overlap or touch. Matching the patterns is only tested.
 - **Excerpts' rows.** Each excerpt gets one row, with its own first and last line, its step's name
   and its number of errors. So does each of its lines, with its number and its text, less the
   terminal codes that src/log_lines.stet spells out, and cut at 4,096 bytes. A line has a
@@ -116,6 +122,7 @@ src/archive_model.tests is a plain model of a project, which shares no code with
 - An accepted log is kept byte for byte and extracted exactly once, through a sample of simulated
   crashes and lost replies, and through uploads and deletions at the same time.
 - Each list matches the model for drawn builds, searches, filters, orders and page sizes.
+- Any mix of line endings gives the lines that LFs alone would, and the upload's limit counts those.
 - Patterns match as a plain matcher says, and codes that real terminals use make no difference.
 - Each route keeps projects and roles apart, and nothing that an outsider is sent depends on what
   another project's log says. How long a reply takes isn't compared.

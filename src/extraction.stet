@@ -21,7 +21,7 @@ type Patterns = List<Pattern> where 1 <= it.size <= 50
 // A project's settings, which each build keeps a copy of.
 pub data Rules is Json, Row { patterns: Patterns, context_lines: Context }
 
-// Lines are numbered from 1 through the whole log, as an editor would number them.
+// Lines are numbered from 1 through the whole log.
 pub data Excerpt is Row { step: Text, first_line: Int, last_line: Int, error_count: Int }
 
 // Only an error has the last two. The blanked text is stored once for each build, with its count.

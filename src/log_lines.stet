@@ -13,6 +13,7 @@ const shift_out: u8 = 0x0E
 const shift_in: u8 = 0x0F
 const escape: u8 = 0x1B
 
+const line_ends = ascii_set("\r\n")
 const controls = ascii_set_where(byte => (byte < ' ' and byte != '\t') or byte == 0x7F)
 const escape_parameters = ascii_set_where(byte => byte is ' '..='?')
 
@@ -42,7 +43,36 @@ pub fn split(log: [u8]) -> List<[u8]> {
     every byte in line { not is_line_end(byte) }
   }
 
-  (log.strip_prefix(byte_order_mark) else log).lines()
+  var lines = List<[u8]>(), start = 0
+  while start < log.size {
+    (end, next) = find_ending(log, start)
+    line = log[start..end]
+    lines.push(line.strip_prefix(byte_order_mark) else line)
+    start = next
+  }
+
+  lines
+}
+
+// This makes no list, since one of all of a refused log's lines could take gigabytes.
+pub fn has_more_than(log: [u8], max_lines: Int) -> Bool {
+  var count = 0, start = 0
+  while start < log.size and count < max_lines {
+    start = find_ending(log, start).1
+    count += 1
+  }
+
+  start < log.size
+}
+
+// Returns where the line at `start` ends, and where the next begins. Between them are any CRs, and
+// then perhaps an LF.
+fn find_ending(log: [u8], start: Size) -> (Size, Size) {
+  require start <= log.size
+
+  end = start + (log[start..].find_in(line_ends) else log.size - start)
+  after_returns = log.skip(end, "\r")
+  (end, if log.get(after_returns) == some('\n') { after_returns + 1 } else { after_returns })
 }
 
 spec fn is_control(byte: u8) -> Bool { byte is 0..=8 | 10..=31 | 127 }

@@ -1,4 +1,4 @@
-test "lines end at LF or CR LF, and the last needs neither" {
+test "CR LF ends one line, and the last needs no ending" {
   expect split("").is_empty()
   expect split("a\r\n\nb").map(line => line.utf8_lossy()) == ["a", "", "b"]
   expect split("a\n").size == 1
@@ -12,7 +12,7 @@ test "a log has the lines that it would have if each ended in one LF" (picks: Li
   var plain = copy log
   while plain.contains("\r\r") { plain = plain.replace("\r\r", "\r") }
   plain = plain.replace("\r\n", "\n").replace("\r", "\n")
-  expect split(log) == plain.lines().map(line => line.trim_prefix("\u{FEFF}").bytes)
+  expect split(log) == plain.bytes.lines().map(line => line.strip_prefix("\u{FEFF}") else line)
 }
 
 test "terminal codes are removed, and other control characters become spaces" {

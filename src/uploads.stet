@@ -14,6 +14,7 @@ import ./access { Runner }
 import ./builds { Branch, Build }
 import ./extraction { Rules }
 import ./extraction_jobs { Extractions, Upload }
+import ./log_lines
 
 // These are for the log once it's decompressed. Each line may become a row.
 const max_log_bytes = 256 << 20
@@ -99,8 +100,7 @@ fn check_log(log: [u8], max_lines: Int) {
     )
   }
 
-  has_open_line = log.last() is some(byte) and byte != '\n'
-  if log.count(byte => byte == '\n') + (if has_open_line { 1 } else { 0 }) > max_lines {
+  if log_lines.has_more_than(log, max_lines) {
     fail error.new(413, "A log can have at most {max_lines} lines.", code: "too_many_lines")
   }
 }

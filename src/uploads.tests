@@ -1,7 +1,6 @@
 import keys { FakeKeys }
 import tasks
 import server/scenarios { anonymous }
-import ./log_lines
 import ./scenes { new_project, with_server }
 
 with scenarios, Keys, KeyChecks = FakeKeys.with_keys([("DATABASE_URL", "".bytes)])

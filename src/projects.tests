@@ -2,6 +2,7 @@ import json
 import keys { FakeKeys }
 import tasks
 import server/scenarios { TestClient, anonymous }
+import server/test_db
 import ./scenes { add_account, logged_in, with_server }
 
 with scenarios, Keys, KeyChecks = FakeKeys.with_keys([("DATABASE_URL", "".bytes)])
@@ -88,4 +89,38 @@ test "a change of members is refused just if it would leave no owner who can log
     has_owner = standings[0] is :owner or (standings[1] is :owner and not is_bo_disabled)
     expect give(ann, members[whom], standings[whom]) == if has_owner { 204 } else { 409 }
   })
+}
+
+// ## A project with no owner who can log in
+
+test "the admin names an owner once the last one is disabled, who can revoke the keys" {
+  with_server(() => {
+    (ann_id, bo_id, admin) = (add_account("ann"), add_account("bo"), logged_in("admin"))
+    (web, bo) = (scenes.new_project_of(logged_in("ann")), logged_in("bo"))
+    members = "{web.path}/members"
+    _ = web.store("main", 1, "error: 1")
+    expect give(web.owner, "{members}/{bo_id}", :viewer) == 204
+    (keys, builds) = (web.get("/keys"), web.get("/builds"))
+    expect give(admin, "{members}/{bo_id}", :owner) == 404
+
+    expect admin.post("/accounts/{ann_id}/disable", "").status() == 204
+    expect give(bo, "{members}/{bo_id}", :owner) == 403
+    expect give(admin, "{members}/{bo_id}", :viewer) == 404
+    expect give(admin, "{members}/{ann_id}", :owner) == 409
+    expect give(admin, "{members}/nobody", :owner) == 404
+    expect give(admin, "{members}/{bo_id}", :owner) == 204
+
+    expect admin.get("{web.path}/excerpts").status() == 404
+    expect give(admin, "{members}/{admin_id()}", :owner) == 404
+    expect bo.get(members).int_at("items.size") == 2
+    expect bo.get("{web.path}/builds").body == builds.body
+
+    expect web.upload("main", 2, "").status() == 202
+    expect bo.delete("{web.path}/keys/{keys.text_at("items.0.id")}").status() == 204
+    expect web.upload("main", 3, "").status() == 401
+  })
+}
+
+fn admin_id() -> Text {
+  test_db.rows("select id from st_member where name = 'admin'")[0][0] else panic("ids aren't null")
 }

@@ -124,3 +124,106 @@ test "the admin names an owner once the last one is disabled, who can revoke the
 fn admin_id() -> Text {
   test_db.rows("select id from st_member where name = 'admin'")[0][0] else panic("ids aren't null")
 }
+
+// Each row is an account's id and its role.
+fn seats() -> List<List<Text?>> { test_db.rows("select who, role from st_seat order by who") }
+
+fn refusal_of(standing: Standing) -> Int {
+  if standing is :outsider { 404 } else { 403 }
+}
+
+// None of these names an owner.
+const other_bodies: List<Text> = [
+  `{"role":"viewer"}`,
+  `{"role":"runner"}`,
+  `{"role":"owner","x":1}`,
+  `{}`,
+  `owner`,
+]
+
+test "the admin may do nothing but name an owner, and that just if none can log in" {
+  set_time_limit(5m)
+  with_server(() => {
+    (ids, gone_id) = ([admin_id(), add_account("ann"), add_account("bo")], add_account("gone"))
+    callers = [logged_in("admin"), logged_in("ann")]
+    (admin, web) = (callers[0], scenes.new_project_of(logged_in("gone")))
+    members = "{web.path}/members"
+    standings = [each(Standing.all), each(Standing.all)]
+    for i, standing in standings {
+      if standing is not :outsider {
+        expect give(web.owner, "{members}/{ids[i]}", standing) == 204
+      }
+    }
+
+    expect admin.post("/accounts/{gone_id}/disable", "").status() == 204
+    (before, has_owner) = (seats(), standings.has(:owner))
+    for i, caller in callers {
+      if standings[i] is :owner { continue }
+
+      // Each refusal is the one that any other route for owners gives.
+      refusal = caller.get("{web.path}/keys")
+      expect refusal.status() == refusal_of(standings[i])
+      for id in [ids[0], ids[1], gone_id, "nobody"] {
+        expect caller.delete("{members}/{id}").body == refusal.body
+        for body in other_bodies {
+          expect caller.put("{members}/{id}", body).body == refusal.body
+        }
+
+        if i != 0 or has_owner {
+          expect caller.put("{members}/{id}", `{"role":"owner"}`).body == refusal.body
+        }
+      }
+    }
+
+    expect give(admin, "/projects/tenant:0/members/{ids[0]}", :owner) == 404
+    if not has_owner {
+      expect give(admin, "{members}/{gone_id}", :owner) == 409
+      key_id = test_db.rows("select who from st_seat where role = 'runner'")[0][0]
+        else panic("ids aren't null")
+      for id in ["nobody", key_id] { expect give(admin, "{members}/{id}", :owner) == 404 }
+    }
+
+    expect seats() == before
+    if has_owner and standings[0] is not :owner { return }
+
+    id = ids[each(0..3)]
+    expect give(admin, "{members}/{id}", :owner) == 204
+    expect seats().has([some(id), some("owner")])
+    expect seats().filter(row => row[0] != some(id)) == before.filter(row => row[0] != some(id))
+  })
+}
+
+test "when the admin names two owners at once, only one gets in" {
+  set_time_limit(5m)
+  with_server(() => {
+    (ids, gone_id, admin) =
+      ([add_account("ann"), add_account("bo")], add_account("gone"), logged_in("admin"))
+    project = scenes.add_project(logged_in("gone"))
+    expect admin.post("/accounts/{gone_id}/disable", "").status() == 204
+
+    statuses = simulate(only: [], () => {
+      tasks.map_index(2, i => give(admin, "{project}/members/{ids[i]}", :owner))
+    })
+
+    expect statuses.sorted() == [204, 404] and seats().size == 2
+  })
+}
+
+test "the admin doesn't get in if the last owner hands over as they're disabled" {
+  set_time_limit(5m)
+  with_server(() => {
+    (ann_id, bo_id, own_id) = (add_account("ann"), add_account("bo"), admin_id())
+    (ann, admin) = (logged_in("ann"), logged_in("admin"))
+    project = scenes.add_project(ann)
+
+    statuses = simulate(only: [], () => {
+      tasks.map_index(2, i => {
+        if i == 0 { return give(ann, "{project}/members/{bo_id}", :owner) }
+        expect admin.post("/accounts/{ann_id}/disable", "").status() == 204
+        give(admin, "{project}/members/{own_id}", :owner)
+      })
+    })
+
+    expect statuses is [204, 404] | [401, 204] and seats().size == 2
+  })
+}

@@ -1,7 +1,6 @@
 # Notes
 
 ## Open questions
-- **Who takes over a project whose last owner is disabled?** Nobody can. Its keys go on working and can't be revoked, and no route enables an account again. The admin could be allowed to name an owner, or be refused the disabling.
 - **Should a path end at a character outside ASCII?** It doesn't, so that names like `café` are blanked. But in a language without spaces a path takes the whole sentence with it, and different errors share the fingerprint of `error: <path>`.
 - **Should more be blanked as a hash?** One that's all letters, about one short commit hash in 1,000, or that's joined to a letter, as in `git describe`'s `g3fa9c1e`, splits an error's count. Blanking those could merge errors that differ in a word.
 - **Should a long line be cut around its error?** Only its start is kept. An error that begins past 4,096 bytes is counted, but its words aren't shown or found, and it shares a fingerprint with others that start alike.
@@ -17,9 +16,10 @@
 7. Only a project's members see its logs, and a CI key can upload only to its own project.
 8. A list or a search is as prompt in a new project as in an old one of the same size, whatever other projects have stored. That holds from the moment that its builds are extracted, with nothing for an operator to do.
 9. A project with twice the excerpts takes no more than about twice as long to search. With 200 builds of 500 excerpts, every list and filter answers within two seconds.
-10. A project always has an owner who can log in, unless the admin disables the last one.
+10. A project always has an owner who can log in, unless the admin disables the last one. The admin can then name another.
 11. No extraction, and no deletion that waits for one, keeps an owner from revoking a key or removing a member.
 12. A log whose first bytes show that it can't be read is refused, so that it doesn't pass for a clean build.
+13. The admin can't get into a project, or add anyone to it, while it has an owner who can log in.
 
 ## Other rules
 **Logs and excerpts**
@@ -52,7 +52,8 @@
 - A failed extraction is tried again until it works.
 
 **People and keys**
-- Nobody signs up by themselves. Any engineer may create a project, and its owners may add any account to it. The admin sees only the projects that they're in.
-- An owner can't leave or step down unless there's another whose account isn't disabled. But the admin can disable the last one, so give a project two.
+- Nobody signs up by themselves. Any engineer may create a project, and its owners may add any account to it. The admin sees only the projects that they're in, so they have to be told the id of one that needs an owner.
+- An owner can't leave or step down unless there's another whose account isn't disabled.
+- An admin who doesn't own a project gets the usual 404 or 403 for any change of its members but naming a missing owner. The exception is a `PUT` of over 64 KiB, which gets 413 first.
 - A CI key can only upload, and nothing else can. It works until it's revoked, even if its maker leaves.
 - The `Idempotency-Key` header is ignored.

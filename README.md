@@ -59,6 +59,11 @@ Any engineer has `POST /login`, `POST /logout`, `POST /password` (`{"password", 
 `POST /projects` and `GET /projects`. The admin has `POST /accounts` (`{"name", "password"}`) and
 `POST /accounts/:id/disable`. `GET /healthz` is for a load balancer.
 
+While a project has no owner who can log in, the admin may name one, even as a non-member, by
+`PUT /members/:account` with `{"role": "owner"}`. It may be any account, the admin's own too, but a
+disabled one gets 409 and an unknown one 404. Nothing else in the project changes, and naming someone
+else doesn't make the admin a member.
+
 A list has `items`, and a `next` to pass as `after` if there are more. `limit` shortens a page.
 Replies are gzipped for clients that accept that. Excerpts and fingerprints also take a `filter`
 and a `sort` on their fields, such as `filter=count > 5 and text contains "link"` and
@@ -126,6 +131,8 @@ src/archive_model.tests is a plain model of a project, which shares no code with
 - Patterns match as a plain matcher says, and codes that real terminals use make no difference.
 - Each route keeps projects and roles apart, and nothing that an outsider is sent depends on what
   another project's log says. How long a reply takes isn't compared.
+- The admin can name an owner just while none can log in, and can change no other member. That holds
+  for two such requests at once, and for one that races with the last owner's handing over.
 - Accounts, keys, the limits on uploads, the formats that are refused, and compression.
 - A deletion that waits for its build's job holds up no other request.
 - Speed in a new project. test/new_project_search.py times searches in projects of 12 and 200

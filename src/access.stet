@@ -8,7 +8,7 @@ import client/new_token { NewToken }
 import server/api_keys_sql
 import server/auth
 import server/db { Tx }
-import server/http { SignedIn }
+import server/http { MaybeStaff, SignedIn }
 import server/members_sql
 import server/owned { Tenant }
 import server/tables { Admits }
@@ -55,9 +55,32 @@ pub check Owner { project: Tenant, pub readonly caller: SignedIn<Text> }
 pub Owner is verbs.Caller<Text> {
   checks = ["viewer", "owner"]
   fn admit(take by: SignedIn<Text>, given: InProject, edit tx: Tx) -> Owner {
-    (project, membership) = Memberships.admit_in(edit tx, by.owner(), given.project)
-    if membership.role is not :owner { fail error.forbidden() }
-    Owner { project, caller: by }
+    Owner { project: project_owned_by(by, given, edit tx), caller: by }
+  }
+}
+
+fn project_owned_by(caller: SignedIn<Text>, given: InProject, edit tx: Tx) -> Tenant {
+  (project, membership) = Memberships.admit_in(edit tx, caller.owner(), given.project)
+  if membership.role is not :owner { fail error.forbidden() }
+  project
+}
+
+// An owner, or else the admin, who may name an owner while the project has none who can log in.
+// For anything else, the admin gets the `refusal` that an owners' route gives them.
+pub check Appointer { project: Tenant, caller: SignedIn<Text>, pub readonly refusal: error.Error? }
+
+pub Appointer is verbs.Caller<Text> {
+  checks = ["viewer or admin", "owner or admin"]
+  fn admit(take by: MaybeStaff<Text>, given: InProject, edit tx: Tx) -> Appointer {
+    project = project_owned_by(by.caller, given, edit tx) catch refusal {
+      if by.staff is none or refusal.status is not 403 | 404 { fail refusal }
+      found =
+        owned.owner_by_row_in(edit tx, Projects.whole(), "id", given.project) else fail refusal
+      tx.lock(found)
+      return Appointer { project: found, caller: by.caller, refusal }
+    }
+
+    Appointer { project, caller: by.caller, refusal: none }
   }
 }
 
@@ -114,6 +137,19 @@ pub fn Viewer.members(self) -> sql.Rows<Member> {
 }
 
 pub fn Owner.memberships(self) -> sql.Writable<Memberships> { Memberships.writable(@project) }
+
+pub fn Appointer.memberships(self) -> sql.Rows<Memberships> { Memberships.readable(@project) }
+
+// Returns the right to give someone `role`. The accounts in `disabled` were looked up before the
+// project was locked, so an owner who has been added since counts as able to log in.
+pub fn Appointer.as_owner(self, edit tx: Tx, role: Role?, disabled: [Text]) -> Owner {
+  if @refusal is some(refusal) {
+    owners = tx.all<Text>("select who from {@memberships()} where role = 'owner'")
+    if role is not some(:owner) or not owners.all(id => disabled.has(id)) { fail refusal }
+  }
+
+  Owner { project: @project, caller: @caller }
+}
 
 pub fn Owner.is_account(self, edit tx: Tx, id: Str) -> Bool {
   tx.one<Text>("select id from {members_sql.member_names()} account where id = {id}") is not none

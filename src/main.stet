@@ -34,6 +34,9 @@ claim never uses access.Extractor.lines except [extraction_jobs.save_excerpts]
 claim never uses access.Extractor.tallies except [extraction_jobs.save_excerpts]
 claim never uses access.Runner.log_chunks except [uploads.add_build]
 
+// The admin stands in for an owner only to name one.
+claim never uses access.Appointer.as_owner except [projects.give_role]
+
 // Reading a log's lines can take many seconds, so it's only done where it pauses for other tasks.
 claim before extraction.read_line(_, _, _) inside serving.yielding { true }
 

@@ -8,13 +8,13 @@ import server/members_sql
 import server/owned
 import server/row
 import server/verbs { Verbs }
-import ./access { Member, Owner, Role, Viewer }
+import ./access { Appointer, Member, Memberships, Owner, Role, Viewer }
 
 pub fn add_routes(edit router: http.Router<Text>) {
   router.change("POST /projects", add_project)
   router.query("GET /projects", list_projects)
   router.query("GET /projects/:project/members", list_members)
-  router.change_after("PUT /projects/:project/members/:account", plan_role, change_member)
+  router.change_after("PUT /projects/:project/members/:account", plan_role, give_role)
   router.change_after("DELETE /projects/:project/members/:account", plan_removal, change_member)
 }
 
@@ -48,20 +48,35 @@ type EngineerRole = Role where it is not :runner, "must be viewer or owner"
 data NewRole is Json { role: EngineerRole }
 
 // With no role, the account is removed. Whether an account is disabled can't be read in a
-// transaction, so the owners who can log in are found first.
-data MemberChange { account: Text, role: Role?, active_owners: List<Text> }
+// transaction, so it and the project's owners are first sorted into those two lists.
+data MemberChange { account: Text, role: Role?, active: List<Text> = [], disabled: List<Text> = [] }
 
-fn plan_role(owner: Owner, take _: CallKey, account: Str, new: NewRole) -> MemberChange {
-  MemberChange { account, role: new.role, active_owners: active_owners(owner) }
+fn plan_role(
+  appointer: Appointer,
+  take _: CallKey,
+  account: Str,
+  body: http.Later<NewRole>,
+) -> MemberChange {
+  new = body.read() catch e { fail appointer.refusal else e }
+  plan(appointer.memberships(), account, new.role)
 }
 
 fn plan_removal(owner: Owner, take _: CallKey, account: Str) -> MemberChange {
-  MemberChange { account, role: none, active_owners: active_owners(owner) }
+  plan(owner.memberships().read_only(), account, none)
 }
 
-fn active_owners(owner: Owner) -> List<Text> {
-  db.all<Text>("select who from {owner.memberships()} where role = 'owner'")
-    .filter(id => members_sql.get(id) is some(account) and not account.disabled)
+fn plan(memberships: sql.Rows<Memberships>, account: Str, role: Role?) -> MemberChange {
+  var change = MemberChange { account, role }
+  for id in db.all<Text>("select who from {memberships} where role = 'owner'") + [account] {
+    member = members_sql.get(id) else continue
+    if member.disabled { change.disabled.push(id) } else { change.active.push(id) }
+  }
+
+  change
+}
+
+fn give_role(appointer: Appointer, edit tx: Tx, change: MemberChange) {
+  change_member(appointer.as_owner(edit tx, change.role, change.disabled), edit tx, change)
 }
 
 fn change_member(owner: Owner, edit tx: Tx, change: MemberChange) {
@@ -75,7 +90,7 @@ fn change_member(owner: Owner, edit tx: Tx, change: MemberChange) {
   }
 
   remaining = tx.all<Text>("select who from {owner.memberships()} where role = 'owner'")
-  if not remaining.any(id => change.active_owners.has(id)) {
+  if not remaining.any(id => change.active.has(id)) {
     fail error.conflict("A project needs an owner who can log in.", code: "last_owner")
   }
 }

@@ -1,10 +1,7 @@
 # Notes
 
 ## Open questions
-- **Should a path end at a character outside ASCII?** It doesn't, so that names like `café` are blanked. But in a language without spaces a path takes the whole sentence with it, and different errors share the fingerprint of `error: <path>`.
-- **Should more be blanked as a hash?** One that's all letters, about one short commit hash in 1,000, or that's joined to a letter, as in `git describe`'s `g3fa9c1e`, splits an error's count. Blanking those could merge errors that differ in a word.
-- **Should a long line be cut around its error?** Only its start is kept. An error that begins past 4,096 bytes is counted, but its words aren't shown or found, and it shares a fingerprint with others that start alike.
-- **Does rule 9's two seconds hold for any amount of context?** It's met with the usual 3 lines. With 20, a text search that finds nothing reads four million lines, and takes nearly 3 s. A trigram index should help, but needs an extension in Postgres, and would slow extraction.
+None.
 
 ## Rules that must always hold
 1. No error is lost, however the log's lines end: every error line is in an excerpt, and every excerpt contains an error line that produced it.
@@ -15,7 +12,7 @@
 6. A log that was accepted is kept byte for byte, and gets its excerpts even if the server crashes.
 7. Only a project's members see its logs, and a CI key can upload only to its own project.
 8. A list or a search is as prompt in a new project as in an old one of the same size, whatever other projects have stored. That holds from the moment that its builds are extracted, with nothing for an operator to do.
-9. A project with twice the excerpts takes no more than about twice as long to search. With 200 builds of 500 excerpts, every list and filter answers within two seconds.
+9. A project with twice the excerpts takes no more than about twice as long to search, with any amount of context. With 200 builds of 500 excerpts and up to 3 lines of context, every list and filter answers within two seconds.
 10. A project always has an owner who can log in, unless the admin disables the last one. The admin can then name another.
 11. No extraction, and no deletion that waits for one, keeps an owner from revoking a key or removing a member.
 12. A log whose first bytes show that it can't be read is refused, so that it doesn't pass for a clean build.
@@ -38,7 +35,7 @@
 
 **Fingerprints**
 - A path becomes `<path>`. It's a word with a slash or a backslash, or a dotted name before a line number, as in `main.c:12`.
-- A number or a hash becomes `<n>`. A hash is a UUID or a word of hex digits, and has to have a decimal digit, so the rare one that's all letters isn't blanked.
+- A number or a hash becomes `<n>`. A hash is a UUID or a word of hex digits, and has to have a decimal digit.
 - A fingerprint comes from the first 4,096 bytes of the blanked line, of which at most 64 KiB is read. It doesn't depend on the step.
 - First and last go by build number, and not by upload time. A pending build isn't counted yet.
 - Fingerprints are listed by their last build and then their count, highest first.

@@ -84,6 +84,18 @@ CR CR LF each end one line, and so does a progress bar's CR. Line numbers, conte
 lines all go by those, so the numbers can differ from those of a tool that counts only LFs. A UTF-8
 byte order mark at the start of any line is dropped. A download is still the log as it was sent.
 
+## Limits
+
+- A path goes on through characters outside ASCII. In a language without spaces it takes the whole
+  sentence with it, so different errors can share the fingerprint of `error: <path>`.
+- A hash isn't blanked as one if it's all letters, or is joined to a letter, as in `git describe`'s
+  `g3fa9c1e`. Such a hash splits an error's count.
+- A long line keeps only its first 4,096 bytes. An error that begins past those is counted, but its
+  words aren't shown or found, and it shares a fingerprint with others that start alike.
+- A search of 200 builds of 500 excerpts answers within two seconds for up to 3 lines of context.
+  With 20, one that finds nothing takes nearly three. For any context, twice the excerpts take about
+  twice as long.
+
 ## What's proved
 
 - **Lines.** No line has a CR or an LF in it, and any text that stands between those is a line,

@@ -61,8 +61,8 @@ Any engineer has `POST /login`, `POST /logout`, `POST /password` (`{"password", 
 
 While a project has no owner who can log in, the admin may name one, even as a non-member, by
 `PUT /members/:account` with `{"role": "owner"}`. It may be any account, the admin's own too, but a
-disabled one gets 409 and an unknown one 404. Nothing else in the project changes, and naming someone
-else doesn't make the admin a member.
+disabled one gets 409 and an unknown one 404. Nothing else in the project changes, and naming
+someone else doesn't make the admin a member.
 
 A list has `items`, and a `next` to pass as `after` if there are more. `limit` shortens a page.
 Replies are gzipped for clients that accept that. Excerpts and fingerprints also take a `filter`

@@ -20,8 +20,8 @@ pub type Entry =
   | quiet
   | flood
 
-// `blanked` is written out by hand. The log has `before` and `after` around the text, and neither is
-// part of the line.
+// `blanked` is written out by hand. The log has `before` and `after` around the text, and neither
+// is part of the line.
 data LogLine {
   text: Text,
   blanked: Text = "",

@@ -7,7 +7,7 @@ None.
 1. No error is lost, however the log's lines end: every error line is in an excerpt, and every excerpt contains an error line that produced it.
 2. Context windows that overlap or touch within a step are one excerpt, so no line is shown twice.
 3. An excerpt never crosses a step boundary, however the log's lines end.
-4. A fingerprint's count is the number of error lines that map to it in the branch's stored builds, whatever was retried, crashed, deleted or uploaded out of order.
+4. A fingerprint's count is the number of error lines that map to it in the branch's stored builds, whatever was retried, crashed, deleted or uploaded out of order. That holds before, during and after a redo.
 5. Blanking a blanked line changes nothing.
 6. A log that was accepted is kept byte for byte, and gets its excerpts even if the server crashes.
 7. Only a project's members see its logs, and a CI key can upload only to its own project.
@@ -17,21 +17,31 @@ None.
 11. No extraction, and no deletion that waits for one, keeps an owner from revoking a key or removing a member.
 12. A log whose first bytes show that it can't be read is refused, so that it doesn't pass for a clean build.
 13. The admin can't get into a project, or add anyone to it, while it has an owner who can log in.
+14. A redone build changes over all at once. Each reply goes by its old excerpts and counts, or by exactly those that a fresh upload would get under the requested rules, whatever crashes or happens at the same time.
+15. A request to apply the rules is carried out even if the server crashes. A build is `extracted` only when no request is waiting for it, and ends with the rules of the last. One that's deleted meanwhile stays gone.
+16. Redoing doesn't hold up the day's work. A request for 1,000 builds is answered within two seconds, even while one is being extracted, and no upload queues behind the builds that are waiting to be redone.
 
 ## Other rules
 **Logs and excerpts**
 - A line that begins with `##[step]` starts a step, and the rest of that line is its name.
 - A step's marker line is never an error, and is in no excerpt. Lines before the first marker are in a step whose name is empty. Two steps with one name are still two steps.
 - Lines are numbered from 1 through the whole log. A line loses only one byte order mark, and one that has nothing else is an empty line.
-- A build that's extracted keeps its excerpts and counts when a new version reads logs differently. To redo one, delete it and upload it again.
+- A build that's extracted keeps its excerpts and counts when a new version reads logs differently. Applying the rules reads it again, unless its log would be refused today. Then it keeps its excerpts, counts and rules.
 - A terminal's codes for color, the cursor, character sets, links and titles are removed before a line is matched or shown. Other control characters but tabs become spaces, and bytes that aren't UTF-8 are shown as U+FFFD.
 - A pattern is text that may appear anywhere in a line, with `*` and `?` as wildcards. It isn't a regular expression.
-- New patterns apply only to later uploads. A build keeps those that its project had at its upload, so a count never changes unless a build is added or deleted.
+- A line that matches one of `patterns` and one of `ignore` is an ordinary line, but for being counted in `ignored_count`. A step's marker is never ignored.
+- Saving rules changes no stored build. A build keeps those that its project had at its upload until an owner applies the rules to it. So a count changes only when a build is added, deleted or redone.
 - Patterns see the whole of a line. An excerpt shows its first 4,096 bytes and marks it `is_cut`, and a `text` search sees only those. A step's name is cut at 200 bytes.
 - A `text` search ignores case, and has to match within one line. Outside ASCII, the database's locale decides which letters have a case. An empty query parameter filters nothing, so the unnamed step is found by `filter=step = ""`.
 - Excerpts are listed with the newest upload first, and then in the log's order.
 - Rows that a sort leaves tied go by build id and first line, or by branch and fingerprint, in the direction of the sort's last field. Texts sort by their bytes.
-- A project has 1 to 50 patterns of up to 200 bytes, and 0 to 20 lines of context on each side. It starts with patterns for common compilers and test runners, and 3 lines.
+- A project has 1 to 50 patterns of up to 200 bytes, 0 to 50 more to ignore, and 0 to 20 lines of context on each side. It starts with patterns for common compilers and test runners, none to ignore, and 3 lines.
+
+**Redoing**
+- A request covers the builds that are stored at that moment, with the rules as they are then, even a build that already has those rules.
+- A `branch` of null gets 400, so that a script's unset variable doesn't redo every branch.
+- Builds change over one at a time, so a branch's counts can meanwhile come from both old and new rules. A build that several requests cover may skip the rules of all but the last.
+- A request can't be canceled, and goes on if its sender leaves the project.
 
 **Fingerprints**
 - A path becomes `<path>`. It's a word with a slash or a backslash, or a dotted name before a line number, as in `main.c:12`.

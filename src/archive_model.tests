@@ -30,6 +30,10 @@ data LogLine {
   after: Text = "\n",
 }
 
+fn LogLine.has_any(self, patterns: [Text]) -> Bool {
+  @begins is none and patterns.any(pattern => @text.contains(pattern))
+}
+
 fn Entry.lines(self) -> List<LogLine> {
   foo = "<path>:<n>: error: no foo"
   match self {
@@ -63,7 +67,11 @@ pub fn log_of(entries: [Entry]) -> Text {
 pub fn fingerprint_of(blanked: Str) -> Text { codec.hex(sha256.sha256(blanked)[..16]) }
 
 // The usual rules, as far as these logs can tell.
-pub data Rules { patterns: List<Text> = ["error:", "FAIL"], context_lines: Int = 3 }
+pub data Rules {
+  patterns: List<Text> = ["error:", "FAIL"],
+  ignore: List<Text> = [],
+  context_lines: Int = 3,
+}
 
 pub data Line { number: Int, text: Text, is_cut: Bool, fingerprint: Text? }
 
@@ -89,8 +97,16 @@ pub data Repeat {
   last_build: Int,
 }
 
-pub data Summary { id: Int, branch: Text, number: Int, error_count: Int, excerpt_count: Int }
+pub data Summary {
+  id: Int,
+  branch: Text,
+  number: Int,
+  error_count: Int,
+  ignored_count: Int,
+  excerpt_count: Int,
+}
 
+pub Rules is Json
 pub Line is Json
 pub Excerpt is Json
 pub Repeat is Json
@@ -104,6 +120,7 @@ pub data Build {
   log: Text,
   excerpts: List<Excerpt>,
   errors: List<Text>,
+  ignored_count: Int,
 }
 
 // The builds are in the order of their uploads.
@@ -112,9 +129,8 @@ pub data Archive { rules: Rules = Rules {}, builds: List<Build> = [] }
 // A line is shown if it's near an error of its step, and each run of such lines is an excerpt.
 pub fn Archive.add(edit self, id: Int, branch: Str, number: Int, entries: [Entry]) {
   lines = entries.flat_map(entry => entry.lines())
-  is_error = lines.map(line => {
-    line.begins is none and @rules.patterns.any(pattern => line.text.contains(pattern))
-  })
+  is_error = lines.map(line => line.has_any(@rules.patterns) and not line.has_any(@rules.ignore))
+  ignored_count = lines.count(line => line.has_any(@rules.patterns) and line.has_any(@rules.ignore))
 
   var excerpts = List<Excerpt>(), errors = List<Text>(), step = ""
   for at, line in lines {
@@ -149,7 +165,7 @@ pub fn Archive.add(edit self, id: Int, branch: Str, number: Int, entries: [Entry
     if is_error[at] { excerpt.error_count += 1 }
   }
 
-  @builds.push(Build { id, branch, number, log: log_of(entries), excerpts, errors })
+  @builds.push(Build { id, branch, number, log: log_of(entries), excerpts, errors, ignored_count })
 }
 
 pub fn Archive.summaries(self) -> List<Summary> {
@@ -158,6 +174,7 @@ pub fn Archive.summaries(self) -> List<Summary> {
     branch: build.branch,
     number: build.number,
     error_count: build.errors.size,
+    ignored_count: build.ignored_count,
     excerpt_count: build.excerpts.size,
   })
 }

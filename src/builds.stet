@@ -7,7 +7,7 @@ import server/db { Page, Tx }
 import server/http
 import server/owned
 import server/verbs { Verbs }
-import ./access { Owner, Viewer }
+import ./access { Builds, Owner, Viewer }
 
 pub fn add_routes(edit router: http.Router<Text>) {
   router.query("GET /projects/:project/builds", list_builds)
@@ -34,7 +34,17 @@ pub data Build is Json, Row {
   uploaded_at: Moment,
   status: Status,
   error_count: Int?,
+  ignored_count: Int?,
   excerpt_count: Int?,
+}
+
+// A build that was extracted before lines could be ignored has no count of them stored.
+pub fn as_shown(stored: sql.Rows<Builds>) -> sql.Rows<Build> {
+  """
+    select id, branch, number, size_bytes, sha256, uploaded_at, status, error_count, excerpt_count,
+      case when status <> 'pending' then coalesce(ignored_count, 0) end as ignored_count
+    from {stored}
+    """
 }
 
 data Search is http.Query { branch: Branch? = none }
@@ -45,13 +55,13 @@ fn list_builds(
   search: Search,
   paging: owned.Wanted<100>,
 ) -> Page<Build> {
-  var rows = viewer.builds()
+  var rows = as_shown(viewer.builds())
   if search.branch is some(branch) { rows = rows.where("branch = {branch}") }
   tx.page<Build>(rows, "id desc", paging.page())
 }
 
 fn show_build(viewer: Viewer, edit tx: Tx, id: Int) -> Build {
-  error.found(tx.find<Build>(viewer.builds(), id))
+  error.found(tx.find<Build>(as_shown(viewer.builds()), id))
 }
 
 // Each chunk is a read of its own, so that a slow client doesn't hold a connection.

@@ -147,5 +147,17 @@ pub Migrations is db.Schema {
       "build",
       "old.status = 'pending' and new.status = 'extracted'",
     ),
+    db.step(
+      "add_project_ignore",
+      "alter table project add column ignore text[] not null default array[]::text[]",
+    ),
+    db.step(
+      "add_build_ignore",
+      """
+        alter table build
+          add column ignore text[] not null default array[]::text[],
+          add column ignored_count integer
+        """,
+    ),
   ]
 }

@@ -17,9 +17,10 @@ const max_step_bytes = 200
 const max_bytes_to_blank = 65_536
 
 type Patterns = List<Pattern> where 1 <= it.size <= 50
+type Exceptions = List<Pattern> where it.size <= 50
 
 // A project's settings, which each build keeps a copy of.
-pub data Rules is Json, Row { patterns: Patterns, context_lines: Context }
+pub data Rules is Json, Row { patterns: Patterns, ignore: Exceptions = [], context_lines: Context }
 
 // Lines are numbered from 1 through the whole log.
 pub data Excerpt is Row { step: Text, first_line: Int, last_line: Int, error_count: Int }
@@ -41,12 +42,15 @@ pub fn outline(log: Frozen<List<u8>>, rules: Rules) -> Outline {
   spec lines = log_lines.split(log)
   claim result.log == log and result.kinds.size == lines.size
   claim every at in 0..lines.size {
-    result.kinds[at] == log_lines.kind_of(log_lines.clean(lines[at]), rules.patterns)
+    result.kinds[at] == log_lines.kind_of(log_lines.clean(lines[at]), rules.patterns, rules.ignore)
   }
 
   claim result.windows == windows.find(result.kinds, rules.context_lines)
 
-  kinds = log_lines.split(log).map(line => log_lines.kind_of(log_lines.clean(line), rules.patterns))
+  kinds = log_lines.split(log).map(line => {
+    log_lines.kind_of(log_lines.clean(line), rules.patterns, rules.ignore)
+  })
+
   found = windows.find(kinds, rules.context_lines)
   Outline { log, kinds, windows: found }
 }
@@ -56,6 +60,8 @@ pub fn Outline.error_count(self) -> Int {
 
   @kinds.count(kind => kind is :error)
 }
+
+pub fn Outline.ignored_count(self) -> Int { @kinds.count(kind => kind is :ignored) }
 
 pub fn Outline.excerpt_count(self) -> Int { @windows.size }
 

@@ -54,8 +54,9 @@ fn extract(extractor: Extractor, job: jobs.Job<Upload>) {
 
 // Returns none if the build has been deleted.
 fn find_errors(extractor: Extractor, id: Int) -> Frozen<Outline>? {
-  rules =
-    try db.one<Rules>("select patterns, context_lines from {extractor.builds()} where id = {id}")
+  rules = try db.one<Rules>(
+    "select patterns, ignore, context_lines from {extractor.builds()} where id = {id}"
+  )
 
   var bytes = List<u8>()
   db.each_batch<List<u8>>(
@@ -110,7 +111,7 @@ fn save_excerpts(edit tx: Tx, extractor: Extractor, build_id: Int, outline: Outl
   tx.must_change("""
     update {extractor.builds()}
     set status = 'extracted', error_count = {outline.error_count()},
-      excerpt_count = {outline.excerpt_count()}
+      ignored_count = {outline.ignored_count()}, excerpt_count = {outline.excerpt_count()}
     where id = {build_id}
     """)
 }

@@ -1,6 +1,7 @@
 import keys { FakeKeys }
 import server/scenarios { becomes_true, wait }
 import server/test_db
+import ./archive_model { Excerpt, all_pages }
 import ./scenes { new_project, with_server }
 
 with scenarios, Keys, KeyChecks = FakeKeys.with_keys([("DATABASE_URL", "".bytes)])
@@ -27,6 +28,23 @@ test "a build keeps the rules that it was uploaded under" {
     second = web.upload("main", 2, sample).int_at("id")
     expect web.extracted(first).int_at("error_count") == 3
     expect web.extracted(second).int_at("error_count") == 1
+  })
+}
+
+test "an ignored line is counted, brings no context, and can be another error's" {
+  with_server(() => {
+    web = new_project()
+    rules = `{"patterns":["ERROR","error TS"],"ignore":["HAVE_*ERR","compile"],"context_lines":1}`
+    _ = web.owner.put("{web.path}/rules", rules)
+    log = "ERROR a\nx\nHAVE_STRERROR\ny\nERROR b\nHAVE_STRERROR\nHAVE_NO_ERRNO\n"
+    uploaded = web.upload("mixed", 1, log)
+    expect not uploaded.contains("ignored_count")
+
+    build = web.extracted(uploaded.int_at("id"))
+    expect build.int_at("error_count") == 2 and build.int_at("ignored_count") == 2
+    expect all_pages<Excerpt>(web, "/excerpts", "", 100)
+        .map(excerpt => excerpt.lines.map(line => (line.number, line.fingerprint is not none)))
+      == [[(1, true), (2, false)], [(4, false), (5, true), (6, false)]]
   })
 }
 

@@ -20,7 +20,7 @@ type Action =
   | upload(Branch, Few, Log)
   | retry(Few)
   | delete(Few)
-  | set_rules(only_failures: Bool, context_lines: Few)
+  | set_rules(only_failures: Bool, ignores: Bool, context_lines: Few)
   | crash(after_ms: u8)
   | compare
 
@@ -49,11 +49,13 @@ fn act(project: Project, edit model: Archive, action: Action) {
       build = model.builds.remove(pick % model.builds.size)
       expect project.owner.delete("{project.path}/builds/{build.id}").status() == 204
     }
-    :set_rules(only_failures, context_lines) => {
+    :set_rules(only_failures, ignores, context_lines) => {
       model.rules = Rules { context_lines }
       if only_failures { model.rules.patterns = ["FAIL"] }
-      body = json.object().put("patterns", model.rules.patterns).put("context_lines", context_lines)
-      expect project.owner.put("{project.path}/rules", body.finish()).status() == 200
+
+      // These are in an error, a marker, a plain line, and some failures.
+      if ignores { model.rules.ignore = ["bar", "Tests", "Done", "3fa9c1e1"] }
+      expect project.owner.put("{project.path}/rules", json.encode(model.rules)).status() == 200
     }
     :crash(after_ms) => {
       wait(1ms * Int(after_ms))
@@ -123,7 +125,7 @@ test "an error is counted across batches and builds that are retried, deleted an
     :upload(:main, 1, [:no_foo(4), :no_foo(4)]),
     :upload(:main, 1, [:no_bar]),
     :compare,
-    :set_rules(true, 0),
+    :set_rules(true, false, 0),
     :delete(1),
     :compare,
     :upload(:main, 0, [:no_foo(3), :failure(3)]),

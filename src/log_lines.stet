@@ -190,12 +190,23 @@ fn terminal_code_size(text: [u8]) -> Size? {
 }
 
 // A marker is never an error, whatever its step is called.
-pub fn kind_of(cleaned: [u8], patterns: [Pattern]) -> LineKind {
+pub fn kind_of(cleaned: [u8], patterns: [Pattern], ignore: [Pattern] = []) -> LineKind {
   claim (result == :marker) == cleaned.starts_with("##[step]")
+  claim if result != :marker {
+    (result == :error) == (matches_any(cleaned, patterns) and not matches_any(cleaned, ignore))
+      and (result == :ignored) == (matches_any(cleaned, patterns) and matches_any(cleaned, ignore))
+  }
+
+  // A project that ignores nothing loses no error.
+  claim if ignore.is_empty() { result != :ignored }
 
   if cleaned.starts_with(step_marker) { return :marker }
-  if patterns.any(pattern => glob.find_wildcard(pattern, cleaned) is not none) { return :error }
-  :plain
+  if not matches_any(cleaned, patterns) { return :plain }
+  if matches_any(cleaned, ignore) { :ignored } else { :error }
+}
+
+fn matches_any(cleaned: [u8], patterns: [Pattern]) -> Bool {
+  patterns.any(pattern => glob.find_wildcard(pattern, cleaned) is not none)
 }
 
 pub fn step_name(cleaned_marker: [u8]) -> [u8] {

@@ -43,6 +43,15 @@ test "a line is an error if any pattern is found in it" {
   }
 }
 
+test "a line is ignored only if it would have been an error" {
+  patterns: List<Pattern> = ["ERROR"]
+  ignore: List<Pattern> = ["HAVE_*ERR", "cc"]
+  expect kind_of("ERROR a", patterns, ignore) == :error
+  expect kind_of(clean("HAVE_\u{1B}[1mSTRERROR"), patterns, ignore) == :ignored
+  expect kind_of("HAVE_NO_ERRNO", patterns, ignore) == :plain
+  expect kind_of("##[step] cc ERROR", patterns, ignore) == :marker
+}
+
 test "only a line that begins with the marker starts a step" {
   expect kind_of("##[step] check error: handling", ["error:"]) == :marker
   expect step_name("##[step] unit tests ") == "unit tests".bytes

@@ -110,11 +110,14 @@ fn add_build(edit tx: Tx, runner: Runner, tag: Tag, log: [u8], digest: Str) -> B
   // A new build's job is saved in the same transaction.
   claim if succeeds and result is not none { Queue.add returned _ }
 
-  rules = row.required(tx.one<Rules>("select patterns, context_lines from {runner.own_project()}"))
+  rules = row.required(
+    tx.one<Rules>("select patterns, ignore, context_lines from {runner.own_project()}")
+  )
   build = try tx.execute_one<Build>("""
-    insert into {runner.builds()} (branch, number, size_bytes, sha256, patterns, context_lines)
+    insert into {runner.builds()}
+      (branch, number, size_bytes, sha256, patterns, ignore, context_lines)
     values ({tag.branch}, {tag.number}, {log.size}, {digest},
-      {rules.patterns}::text[], {rules.context_lines})
+      {rules.patterns}::text[], {rules.ignore}::text[], {rules.context_lines})
     on conflict (project_id, branch, number) do nothing returning *
     """)
 
@@ -132,8 +135,9 @@ fn add_build(edit tx: Tx, runner: Runner, tag: Tag, log: [u8], digest: Str) -> B
 
 // The same log again is a retry, and mustn't be counted twice.
 fn earlier_upload(edit tx: Tx, runner: Runner, tag: Tag, digest: Str) -> Build {
+  stored = builds.as_shown(runner.builds().read_only())
   build = tx.one<Build>(
-    "select * from {runner.builds()} where branch = {tag.branch} and number = {tag.number}"
+    "select * from {stored} where branch = {tag.branch} and number = {tag.number}"
   ) else fail error.unavailable("the earlier build was deleted during its upload's retry")
 
   if build.sha256 != digest {

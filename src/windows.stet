@@ -1,7 +1,8 @@
 // Decides which lines of a log make up each excerpt.
 
-// A marker is the line that begins a step. It belongs to no excerpt.
-pub type LineKind = plain | error | marker
+// A marker is the line that begins a step. It belongs to no excerpt. An ignored line would have
+// been an error, and is treated as a plain one.
+pub type LineKind = plain | error | ignored | marker
 
 // How many lines are shown before an error, and how many after it.
 pub type Context = Int where 0 <= it <= 20

@@ -1,5 +1,6 @@
 // The builds that a project has stored, and their logs.
 import error
+import format
 import json { Json }
 import sql { Row }
 import tasks
@@ -8,6 +9,7 @@ import server/http
 import server/owned
 import server/verbs { Verbs }
 import ./access { Builds, Owner, Viewer }
+import ./extraction { Rules }
 
 pub fn add_routes(edit router: http.Router<Text>) {
   router.query("GET /projects/:project/builds", list_builds)
@@ -47,7 +49,7 @@ pub fn as_shown(stored: sql.Rows<Builds>) -> sql.Rows<Build> {
     """
 }
 
-data Search is http.Query { branch: Branch? = none }
+data Search is http.Query { branch: Branch? = none, status: Status? = none }
 
 fn list_builds(
   viewer: Viewer,
@@ -57,11 +59,22 @@ fn list_builds(
 ) -> Page<Build> {
   var rows = as_shown(viewer.builds())
   if search.branch is some(branch) { rows = rows.where("branch = {branch}") }
+  if search.status is some(status) { rows = rows.where("status = {status}") }
   tx.page<Build>(rows, "id desc", paging.page())
 }
 
-fn show_build(viewer: Viewer, edit tx: Tx, id: Int) -> Build {
-  error.found(tx.find<Build>(as_shown(viewer.builds()), id))
+// The rules are those that its excerpts were made with, so a pending build has none.
+data BuildWithRules is Json { build: format.Flat<Build>, rules: Rules? }
+
+fn show_build(viewer: Viewer, edit tx: Tx, id: Int) -> BuildWithRules {
+  build = error.found(tx.find<Build>(as_shown(viewer.builds()), id))
+  rules = if build.status is :pending {
+    none
+  } else {
+    tx.one<Rules>("select patterns, ignore, context_lines from {viewer.builds()} where id = {id}")
+  }
+
+  BuildWithRules { build: format.Flat(build), rules }
 }
 
 // Each chunk is a read of its own, so that a slow client doesn't hold a connection.

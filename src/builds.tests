@@ -3,7 +3,9 @@ import tasks
 import server/db
 import server/scenarios { wait }
 import server/test_db
-import ./scenes { Project, add_account, logged_in, new_key, new_project, with_server }
+import ./scenes {
+  Project, add_account, logged_in, new_key, new_project, with_old_project, with_server,
+}
 
 with scenarios, Keys, KeyChecks = FakeKeys.with_keys([("DATABASE_URL", "".bytes)])
 
@@ -15,6 +17,55 @@ test "a log is downloaded byte for byte" {
     expect web.get("/builds/{id}/log").bytes() == log
     expect web.get("/builds/{web.upload("a", 2, "").int_at("id")}/log").body == ""
     expect web.get("/builds/99/log").status() == 404
+  })
+}
+
+test "an extracted build shows the rules that its excerpts were made with" {
+  with_server(() => {
+    web = new_project()
+    (starting, rules) =
+      (web.get("/rules").body, `{"patterns":["a"],"ignore":["b"],"context_lines":0}`)
+    first = web.store("main", 1, "error: 1")
+    _ = web.owner.put("{web.path}/rules", rules)
+    expect web.get("/builds/{first}").json_at("rules") == starting
+    expect web.extracted(web.upload("main", 2, "").int_at("id")).json_at("rules") == rules
+
+    // A CI key can't read them.
+    expect not web.upload("main", 2, "").contains("rules")
+  })
+}
+
+// Neither has a job, so the second stays pending.
+const old_builds: Sql = """
+  insert into build (project_id, branch, number, size_bytes, sha256, patterns, context_lines,
+    status, error_count, excerpt_count)
+  values ((select id from project), 'main', 1, 0, '', array['x'], 2, 'extracted', 0, 0),
+    ((select id from project), 'main', 2, 0, '', array['x'], 2, 'pending', null, null)
+  """
+
+test "a build from before lines could be ignored shows that it ignored none" {
+  with_old_project([old_builds], web => {
+    expect web.get("/rules").json_at("ignore") == "[]"
+    expect web.get("/builds").int_at("items.1.ignored_count") == 0
+
+    (extracted, pending) = (web.get("/builds/1"), web.get("/builds/2"))
+    expect extracted.int_at("ignored_count") == 0
+    expect extracted.json_at("rules") == `{"patterns":["x"],"ignore":[],"context_lines":2}`
+    expect pending.text_at("status") == "pending"
+    expect not pending.contains("ignored_count") and not pending.contains("rules")
+  })
+}
+
+test "builds can be listed by their status" {
+  with_old_project([old_builds], web => {
+    for (status, number) in [("extracted", 1), ("pending", 2)] {
+      page = web.get("/builds?status={status}")
+      expect page.int_at("items.size") == 1 and page.int_at("items.0.number") == number
+    }
+
+    expect web.get("/builds?status=extracted&branch=dev").int_at("items.size") == 0
+    expect web.get("/builds?status=").int_at("items.size") == 2
+    expect web.get("/builds?status=done").status() == 400
   })
 }
 

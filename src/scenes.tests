@@ -1,7 +1,8 @@
 // Helpers for the tests that run the real server beside an empty database, on a simulated network
 // and clock.
 import json
-import server/db { Schema }
+import sql
+import server/db { Db, Schema }
 import server/scenarios { Reply, TestClient, anonymous, as_user, becomes_true }
 import server/test_db
 import ./database
@@ -13,6 +14,30 @@ pub fn with_server(scene: fn()) {
     database.Migrations.steps,
     settings: ["ADMIN_NAME=admin", "ADMIN_PASSWORD={password_of("admin")}"],
     scene,
+  )
+}
+
+// Starts the server on a database from before lines could be ignored. Its one project has the rows
+// in `inserts`, and the admin owns it.
+pub fn with_old_project(inserts: [Sql], scene: fn(Project)) {
+  add_row: Sql = "insert into project (id, name) values ('tenant:' || md5(''), 'web')"
+  test_db.run(
+    main.main,
+    database.Migrations.steps[..17],
+    settings: ["ADMIN_NAME=admin", "ADMIN_PASSWORD={password_of("admin")}"],
+    inserts: [add_row] + inserts,
+    () => {
+      with Db = test_db.of_scene() {
+        _ = db.execute("""
+          insert into st_seat (tenant, who, role)
+          select project.id, st_member.id, 'owner' from project, st_member
+          """)
+      }
+
+      owner = logged_in("admin")
+      path = "/projects/{owner.get("/projects").text_at("items.0.id")}"
+      scene(Project { path, runner: runner_with(new_key(owner, path)), owner })
+    },
   )
 }
 

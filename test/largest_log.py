@@ -29,6 +29,7 @@ with running_server():
     with timed("extract it"):
         build = project.extracted(upload)
     assert build["error_count"] == build["excerpt_count"] == STEPS * ERRORS_PER_STEP, build
+    assert build.pop("rules") == project.get("/rules")  # Neither a list nor a retry shows them.
 
     with timed("send it again, plain"):
         assert project.upload("main", 1, log) == (200, build)

@@ -51,7 +51,7 @@ def draw_requests(project):
             "filter": ["count > 5"],
             "sort": ["text", "branch"],
         },
-        "/builds": {"branch": branches},
+        "/builds": {"branch": branches, "status": ["pending", "extracted"]},
         "/builds/:id/lines": {"from": [2000], "to": [10]},
     }
     queries = [(route, {}) for route in choices]

@@ -1,5 +1,7 @@
 import keys { FakeKeys }
-import server/scenarios { becomes_true, wait }
+import tasks
+import server/db
+import server/scenarios { becomes_true, kill, start, wait }
 import server/test_db
 import ./archive_model { Excerpt, all_pages }
 import ./scenes { new_project, with_server }
@@ -78,10 +80,25 @@ test "whatever fails, an accepted log is extracted, and only once" {
 test "the server starts again even if its connections are reset as it adds the admin" {
   with_server(() => {
     web = new_project()
-    faults = "random_fault(step, 1), random_fault(step, 8), random_fault(step, 9), order(3708519648), dice(390259)"
-    simulate(replay: faults, () => {
-      _ = web.upload("main", 1, sample)
-      wait(1s)
+    _ = web.upload("main", 1, sample)
+    kill()
+
+    // A lock on the accounts keeps the start at that point until it's been cut off.
+    _ = tasks.map_index(2, i => {
+      wait(1s * i)
+      if i == 1 { return start([]) }
+      with db.Pool = db.new_pool(), db.Db = test_db.of_scene() {
+        db.transaction_no_retry(tx => {
+          _ = tx.execute_and_count("lock table st_member")
+          wait(2s)
+          expect tx.all<Bool>("""
+            select pg_terminate_backend(pid) from pg_locks
+            where relation = 'st_member'::regclass and not granted
+              and database = (select oid from pg_database where datname = current_database())
+            """)
+            == [true]
+        })
+      }
     })
 
     expect web.extracted(web.upload("main", 1, sample).int_at("id")).int_at("error_count") == 3

@@ -209,19 +209,38 @@ Tallies is tables.OfTenant {
   tenant_column = "project_id"
 }
 
+// One request to extract one build again, with the rules that it's to use. Requests take turns, so
+// a later one has a higher id. It's waiting for as long as that's above its build's `redo_id`.
+pub type Redos {}
+
+Redos is tables.OfTenant {
+  name = "redo"
+  tenant_column = "project_id"
+  outlives = ["build_id"]  // until its job finds that the build is gone
+}
+
+// This lets the jobs find their work, and gives no access to it.
+pub fn redos_of_all_projects() -> owned.Due<Redos, auth.TenantMarker> {
+  Redos.whole().due_when("true")
+}
+
 pub fn Runner.builds(self) -> sql.Writable<Builds> { Builds.writable(@project) }
 pub fn Runner.log_chunks(self) -> sql.Writable<LogChunks> { LogChunks.writable(@project) }
+pub fn Runner.redos(self) -> sql.Rows<Redos> { Redos.readable(@project) }
 
 pub fn Extractor.builds(self) -> sql.Writable<Builds> { Builds.writable(@project) }
 pub fn Extractor.log_chunks(self) -> sql.Rows<LogChunks> { LogChunks.readable(@project) }
 pub fn Extractor.excerpts(self) -> sql.Writable<Excerpts> { Excerpts.writable(@project) }
 pub fn Extractor.lines(self) -> sql.Writable<Lines> { Lines.writable(@project) }
 pub fn Extractor.tallies(self) -> sql.Writable<Tallies> { Tallies.writable(@project) }
+pub fn Extractor.redos(self) -> sql.Writable<Redos> { Redos.writable(@project) }
 
 pub fn Owner.builds(self) -> sql.Writable<Builds> { Builds.writable(@project) }
+pub fn Owner.redos(self) -> sql.Writable<Redos> { Redos.writable(@project) }
 
 pub fn Viewer.builds(self) -> sql.Rows<Builds> { Builds.readable(@project) }
 pub fn Viewer.log_chunks(self) -> sql.Rows<LogChunks> { LogChunks.readable(@project) }
 pub fn Viewer.excerpts(self) -> sql.Rows<Excerpts> { Excerpts.readable(@project) }
 pub fn Viewer.lines(self) -> sql.Rows<Lines> { Lines.readable(@project) }
 pub fn Viewer.tallies(self) -> sql.Rows<Tallies> { Tallies.readable(@project) }
+pub fn Viewer.redos(self) -> sql.Rows<Redos> { Redos.readable(@project) }

@@ -19,6 +19,8 @@ fn set_up_team(name: Str) -> Customer {
     _ = project.store("{name}-branch", number, "##[step] {name}-step\nerror: {name} broke\n")
   }
 
+  _ = project.apply("\{\"branch\":\"{name}-branch\"}")
+  project.wait_for_all()
   _ = project.get("/excerpts?filter=error_count%3E0&sort=step")
   _ = project.get("/fingerprints?filter=count%3E0&sort=text")
 

@@ -8,7 +8,7 @@ import server/db { Page, Tx }
 import server/http
 import server/owned
 import server/verbs { Verbs }
-import ./access { Builds, Owner, Viewer }
+import ./access { Builds, Owner, Redos, Viewer }
 import ./extraction { Rules }
 
 pub fn add_routes(edit router: http.Router<Text>) {
@@ -22,7 +22,8 @@ pub fn add_routes(edit router: http.Router<Text>) {
 
 pub type Branch = Text where 1 <= it.size <= 255
 
-pub type Status = pending | extracted
+// `redoing` is never stored. It's how an extracted build is shown while a redo waits for it.
+pub type Status = pending | redoing | extracted
 pub Status is Json
 pub Status is Row
 
@@ -41,9 +42,12 @@ pub data Build is Json, Row {
 }
 
 // A build that was extracted before lines could be ignored has no count of them stored.
-pub fn as_shown(stored: sql.Rows<Builds>) -> sql.Rows<Build> {
+pub fn as_shown(stored: sql.Rows<Builds>, redos: sql.Rows<Redos>) -> sql.Rows<Build> {
   """
-    select id, branch, number, size_bytes, sha256, uploaded_at, status, error_count, excerpt_count,
+    select id, branch, number, size_bytes, sha256, uploaded_at, error_count, excerpt_count,
+      case when status = 'extracted' and exists (
+        select 1 from {redos} where redo.build_id = build.id and redo.id > build.redo_id)
+      then 'redoing' else status end as status,
       case when status <> 'pending' then coalesce(ignored_count, 0) end as ignored_count
     from {stored}
     """
@@ -57,7 +61,7 @@ fn list_builds(
   search: Search,
   paging: owned.Wanted<100>,
 ) -> Page<Build> {
-  var rows = as_shown(viewer.builds())
+  var rows = as_shown(viewer.builds(), viewer.redos())
   if search.branch is some(branch) { rows = rows.where("branch = {branch}") }
   if search.status is some(status) { rows = rows.where("status = {status}") }
   tx.page<Build>(rows, "id desc", paging.page())
@@ -67,7 +71,7 @@ fn list_builds(
 data BuildWithRules is Json { build: format.Flat<Build>, rules: Rules? }
 
 fn show_build(viewer: Viewer, edit tx: Tx, id: Int) -> BuildWithRules {
-  build = error.found(tx.find<Build>(as_shown(viewer.builds()), id))
+  build = error.found(tx.find<Build>(as_shown(viewer.builds(), viewer.redos()), id))
   rules = if build.status is :pending {
     none
   } else {

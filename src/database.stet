@@ -159,5 +159,31 @@ pub Migrations is db.Schema {
           add column ignored_count integer
         """,
     ),
+
+    // No foreign key refers to the build, or a request would wait for any deletion that's under
+    // way.
+    db.step(
+      "create_redo",
+      """
+        create table redo (
+          project_id text not null references project,
+          id bigint generated always as identity,
+          build_id bigint not null,
+          patterns text[] not null,
+          ignore text[] not null,
+          context_lines integer not null,
+          primary key (project_id, id));
+        create index redo_by_build on redo (project_id, build_id, id)
+        """,
+    ),
+
+    // This is the id of the last redo that's been done to the build, or 0.
+    db.step("add_build_redo_id", "alter table build add column redo_id bigint not null default 0"),
+    db_rules.on_update(
+      "build_only_goes_forward",
+      "build",
+      "new.status = 'extracted' and (old.status = 'pending' or new.redo_id > old.redo_id)",
+    ),
+    db_rules.drop("build_is_extracted_once"),
   ]
 }

@@ -37,12 +37,16 @@ test "the database refuses a build that has more or less than its whole log" {
   })
 }
 
-test "the database refuses to change a log, or to extract a build again" {
+test "the database refuses to change a log, or to extract a build again but for a later redo" {
   with_server(() => {
     _ = new_project().store("main", 1, "error: 1")
     expect not is_committed(["update log_chunk set bytes = 'error: 2'"])
     expect not is_committed(["update build set status = 'pending'"])
     expect not is_committed(["update build set status = 'extracted'"])
+    expect is_committed(["update build set redo_id = 2"])
+    expect not is_committed(["update build set redo_id = 2"])
+    expect not is_committed(["update build set redo_id = 1"])
+    expect not is_committed(["update build set redo_id = 3, status = 'pending'"])
     expect is_committed(["delete from build"])
   })
 }

@@ -1,5 +1,6 @@
-// Extracts each uploaded log in the background. All of a build's rows are saved in one transaction,
-// so they appear together, and only once.
+// Extracts each uploaded log in the background, and again when an owner applies the rules to it.
+// All of a build's rows are saved or replaced in one transaction, so they appear together, and only
+// once.
 import cores
 import error
 import json { Json }
@@ -11,7 +12,7 @@ import server/jobs
 import server/jobs_sql
 import server/owned { Tenant }
 import ./access { Extractor }
-import ./builds { Build }
+import ./builds { Status }
 import ./database
 import ./extraction { Outline, Rules }
 import ./fingerprints
@@ -28,36 +29,85 @@ pub Extractions is jobs_sql.Queue<Tenant> {
 
 const batch_lines = 2_000
 
-pub fn run() {
-  // Each job holds a whole log in memory. None is given up, since its errors would then be lost.
-  options = jobs.Options {
+// Each job holds a whole log in memory. None is given up, since its errors would then be lost.
+fn job_options(max_concurrent: Int) -> jobs.Options {
+  jobs.Options {
     give_up: :not_ever,
-    max_concurrent: 2,
+    max_concurrent,
     try_timeout: 30m,
     limits: tasks.Limits { cpu: :total(15m) },
   }
-
-  Extractions {}.run_calls(:exact, extract, options)
 }
 
-// This opens its own transaction, because the one that ends a job may take only 30 s. It's a bulk
-// one, since a batch's lines may take several seconds to read, and any other may be idle for
-// only 3.
-fn extract(extractor: Extractor, job: jobs.Job<Upload>) {
-  build_id = job.value.build_id
-  outline = find_errors(extractor, build_id) else return
+pub fn run_uploads() {
+  Extractions {}.run_calls(:exact, extract_upload, job_options(2))
+}
+
+data Redo is Row { id: Int, build_id: Int }
+
+// These have a turn of their own, so that no upload queues behind them.
+pub fn run_redos() {
+  jobs_sql.run_due_as_owner(
+    "redos",
+    () => access.redos_of_all_projects(),
+    none,
+    once_per: "id",
+    begin_redo,
+    extract_again,
+    end_redo,
+    job_options(1),
+  )
+}
+
+fn begin_redo(_: Extractor, edit _tx: Tx, redo: Redo, _was_cut_short: Bool) -> Int? {
+  redo.build_id
+}
+
+fn end_redo(extractor: Extractor, edit tx: Tx, found: Redo?, _: ()) {
+  if found is some(redo) { tx.delete(extractor.redos(), redo) }
+}
+
+// The rules to extract a build by, and the redo that asked for them. That's 0 for its upload's.
+data Plan is Row { redo_id: Int, rules: Rules }
+
+// `plan` is the last that was carried out, or for a pending build, its upload's.
+data Stored is Row { id: Int, branch: Text, number: Int, status: Status, plan: Plan }
+
+// A job may be tried again after its commit, or be overtaken by another for the same build.
+fn Stored.is_waiting_for(self, plan: Plan) -> Bool {
+  @status is :pending or @plan.redo_id < plan.redo_id
+}
+
+fn extract_upload(extractor: Extractor, job: jobs.Job<Upload>) {
+  build = db.find<Stored>(extractor.builds(), job.value.build_id) else return
+  if build.status is :pending { extract(extractor, build) }
+}
+
+fn extract_again(extractor: Extractor, job: jobs.Job<Int>) {
+  extract(extractor, db.find<Stored>(extractor.builds(), job.value) else return)
+}
+
+// Whichever job gets to a build goes by the last request for it, which settles any earlier ones.
+fn extract(extractor: Extractor, build: Stored) {
+  plan = db.one<Plan>("""
+    select id as redo_id, patterns, ignore, context_lines from {extractor.redos()}
+    where build_id = {build.id} order by id desc limit 1
+    """)
+    else copy build.plan
+
+  if not build.is_waiting_for(plan) { return }
+  outline = find_errors(extractor, build.id, plan.rules)
+
+  // This opens its own transaction, because the one that ends a job may take only 30 s. It's a bulk
+  // one, since a batch's lines may take several seconds to read, and any other may be idle for
+  // only 3.
   db.bulk_transaction(tx => {
     database.limit_idle_time(edit tx)
-    serving.yielding(() => save_excerpts(edit tx, extractor, build_id, outline))
+    serving.yielding(() => save_excerpts(edit tx, extractor, build.id, plan, outline))
   })
 }
 
-// Returns none if the build has been deleted.
-fn find_errors(extractor: Extractor, id: Int) -> Frozen<Outline>? {
-  rules = try db.one<Rules>(
-    "select patterns, ignore, context_lines from {extractor.builds()} where id = {id}"
-  )
-
+fn find_errors(extractor: Extractor, id: Int, rules: Rules) -> Frozen<Outline> {
   var bytes = List<u8>()
   db.each_batch<List<u8>>(
     "select bytes from {extractor.log_chunks()} where build_id = {id} order by position",
@@ -65,9 +115,8 @@ fn find_errors(extractor: Extractor, id: Int) -> Frozen<Outline>? {
   )
 
   log = Frozen.of(bytes)
-  outline = cores.compute(() => Frozen.of(extraction.outline(log, rules)))
+  cores.compute(() => Frozen.of(extraction.outline(log, rules)))
     else fail error.unavailable("the server is too busy to read a log")
-  outline
 }
 
 data ExcerptRow is Row {
@@ -79,11 +128,11 @@ data ExcerptRow is Row {
 
 data LineRow is Row { build_id: Int, line: extraction.Line }
 
-fn save_excerpts(edit tx: Tx, extractor: Extractor, build_id: Int, outline: Outline) {
-  // Rows are added only to a build that has been locked and found pending.
+fn save_excerpts(edit tx: Tx, extractor: Extractor, build_id: Int, plan: Plan, outline: Outline) {
+  // Rows are added only to a build that has been locked, and found pending or behind the plan.
   claim before Outline.each_batch(_, _, _) {
-    any Tx.find_for_update<Build>(_, _, _) returned found {
-      found is some(locked) and locked.status is :pending
+    any Tx.find_for_update<Stored>(_, _, _) returned found {
+      found is some(locked) and (locked.status is :pending or locked.plan.redo_id < plan.redo_id)
     }
   }
 
@@ -92,10 +141,10 @@ fn save_excerpts(edit tx: Tx, extractor: Extractor, build_id: Int, outline: Outl
     after Outline.each_batch(_, _, _) returned _ { Tx.must_change called }
   }
 
-  // With the lock, a deletion or another try of this job comes wholly before this or wholly after.
-  // A job is tried again if the server dies between this commit and the job's end.
-  build = tx.find_for_update<Build>(extractor.builds(), build_id) else return
-  if build.status is :extracted { return }
+  // With the lock, a deletion or another job comes wholly before this or wholly after.
+  build = tx.find_for_update<Stored>(extractor.builds(), build_id) else return
+  if not build.is_waiting_for(plan) { return }
+  if build.status is not :pending { remove_rows(edit tx, extractor, build_id) }
 
   _ = outline.each_batch(batch_lines, (batch, counts) => {
     _ = tx.insert_all(
@@ -111,14 +160,23 @@ fn save_excerpts(edit tx: Tx, extractor: Extractor, build_id: Int, outline: Outl
   tx.must_change("""
     update {extractor.builds()}
     set status = 'extracted', error_count = {outline.error_count()},
-      ignored_count = {outline.ignored_count()}, excerpt_count = {outline.excerpt_count()}
+      ignored_count = {outline.ignored_count()}, excerpt_count = {outline.excerpt_count()},
+      patterns = {plan.rules.patterns}::text[], ignore = {plan.rules.ignore}::text[],
+      context_lines = {plan.rules.context_lines}, redo_id = {plan.redo_id}
     where id = {build_id}
     """)
 }
 
+fn remove_rows(edit tx: Tx, extractor: Extractor, build_id: Int) {
+  database.follow_indexes(edit tx)
+  tx.execute("delete from {extractor.excerpts()} where build_id = {build_id}")
+  tx.execute("delete from {extractor.lines()} where build_id = {build_id}")
+  tx.execute("delete from {extractor.tallies()} where build_id = {build_id}")
+}
+
 // Each batch adds its own counts. Counting a whole build in SQL could need gigabytes of temporary
 // files.
-fn add_tallies(edit tx: Tx, extractor: Extractor, build: Build, counts: extraction.Counts) {
+fn add_tallies(edit tx: Tx, extractor: Extractor, build: Stored, counts: extraction.Counts) {
   texts = counts.keys()
   names = texts.map(text => fingerprints.of_blanked(text))
   tx.execute("""

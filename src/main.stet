@@ -55,7 +55,8 @@ fn add_routes(edit router: http.Router<Text>) {
   builds.add_routes(edit router)
   excerpts.add_routes(edit router)
   repeats.add_routes(edit router)
-  router.background(extraction_jobs.run)
+  router.background(extraction_jobs.run_uploads)
+  router.background(extraction_jobs.run_redos)
   router.health("/healthz", () => true)
 }
 

@@ -1,13 +1,16 @@
 // Each project's settings: which lines are errors, and how much context they get.
+import json { Json }
 import server/db { Tx }
-import server/http
+import server/http { Accepted }
 import server/row
 import server/verbs { Verbs }
 import ./access { Owner, Viewer }
+import ./builds { Branch }
 import ./extraction { Rules }
 
 pub fn add_routes(edit router: http.Router<Text>) {
   router.query("GET /projects/:project/rules", show_rules)
+  router.change("POST /projects/:project/rules/apply", apply_rules)
 
   // The largest rules fit even if JSON spells each of their bytes in six.
   router.with(http.Options { max_body: 128 << 10 }, group => {
@@ -26,4 +29,22 @@ fn set_rules(owner: Owner, edit tx: Tx, rules: Rules) -> Rules {
       context_lines = {rules.context_lines}
     """)
   rules
+}
+
+// With no branch, it's every branch.
+data Scope { branch: Branch? = none }
+Scope is Json { null_is_none = false }
+
+data Covered is Json { build_count: Int }
+
+// This locks no build, since a job may have one locked for minutes.
+fn apply_rules(owner: Owner, edit tx: Tx, scope: Scope) -> Accepted<Covered> {
+  var covered = owner.builds().read_only()
+  if scope.branch is some(branch) { covered = covered.where("branch = {branch}") }
+  build_count = tx.execute_and_count("""
+    insert into {owner.redos()} (build_id, patterns, ignore, context_lines)
+    select build.id, project.patterns, project.ignore, project.context_lines
+    from {covered} cross join {owner.own_project()} order by build.id
+    """)
+  Accepted(Covered { build_count })
 }

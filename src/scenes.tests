@@ -99,6 +99,23 @@ pub fn Project.extracted(self, id: Int) -> Reply {
   @get("/builds/{id}")
 }
 
+pub fn Project.set_rules(self, rules: Str) {
+  expect @owner.put("{@path}/rules", rules).status() == 200
+}
+
+// Returns how many builds the request covers.
+pub fn Project.apply(self, scope: Str = `{}`) -> Int {
+  reply = @owner.post("{@path}/rules/apply", scope)
+  expect reply.status() == 202
+  reply.int_at("build_count")
+}
+
+pub fn Project.count_of(self, path: Str) -> Int { @get(path).int_at("items.size") }
+
+pub fn Project.wait_for_all(self) {
+  expect becomes_true(5m, () => @count_of("/builds?status=extracted") == @count_of("/builds"))
+}
+
 // Uploads a log, waits for its job, and returns the build's id.
 pub fn Project.store(self, branch: Str, number: Int, log: Str) -> Int {
   @extracted(@upload(branch, number, log).int_at("id")).int_at("id")

@@ -135,7 +135,7 @@ fn add_build(edit tx: Tx, runner: Runner, tag: Tag, log: [u8], digest: Str) -> B
 
 // The same log again is a retry, and mustn't be counted twice.
 fn earlier_upload(edit tx: Tx, runner: Runner, tag: Tag, digest: Str) -> Build {
-  stored = builds.as_shown(runner.builds().read_only())
+  stored = builds.as_shown(runner.builds().read_only(), runner.redos())
   build = tx.one<Build>(
     "select * from {stored} where branch = {tag.branch} and number = {tag.number}"
   ) else fail error.unavailable("the earlier build was deleted during its upload's retry")

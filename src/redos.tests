@@ -1,0 +1,160 @@
+// Mending the rules, and applying them to the builds that are stored.
+import keys { FakeKeys }
+import server/scenarios { becomes_true, kill, start }
+import server/test_db
+import ./archive_model { Excerpt, Repeat, Summary, all_pages }
+import ./scenes { Project, add_account, add_engineer, logged_in, new_project, with_server }
+
+with scenarios, Keys, KeyChecks = FakeKeys.with_keys([("DATABASE_URL", "".bytes)])
+
+const log_a: Str = """
+  ##[step] configure
+  -- Performing Test HAVE_STRERROR - Success
+  ok
+  ##[step] compile
+  tsc
+  src/a.ts(3,14): error TS2304: no x
+  done
+
+  """
+
+const mended: Str =
+  `{"patterns":["ERROR","error TS"],"ignore":["HAVE_*ERR","compile"],"context_lines":1}`
+
+fn only(pattern: Str) -> Text {
+  "\{\"patterns\":[\"{pattern}\"],\"ignore\":[],\"context_lines\":0}"
+}
+
+// Each excerpt's build number, step, and first and last line.
+fn Project.places(self, query: Str) -> List<(Int, Text, Int, Int)> {
+  all_pages<Excerpt>(self, "/excerpts", query, 100)
+    .map(each => (each.build_number, copy each.step, each.first_line, each.last_line))
+}
+
+// Each fingerprint's text and count, and its first and last build.
+fn Project.repeats(self, branch: Str) -> List<(Text, Int, Int, Int)> {
+  all_pages<Repeat>(self, "/fingerprints", "branch={branch}", 100)
+    .map(each => (copy each.text, each.count, each.first_build, each.last_build))
+}
+
+fn Project.builds(self, query: Str = "") -> List<Summary> {
+  all_pages<Summary>(self, "/builds", query, 100)
+}
+
+test "mended rules reach a branch's stored builds once they're applied to it" {
+  with_server(() => {
+    web = new_project()
+    starting = web.get("/rules").body
+    ids = [web.store("main", 1, log_a), web.store("main", 2, log_a), web.store("dev", 1, log_a)]
+    web.set_rules(mended)
+    expect web.places("")
+      == [(1, "configure", 2, 3), (2, "configure", 2, 3), (1, "configure", 2, 3)]
+    expect web.builds().all(build => build.error_count == 1 and build.ignored_count == 0)
+    expect ids.all(id => web.get("/builds/{id}").json_at("rules") == starting)
+
+    _ = web.store("main", 3, log_a)
+    (noise, real) = ("-- Performing Test HAVE_STRERROR - Success", "<path>(<n>): error TS<n>: no x")
+    expect web.places("")[0] == (3, "compile", 5, 7)
+    expect web.builds()[0].error_count == 1 and web.builds()[0].ignored_count == 1
+    expect web.repeats("main") == [(real, 1, 3, 3), (noise, 2, 1, 2)]
+
+    uploaded_at = web.get("/builds/{ids[0]}").text_at("uploaded_at")
+    expect web.apply(`{"branch":"main"}`) == 3
+    web.wait_for_all()
+    expect web.repeats("main") == [(real, 3, 1, 3)]
+    expect web.places("branch=main")
+      == [(3, "compile", 5, 7), (2, "compile", 5, 7), (1, "compile", 5, 7)]
+    expect all_pages<Excerpt>(web, "/excerpts", "text=STRERROR", 100).map(each => each.build_id)
+      == [ids[2]]
+
+    redone = web.get("/builds/{ids[0]}")
+    expect redone.text_at("uploaded_at") == uploaded_at and redone.json_at("rules") == mended
+    expect web.get("/builds/{ids[0]}/log").body == log_a
+    retry = web.upload("main", 1, log_a)
+    expect retry.status() == 200 and retry.text_at("status") == "extracted"
+  })
+}
+
+test "a build ends with the rules of the last request, as they were then" {
+  with_server(() => {
+    web = new_project()
+    web.set_rules(mended)
+    for (branch, number) in [("main", 1), ("main", 2), ("dev", 1), ("main", 3)] {
+      _ = web.store(branch, number, log_a)
+    }
+
+    _ = web.store("mixed", 1, "ERROR a\nHAVE_STRERROR\n")
+    web.set_rules(`{"patterns":["tsc"],"context_lines":0}`)
+    expect web.apply() == 5
+    web.set_rules(`{"patterns":["done"],"context_lines":0}`)
+    _ = web.upload("dev", 2, log_a)
+    expect web.apply() == 6
+    web.set_rules(`{"patterns":["ok"],"context_lines":0}`)
+
+    web.wait_for_all()
+    expect web.places("") == [2, 3, 1, 2, 1].map(number => (number, copy "compile", 7, 7))
+    for build in web.builds() {
+      expect build.ignored_count == 0
+      expect web.get("/builds/{build.id}").json_at("rules") == only("done")
+    }
+
+    expect web.builds("status=redoing").is_empty()
+    expect web.builds("status=extracted&branch=dev").size == 2
+  })
+}
+
+test "a large build changes over all at once across a restart, and stays gone if it's deleted" {
+  set_time_limit(2m)
+  with_server(() => {
+    web = new_project()
+    web.set_rules(only("ERROR"))
+    id = web.store("big", 1, "ERROR one\nFAIL two\nFAIL two\n".repeat(10_000))
+    web.set_rules(only("FAIL"))
+    expect web.apply(`{"branch":"big"}`) == 1
+    kill()
+    start([])
+
+    var has_changed = false
+    expect becomes_true(5m, () => {
+      is_done = web.get("/builds/{id}").text_at("status") == "extracted"
+      found = web.repeats("big")
+      has_changed = has_changed or is_done or found != [("ERROR one", 10_000, 1, 1)]
+      if has_changed { expect found == [("FAIL two", 20_000, 1, 1)] }
+      is_done
+    })
+
+    expect web.apply(`{"branch":"big"}`) == 1
+    expect web.owner.delete("{web.path}/builds/{id}").status() == 204
+    _ = web.store("big", 1, "FAIL three\n")
+    expect becomes_true(5m, () => test_db.rows("select id from redo").is_empty())
+    expect web.builds().size == 1 and web.places("").size == 1
+    expect web.repeats("big") == [("FAIL three", 1, 1, 1)]
+  })
+}
+
+test "only an owner can apply the rules, to a branch or to all" {
+  with_server(() => {
+    web = new_project()
+    _ = web.owner.put("{web.path}/members/{add_account("ann")}", `{"role":"viewer"}`)
+    _ = web.store("main", 1, log_a)
+    web.set_rules(mended)
+    before = web.get("/builds").body
+
+    path = "{web.path}/rules/apply"
+    expect web.apply(`{"branch":"none"}`) == 0
+    for scope in [
+      `{"branch":""}`,
+      `{"brnch":"main"}`,
+      `{"branch":null}`,
+      `{"branch":"\u0000"}`,
+      "",
+    ] {
+      expect web.owner.post(path, scope).status() == 400
+    }
+
+    expect logged_in("ann").post(path, `{}`).status() == 403
+    expect add_engineer("bo").post(path, `{}`).status() == 404
+    expect web.runner.post(path, `{}`).status() == 401
+    expect web.get("/builds").body == before and web.get("/rules").body == mended
+  })
+}

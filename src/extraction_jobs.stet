@@ -16,6 +16,7 @@ import ./builds { Status }
 import ./database
 import ./extraction { Outline, Rules }
 import ./fingerprints
+import ./uploads
 
 pub data Upload { build_id: Int }
 pub Upload is Json { is_saved = true }
@@ -96,7 +97,7 @@ fn extract(extractor: Extractor, build: Stored) {
     else copy build.plan
 
   if not build.is_waiting_for(plan) { return }
-  outline = find_errors(extractor, build.id, plan.rules)
+  outline = find_errors(extractor, build, plan.rules) else return pass_over(extractor, build, plan)
 
   // This opens its own transaction, because the one that ends a job may take only 30 s. It's a bulk
   // one, since a batch's lines may take several seconds to read, and any other may be idle for
@@ -107,16 +108,34 @@ fn extract(extractor: Extractor, build: Stored) {
   })
 }
 
-fn find_errors(extractor: Extractor, id: Int, rules: Rules) -> Frozen<Outline> {
+// Settles a redo, and leaves the build's excerpts, counts and rules as they are.
+fn pass_over(extractor: Extractor, build: Stored, plan: Plan) {
+  _ = db.execute("""
+    update {extractor.builds()} set redo_id = {plan.redo_id}
+    where id = {build.id} and redo_id < {plan.redo_id}
+    """)
+}
+
+// Returns none if the build already has excerpts, and its log would be refused today.
+fn find_errors(extractor: Extractor, build: Stored, rules: Rules) -> Frozen<Outline>? {
+  // A log that was accepted always gets its first excerpts.
+  claim if succeeds and build.status is :pending { result is not none }
+
   var bytes = List<u8>()
   db.each_batch<List<u8>>(
-    "select bytes from {extractor.log_chunks()} where build_id = {id} order by position",
+    "select bytes from {extractor.log_chunks()} where build_id = {build.id} order by position",
     chunks => for chunk in chunks { bytes.extend(chunk) },
   )
 
   log = Frozen.of(bytes)
-  cores.compute(() => Frozen.of(extraction.outline(log, rules)))
-    else fail error.unavailable("the server is too busy to read a log")
+  is_new = build.status is :pending
+  cores.compute(() => {
+    if is_new or not uploads.would_refuse(log) {
+      some(Frozen.of(extraction.outline(log, rules)))
+    } else {
+      none
+    }
+  }) else fail error.unavailable("the server is too busy to read a log")
 }
 
 data ExcerptRow is Row {

@@ -1,9 +1,12 @@
 // Mending the rules, and applying them to the builds that are stored.
 import keys { FakeKeys }
+import sql
 import server/scenarios { becomes_true, kill, start }
 import server/test_db
 import ./archive_model { Excerpt, Repeat, Summary, all_pages }
-import ./scenes { Project, add_account, add_engineer, logged_in, new_project, with_server }
+import ./scenes {
+  Project, add_account, add_engineer, logged_in, new_project, with_old_project, with_server,
+}
 
 with scenarios, Keys, KeyChecks = FakeKeys.with_keys([("DATABASE_URL", "".bytes)])
 
@@ -156,5 +159,40 @@ test "only an owner can apply the rules, to a branch or to all" {
     expect add_engineer("bo").post(path, `{}`).status() == 404
     expect web.runner.post(path, `{}`).status() == 401
     expect web.get("/builds").body == before and web.get("/rules").body == mended
+  })
+}
+
+// Builds 1 and 2 are in UTF-16 and have too many lines, and 3 can be read. Each has been extracted,
+// with one error. Build 4 is like 1, but pending. Every log also has "FAIL" in it.
+const old_builds: Sql = """
+  with log (number, bytes) as (values
+    (1, '\\xfffe'::bytea || 'FAIL'), (2, repeat(chr(10), 5000000)::bytea || 'FAIL'),
+    (3, 'FAIL'), (4, '\\xfffe'::bytea || 'FAIL')),
+  added as (
+    insert into build (project_id, branch, number, size_bytes, sha256, patterns, context_lines,
+      status, error_count, excerpt_count)
+    select id, 'main', number, length(bytes), '', array['old'], 0,
+      case when number < 4 then 'extracted' else 'pending' end,
+      case when number < 4 then 1 end, case when number < 4 then 1 end
+    from project, log order by number returning *),
+  done as (select * from added where status = 'extracted'),
+  chunks as (insert into log_chunk select project_id, id, 0, bytes from added join log using (number)),
+  excerpts as (insert into excerpt select project_id, id, branch, number, 'old', 1, 1, 1 from done),
+  lines as (insert into excerpt_line select project_id, id, 1, 'old', false, 'f' from done)
+  insert into tally select project_id, id, branch, number, 'f', 'old', 1 from done
+  """
+
+test "an extracted build whose log would be refused today keeps what it had" {
+  with_old_project([old_builds], web => {
+    shown = [1, 2].map(id => web.get("/builds/{id}").body)
+    web.set_rules(only("FAIL"))
+    expect web.apply() == 4 and web.apply() == 4
+    web.wait_for_all()
+
+    expect [1, 2].map(id => web.get("/builds/{id}").body) == shown
+    expect [3, 4].all(id => web.get("/builds/{id}").json_at("rules") == only("FAIL"))
+    expect web.places("") == [(4, "", 1, 1), (3, "", 1, 1), (2, "old", 1, 1), (1, "old", 1, 1)]
+    expect web.repeats("main")
+      == [("\u{FFFD}\u{FFFD}FAIL", 1, 4, 4), ("FAIL", 1, 3, 3), ("old", 2, 1, 2)]
   })
 }

@@ -105,6 +105,12 @@ fn check_log(log: [u8], max_lines: Int) {
   }
 }
 
+// An earlier version may have stored such a log.
+pub fn would_refuse(log: [u8]) -> Bool {
+  check_log(log, max_log_lines) catch _ { return true }
+  false
+}
+
 // Returns none if the branch already has a build with this number.
 fn add_build(edit tx: Tx, runner: Runner, tag: Tag, log: [u8], digest: Str) -> Build? {
   // A new build's job is saved in the same transaction.

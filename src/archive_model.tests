@@ -117,7 +117,9 @@ pub data Build {
   id: Int,
   branch: Text,
   number: Int,
+  entries: List<Entry>,
   log: Text,
+  rules: Rules,
   excerpts: List<Excerpt>,
   errors: List<Text>,
   ignored_count: Int,
@@ -165,7 +167,32 @@ pub fn Archive.add(edit self, id: Int, branch: Str, number: Int, entries: [Entry
     if is_error[at] { excerpt.error_count += 1 }
   }
 
-  @builds.push(Build { id, branch, number, log: log_of(entries), excerpts, errors, ignored_count })
+  @builds.push(Build {
+    id,
+    branch,
+    number,
+    entries: copy entries,
+    log: log_of(entries),
+    rules: @rules,
+    excerpts,
+    errors,
+    ignored_count,
+  })
+}
+
+// Each build that's covered becomes what a fresh upload would, in its own place. Returns how many.
+pub fn Archive.apply(edit self, branch: Text?) -> Int {
+  var count = 0
+  for build in replace(edit @builds, []) {
+    if branch is none or branch == some(build.branch) {
+      @add(build.id, build.branch, build.number, build.entries)
+      count += 1
+    } else {
+      @builds.push(build)
+    }
+  }
+
+  count
 }
 
 pub fn Archive.summaries(self) -> List<Summary> {

@@ -1,4 +1,4 @@
-// Drawn sequences of uploads, retries, deletions, new rules and crashes, against the model.
+// Drawn sequences of uploads, retries, deletions, new rules, redos and crashes, against the model.
 import json
 import keys { FakeKeys }
 import sim
@@ -21,6 +21,7 @@ type Action =
   | retry(Few)
   | delete(Few)
   | set_rules(only_failures: Bool, ignores: Bool, context_lines: Few)
+  | apply(Branch?)
   | crash(after_ms: u8)
   | compare
 
@@ -57,6 +58,9 @@ fn act(project: Project, edit model: Archive, action: Action) {
       if ignores { model.rules.ignore = ["bar", "Tests", "Done", "3fa9c1e1"] }
       expect project.owner.put("{project.path}/rules", json.encode(model.rules)).status() == 200
     }
+    :apply(none) => expect project.apply() == model.apply(none)
+    :apply(some(branch)) => expect project.apply(json.object().put("branch", branch.name).finish())
+      == model.apply(some(copy branch.name))
     :crash(after_ms) => {
       wait(1ms * Int(after_ms))
       kill()
@@ -81,7 +85,10 @@ fn expect_tallies_to_match_lines() {
 
 fn expect_same(project: Project, model: Archive) {
   for build in model.builds {
-    _ = project.extracted(build.id)
+    // The starting rules have more patterns than the model's, which these logs never match.
+    var rules = json.decode<Rules>(project.extracted(build.id).json_at("rules"))
+    rules.patterns.retain(pattern => Rules {}.patterns.has(pattern))
+    expect rules == build.rules
     expect project.get("/builds/{build.id}/log").body == build.log
   }
 
@@ -217,5 +224,116 @@ test "uploads, retries and deletions at the same time leave the counts right, in
     act(web, edit model, :upload(:main, 1, log))
     expect_same(web, model)
     expect_tallies_to_match_lines()
+  })
+}
+
+// ## Redos
+
+test "a redo reaches pending builds, outlasts a crash, and leaves other branches alone" {
+  set_time_limit(2m)
+  play([
+    :upload(:main, 0, [:failure(1), :flood, :test_step, :no_bar, :failure(2)]),
+    :upload(:dev, 0, [:no_bar, :progress, :failure(1)]),
+    :compare,
+    :upload(:main, 1, [:no_bar, :quiet, :no_foo(1)]),
+    :set_rules(false, true, 1),
+    :apply(some(:main)),
+    :crash(5),
+    :retry(0),
+    :compare,
+    :apply(none),
+    :set_rules(true, true, 0),
+    :apply(none),
+    :delete(2),
+    :set_rules(false, false, 2),
+    :upload(:main, 1, [:no_bar]),
+  ])
+}
+
+// Reads three lists, and returns the position of the state that the last was from. Each has to be
+// wholly from one state, which is no earlier than `from` or than the list's before it.
+fn state_seen(project: Project, states: [Archive], from: Int) -> Int {
+  summaries = all_pages<Summary>(project, "/builds", "", 100)
+  repeats = all_pages<Repeat>(project, "/fingerprints", "", 100)
+  excerpts = all_pages<Excerpt>(project, "/excerpts", "", 100)
+
+  var at = from
+  while at < states.size and states[at].summaries() != summaries { at += 1 }
+  while at < states.size and states[at].repeats() != repeats { at += 1 }
+  while at < states.size and states[at].excerpts().map(each => each.as_listed()) != excerpts {
+    at += 1
+  }
+
+  expect at < states.size
+  at
+}
+
+fn redo_with_faults(log: Log, except: [sim.FaultKind]) {
+  with_server(() => {
+    web = new_project()
+    var before = Archive {}
+    act(web, edit before, :upload(:main, 1, log))
+    id = web.extracted(before.builds[0].id).int_at("id")
+    act(web, edit before, :set_rules(false, true, 0))
+    var after = copy before
+    _ = after.apply(none)
+
+    reply = simulate(except: except, () => {
+      sent = web.owner.post("{web.path}/rules/apply", `{}`)
+      wait(1s)
+      sent
+    })
+
+    // A request that got no answer may have taken effect.
+    expect_tallies_to_match_lines()
+    _ = state_seen(web, [copy before, copy after], 0)
+    was_redone = web.extracted(id).int_at("ignored_count") > 0
+    if reply.end is :status(202) { expect was_redone }
+    expect_same(web, if was_redone { after } else { before })
+    expect_tallies_to_match_lines()
+  })
+}
+
+test "whatever fails, an accepted redo is done, and any other wholly or not at all" {
+  set_time_limit(10m)
+  redo_with_faults([:failure(1), :no_foo(2), :test_step, :no_bar, :failure(2)], [])
+}
+
+test "a build of several batches changes over at once, wherever its redo is cut off" {
+  set_time_limit(10m)
+  redo_with_faults(
+    [:failure(1), :flood, :test_step, :no_bar, :failure(2)],
+    [:slow, :outage, :late_request, :clock_jump, :silence, :error, :cancel, :power_loss],
+  )
+}
+
+test "a reader sees one request's rules at a time, in order, as two requests are carried out" {
+  set_time_limit(5m)
+  with_server(() => {
+    web = new_project()
+    var first = Archive {}
+    act(web, edit first, :upload(:main, 1, [:failure(1), :no_foo(2), :test_step, :no_bar]))
+    web.wait_for_all()
+
+    var second = Archive { ..copy first, rules: Rules { ignore: ["bar"], context_lines: 0 } }
+    var third = Archive { ..copy first, rules: Rules { patterns: ["FAIL"], context_lines: 1 } }
+    _ = second.apply(none) + third.apply(none)
+    states: List<Archive> = [first, second, third]
+
+    _ = simulate(only: [], () => tasks.map_index(2, i => {
+      if i == 0 {
+        var at = 0
+        while at < 2 { at = state_seen(web, states, at) }
+        return
+      }
+
+      for state in states[1..] {
+        web.set_rules(json.encode(state.rules))
+        expect web.apply() == 1
+        wait(200ms)
+      }
+    }))
+
+    expect_same(web, states[2])
   })
 }

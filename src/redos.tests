@@ -1,7 +1,9 @@
 // Mending the rules, and applying them to the builds that are stored.
 import keys { FakeKeys }
 import sql
-import server/scenarios { becomes_true, kill, start }
+import tasks
+import server/db
+import server/scenarios { becomes_true, kill, start, wait }
 import server/test_db
 import ./archive_model { Excerpt, Repeat, Summary, all_pages }
 import ./scenes {
@@ -135,6 +137,61 @@ test "a large build changes over all at once across a restart, and stays gone if
   })
 }
 
+// Holds a build's lock for 20 s, as a dense log's job or a deletion does, and acts meanwhile.
+fn while_locked(id: Int, act: concurrent fn()) {
+  _ = tasks.map_index(2, i => {
+    wait(1s * i)
+    if i == 1 {
+      began = Clock.monotonic()
+      act()
+      expect Clock.monotonic() - began < 15s
+      return
+    }
+
+    with db.Pool = db.new_pool(), db.Db = test_db.of_scene() {
+      db.transaction_no_retry(
+        tx => for _ in 0..10 {
+          _ = tx.all<Int>("select id from build where id = {id} for update")
+          wait(2s)
+        }
+      )
+    }
+  })
+}
+
+test "builds that wait to be redone keep their excerpts, and hold up no request or upload" {
+  with_server(() => {
+    (web, other) = (new_project(), new_project())
+    ids = [web.store("slow", 1, log_a), web.store("main", 2, log_a), web.store("main", 3, log_a)]
+    shown = ["/excerpts", "/fingerprints", "/builds/{ids[0]}"].map(path => web.get(path).body)
+    while_locked(ids[0], () => {
+      // The worker takes this one, so the others have to wait.
+      expect web.apply(`{"branch":"slow"}`) == 1
+      wait(2s)
+      for rules in [only("tsc"), only("done")] {
+        web.set_rules(rules)
+        began = Clock.monotonic()
+        expect web.apply() == 3 and Clock.monotonic() - began < 2s
+        wait(1s)
+      }
+
+      expect web.builds("status=redoing").size == 3 and web.builds("status=extracted").is_empty()
+      expect ["/excerpts", "/fingerprints", "/builds/{ids[0]}"].map(path => web.get(path).body)
+        == shown.map(body => body.replace("extracted", "redoing"))
+      retry = web.upload("slow", 1, log_a)
+      expect retry.status() == 200 and retry.text_at("status") == "redoing"
+
+      _ = other.store("main", 1, log_a)
+      _ = web.store("main", 4, log_a)
+      expect web.owner.delete("{web.path}/builds/{ids[2]}").status() == 204
+    })
+
+    web.wait_for_all()
+    expect web.places("") == [(4, "compile", 7, 7), (2, "compile", 7, 7), (1, "compile", 7, 7)]
+    expect becomes_true(1m, () => test_db.rows("select id from redo").is_empty())
+  })
+}
+
 test "only an owner can apply the rules, to a branch or to all" {
   with_server(() => {
     web = new_project()
@@ -194,5 +251,17 @@ test "an extracted build whose log would be refused today keeps what it had" {
     expect web.places("") == [(4, "", 1, 1), (3, "", 1, 1), (2, "old", 1, 1), (1, "old", 1, 1)]
     expect web.repeats("main")
       == [("\u{FFFD}\u{FFFD}FAIL", 1, 4, 4), ("FAIL", 1, 3, 3), ("old", 2, 1, 2)]
+  })
+}
+
+test "a pending build that a request covers stays pending until it has counts" {
+  with_old_project([old_builds], web => {
+    while_locked(4, () => {
+      expect web.apply() == 4
+      wait(5s)
+      expect web.get("/builds/4").text_at("status") == "pending"
+    })
+
+    expect web.extracted(4).int_at("error_count") == 1
   })
 }

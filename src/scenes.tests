@@ -110,7 +110,7 @@ pub fn Project.apply(self, scope: Str = `{}`) -> Int {
   reply.int_at("build_count")
 }
 
-pub fn Project.count_of(self, path: Str) -> Int { @get(path).int_at("items.size") }
+fn Project.count_of(self, path: Str) -> Int { @get(path).int_at("items.size") }
 
 pub fn Project.wait_for_all(self) {
   expect becomes_true(5m, () => @count_of("/builds?status=extracted") == @count_of("/builds"))

@@ -38,7 +38,7 @@ None.
 - A project has 1 to 50 patterns of up to 200 bytes, 0 to 50 more to ignore, and 0 to 20 lines of context on each side. It starts with patterns for common compilers and test runners, none to ignore, and 3 lines.
 
 **Redoing**
-- A request covers the builds that are stored at that moment, with the rules as they are then, even a build that already has those rules.
+- A request covers the builds that are stored at that moment, with the rules as they are then, even a build that already has those rules. An upload that's still being stored isn't counted, but gets the rules that are saved as it ends.
 - A `branch` of null gets 400, so that a script's unset variable doesn't redo every branch.
 - Builds change over one at a time, so a branch's counts can meanwhile come from both old and new rules. A build that several requests cover may skip the rules of all but the last.
 - A request can't be canceled, and goes on if its sender leaves the project.

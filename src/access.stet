@@ -11,9 +11,11 @@ import server/db { Tx }
 import server/http { MaybeStaff, SignedIn }
 import server/members_sql
 import server/owned { Tenant }
+import server/row
 import server/tables { Admits }
 import server/verbs
 import ./database
+import ./extraction { Rules }
 
 pub fn sign_in(request: http.SignInRequest) -> auth.SignIn<Text> {
   session = members_sql.identify_caller(request, database.accounts)
@@ -125,6 +127,12 @@ pub fn projects_of(caller: SignedIn<Text>) -> sql.Rows<Projects> {
 pub fn Viewer.own_project(self) -> sql.Rows<Projects> { Projects.readable(@project) }
 pub fn Runner.own_project(self) -> sql.Rows<Projects> { Projects.readable(@project) }
 pub fn Owner.own_project(self) -> sql.Writable<Projects> { Projects.writable(@project) }
+
+// An owner who saves new rules waits for this transaction, so call it last.
+pub fn Runner.rules_until_commit(self, edit tx: Tx) -> Rules {
+  project = Projects.writable(@project)
+  row.required(tx.one<Rules>("select patterns, ignore, context_lines from {project} for share"))
+}
 
 pub data Member is Json, Row { id: Text, name: Text, role: Role }
 

@@ -182,7 +182,7 @@ pub Migrations is db.Schema {
     db_rules.on_update(
       "build_only_goes_forward",
       "build",
-      "new.status = 'extracted' and (old.status = 'pending' or new.redo_id > old.redo_id)",
+      "old.status = 'pending' or (new.status = 'extracted' and new.redo_id > old.redo_id)",
     ),
     db_rules.drop("build_is_extracted_once"),
   ]

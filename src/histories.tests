@@ -337,3 +337,26 @@ test "a reader sees one request's rules at a time, in order, as two requests are
     expect_same(web, states[2])
   })
 }
+
+test "a build ends with the applied rules, in whatever order its upload meets the requests" {
+  set_time_limit(5m)
+  with_server(() => {
+    web = new_project()
+    log: Log = [:failure(1), :no_foo(2), :test_step, :no_bar]
+    var model = Archive { rules: Rules { ignore: ["bar"], context_lines: 0 } }
+    (rules, doomed) = (json.encode(model.rules), web.store("main", 1, log_of(log)))
+    _ = simulate(only: [], () => tasks.map_index(4, i => match i {
+      0 => expect web.upload("main", 2, log_of(log)).status() == 202
+      1 => expect web.owner.delete("{web.path}/builds/{doomed}").status() == 204
+      2 => _ = web.apply()
+      else => {
+        web.set_rules(rules)
+        _ = web.apply()
+      }
+    }))
+
+    model.add(web.get("/builds").int_at("items.0.id"), "main", 2, log)
+    expect_same(web, model)
+    expect_tallies_to_match_lines()
+  })
+}

@@ -192,6 +192,32 @@ test "builds that wait to be redone keep their excerpts, and hold up no request 
   })
 }
 
+// A request can't cover a build that isn't stored yet, so this one has to get the rules by itself.
+test "an upload that's being stored as the rules are mended and applied doesn't miss them" {
+  with_server(() => {
+    web = new_project()
+    _ = tasks.map_index(3, i => {
+      wait(500ms * i)
+      match i {
+        0 => with db.Pool = db.new_pool(), db.Db = test_db.of_scene() {
+          db.transaction_no_retry(tx => {
+            _ = tx.execute_and_count("lock table log_chunk")
+            wait(2s)
+          })
+        }
+        1 => expect web.upload("main", 1, log_a).status() == 202
+        else => {
+          web.set_rules(mended)
+          expect web.apply() == 0
+        }
+      }
+    })
+
+    expect web.extracted(1).json_at("rules") == mended
+    expect web.places("") == [(1, "compile", 5, 7)]
+  })
+}
+
 test "only an owner can apply the rules, to a branch or to all" {
   with_server(() => {
     web = new_project()

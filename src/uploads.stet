@@ -135,6 +135,18 @@ fn add_build(edit tx: Tx, runner: Runner, tag: Tag, log: [u8], digest: Str) -> B
       """)
   }
 
+  // Storing a log can take seconds, and a request to apply new rules can't see this build until the
+  // commit. So it gets the rules as they are then.
+  latest = runner.rules_until_commit(edit tx)
+  if latest != rules {
+    tx.must_change("""
+      update {runner.builds()}
+      set patterns = {latest.patterns}::text[], ignore = {latest.ignore}::text[],
+        context_lines = {latest.context_lines}
+      where id = {build.id}
+      """)
+  }
+
   Extractions {}.add(edit tx, runner.project, Upload { build_id: build.id })
   build
 }

@@ -20,6 +20,8 @@ def try_log(project, branch, log, errors, excerpts):
     with timed(f"{branch}: upload and extract"):
         build = project.extracted(project.upload(branch, 1, log))
     assert (build["error_count"], build["excerpt_count"]) == (errors, excerpts), build
+    with timed(f"{branch}: redo"):
+        assert project.redone(build) == build
 
     for path in [
         "/excerpts",

@@ -59,11 +59,17 @@ class Project:
     def extracted(self, upload):
         status, build = upload
         assert status == 202, upload
+        return self.wait_for(build)
+
+    def redone(self, build):
+        assert self.send("POST", "/rules/apply", {"branch": build["branch"]}) == {"build_count": 1}
+        return self.wait_for(build)
+
+    def wait_for(self, build):
         deadline = time.monotonic() + 900
-        while build["status"] != "extracted":
-            assert time.monotonic() < deadline, "the build is still pending"
+        while (build := self.get(f"/builds/{build['id']}"))["status"] != "extracted":
+            assert time.monotonic() < deadline, f"the build is still {build['status']}"
             time.sleep(0.2)
-            build = self.get(f"/builds/{build['id']}")
         return build
 
 

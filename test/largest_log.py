@@ -44,9 +44,12 @@ with running_server():
     assert all("error:" in excerpt["lines"][3]["text"] for excerpt in page["items"])
 
     # A build's jobs often end together, and gzipped logs are too small for the server to hold back.
-    with timed("upload eight at once"), concurrent.futures.ThreadPoolExecutor(8) as runners:
+    # A redo takes memory beside those and their jobs.
+    with timed("upload eight at once"), concurrent.futures.ThreadPoolExecutor(9) as runners:
+        redos = runners.submit(lambda: [project.redone(build)["error_count"] for _ in range(3)])
         uploads = list(runners.map(lambda n: project.upload("matrix", n, zipped, is_gzipped=True), range(8)))
     assert [status for status, _ in uploads] == [202] * 8, uploads
+    assert redos.result() == [build["error_count"]] * 3
 
     assert project.upload("main", 2, gzip.compress(log + b".", 1), is_gzipped=True)[0] == 413
     assert project.upload("main", 2, b"\n" * (MAX_LOG_LINES + 1))[0] == 413

@@ -47,3 +47,10 @@ with running_server():
     page = older.promptly("/excerpts?text=f499.cc")
     assert places(page) == [(number, 4988, 4994) for number in range(200, 100, -1)]
     assert page["next"]
+
+    # A redo leaves its old rows behind, until a vacuum.
+    assert older.send("POST", "/rules/apply", {}) == {"build_count": 200}
+    while waiting := older.get("/builds?status=redoing")["items"]:
+        older.wait_for(waiting[0])
+    assert older.promptly("/excerpts?text=nowhere") == {"items": []}
+    assert older.promptly("/excerpts?text=f499.cc") == page

@@ -42,6 +42,7 @@ None.
 - A `branch` of null gets 400, so that a script's unset variable doesn't redo every branch.
 - Builds change over one at a time, so a branch's counts can meanwhile come from both old and new rules. A build that several requests cover may skip the rules of all but the last.
 - A request can't be canceled, and goes on if its sender leaves the project.
+- Each copy of the server redoes one build at a time, in no set order, and projects take turns. It extracts two uploads beside that, but one of the three waits if their logs come to over 512 MiB.
 
 **Fingerprints**
 - A path becomes `<path>`. It's a word with a slash or a backslash, or a dotted name before a line number, as in `main.c:12`.

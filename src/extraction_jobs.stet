@@ -11,6 +11,7 @@ import server/db { Tx }
 import server/jobs
 import server/jobs_sql
 import server/owned { Tenant }
+import server/slots
 import ./access { Extractor }
 import ./builds { Status }
 import ./database
@@ -30,7 +31,11 @@ pub Extractions is jobs_sql.Queue<Tenant> {
 
 const batch_lines = 2_000
 
-// Each job holds a whole log in memory. None is given up, since its errors would then be lost.
+// Each job holds a whole log in memory. A redo and two uploads' jobs run at once only if theirs
+// fit.
+const max_bytes_at_once = 2 * uploads.max_log_bytes
+
+// No job is given up, since its errors would then be lost.
 fn job_options(max_concurrent: Int) -> jobs.Options {
   jobs.Options {
     give_up: :not_ever,
@@ -72,7 +77,14 @@ fn end_redo(extractor: Extractor, edit tx: Tx, found: Redo?, _: ()) {
 data Plan is Row { redo_id: Int, rules: Rules }
 
 // `plan` is the last that was carried out, or for a pending build, its upload's.
-data Stored is Row { id: Int, branch: Text, number: Int, status: Status, plan: Plan }
+data Stored is Row {
+  id: Int,
+  branch: Text,
+  number: Int,
+  size_bytes: Size,
+  status: Status,
+  plan: Plan,
+}
 
 // A job may be tried again after its commit, or be overtaken by another for the same build.
 fn Stored.is_waiting_for(self, plan: Plan) -> Bool {
@@ -97,6 +109,12 @@ fn extract(extractor: Extractor, build: Stored) {
     else copy build.plan
 
   if not build.is_waiting_for(plan) { return }
+  _ = slots.run_when_free_by_size("extractions", build.size_bytes, max_bytes_at_once, 30m, () => {
+    carry_out(extractor, build, plan)
+  }) else fail error.unavailable("too many logs are being read")
+}
+
+fn carry_out(extractor: Extractor, build: Stored, plan: Plan) {
   outline = find_errors(extractor, build, plan.rules) else return pass_over(extractor, build, plan)
 
   // This opens its own transaction, because the one that ends a job may take only 30 s. It's a bulk
@@ -122,6 +140,7 @@ fn find_errors(extractor: Extractor, build: Stored, rules: Rules) -> Frozen<Outl
   claim if succeeds and build.status is :pending { result is not none }
 
   var bytes = List<u8>()
+  bytes.reserve(build.size_bytes)
   db.each_batch<List<u8>>(
     "select bytes from {extractor.log_chunks()} where build_id = {build.id} order by position",
     chunks => for chunk in chunks { bytes.extend(chunk) },

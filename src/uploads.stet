@@ -17,7 +17,7 @@ import ./extraction_jobs { Extractions, Upload }
 import ./log_lines
 
 // These are for the log once it's decompressed. Each line may become a row.
-const max_log_bytes = 256 << 20
+pub const max_log_bytes = 256 << 20
 const max_log_lines = 5_000_000
 
 // Each upload holds its whole log in memory, as each extraction does. Other uploads wait.

@@ -174,6 +174,14 @@ fn save_excerpts(edit tx: Tx, extractor: Extractor, build_id: Int, plan: Plan, o
     }
   }
 
+  // Any rows that it had are removed first, in the same transaction.
+  claim before Outline.each_batch(_, _, _) {
+    remove_rows(build_id: build_id) returned _
+      or any Tx.find_for_update<Stored>(_, _, _) returned found {
+        found is some(locked) and locked.status is :pending
+      }
+  }
+
   // Once they're added, the build is updated in the same transaction.
   claim if succeeds {
     after Outline.each_batch(_, _, _) returned _ { Tx.must_change called }

@@ -37,6 +37,31 @@ curl -s --compressed -H "$ME" "$PROJECT/excerpts?branch=main&step=compile&text=f
 curl -s --compressed -H "$ME" "$PROJECT/fingerprints?branch=main&sort=-count"
 ```
 
+## Mending a pattern
+
+Saving rules affects only later uploads. To put the stored builds right too, apply them:
+
+```sh
+# Count TypeScript's errors, and not a configure script's HAVE_STRERROR.
+curl -s -X PUT $PROJECT/rules -H "$ME" \
+  --json '{"patterns": ["error:", "ERROR", "error TS"], "ignore": ["HAVE_*ERR"], "context_lines": 3}'
+
+# Redo main's builds, or send {} for every branch. The reply is {"build_count": 1}.
+curl -s $PROJECT/rules/apply -H "$ME" --json '{"branch": "main"}'
+
+# See what's left. A build that hasn't had its first extraction is under status=pending.
+curl -s -H "$ME" "$PROJECT/builds?status=redoing"
+```
+
+A line that matches one of `patterns` and one of `ignore` is an ordinary line, which can still be
+another error's context. A build's `ignored_count` says how many it has, so look there for an
+`ignore` that's too broad. A `PUT` replaces all of the rules, and one without `ignore` empties that.
+
+Each build is extracted again from its stored log, under the rules as they were at the request.
+Meanwhile it's `redoing` and keeps its old excerpts and counts, and then it changes over all at once.
+So a build's counts change only when the rules are applied to it. An extracted build whose log would
+be refused today, for its format or its number of lines, keeps what it had, and shows its old `rules`.
+
 ## Routes
 
 These are below `/projects/:project`. An owner may also do all that a viewer may.
@@ -46,11 +71,12 @@ These are below `/projects/:project`. An owner may also do all that a viewer may
 | `POST /builds?branch=&number=` | CI key | Uploads a log of up to 256 MiB and 5,000,000 lines, once decompressed |
 | `GET /excerpts` | viewer | Filters by `branch`, `step`, `text` or `fingerprint`. A line with a `fingerprint` is an error |
 | `GET /fingerprints` | viewer | Each of a branch's errors once. Filters by `branch` or `text` |
-| `GET /builds`, `GET /builds/:id` | viewer | Filters by `branch`. A build's `status` is `pending` and then `extracted` |
+| `GET /builds`, `GET /builds/:id` | viewer | Filters by `branch` or `status`, which is `pending`, `redoing` or `extracted`. One build also shows the `rules` that its excerpts were made with |
 | `GET /builds/:id/lines?from=&to=` | viewer | The rest of an excerpt that `has_more_lines` than the 50 listed |
 | `GET /builds/:id/log` | viewer | The whole log |
 | `DELETE /builds/:id` | owner | Deletes a build, and takes it out of the counts |
-| `GET /rules`, `PUT /rules` | viewer, owner | `{"patterns": ["error:", "test * FAILED"], "context_lines": 3}` |
+| `GET /rules`, `PUT /rules` | viewer, owner | `{"patterns": ["error:", "test * FAILED"], "ignore": ["0 FAILED"], "context_lines": 3}` |
+| `POST /rules/apply` | owner | Redoes the stored builds of `{"branch": "main"}`, or all of them for `{}` |
 | `GET /members` | viewer | |
 | `PUT /members/:account`, `DELETE /members/:account` | owner | `{"role": "viewer"}` or `"owner"`, for an account's id |
 | `POST /keys`, `GET /keys`, `DELETE /keys/:id` | owner | `{"label", "password"}` |
@@ -102,7 +128,8 @@ byte order mark at the start of any line is dropped. A download is still the log
   less its byte order mark. The lines' order and number, and so the empty ones, are only tested.
 - **Excerpts' bounds.** Given which lines are errors and which begin steps, every error is in an
   excerpt and every excerpt has an error. Excerpts hold exactly the errors' context, never cross a
-  step boundary, and never overlap or touch. Matching the patterns is only tested.
+  step boundary, and never overlap or touch. A line is an error just if it isn't a step's marker,
+  and matches one of `patterns` and none of `ignore`. Whether a pattern matches is only tested.
 - **Excerpts' rows.** Each excerpt gets one row, with its own first and last line, its step's name
   and its number of errors. So does each of its lines, with its number and its text, less the
   terminal codes that src/log_lines.stet spells out, and cut at 4,096 bytes. A line has a
@@ -117,27 +144,34 @@ byte order mark at the start of any line is dropped. A download is still the log
   hex digits, are blanked alike if it stands between spaces. Errors that differ only past the cut
   still share a fingerprint, and SHA-256 is trusted to tell the others apart.
 - **The order of the work.** An upload that adds a build also adds a job. A job makes rows only
-  after it has locked a build and found it pending, and no other code adds excerpts, lines or counts.
+  after it has locked a build, and found it pending or not yet redone for that request or a later
+  one. Unless it's pending, the job first calls for its old rows to be removed. No other code adds
+  excerpts, lines or counts.
 
-The proofs stop once the rows are made. It's only tested that a job is for the right build, that all
-of its rows are sent to the database, and what a statement saves or returns. That includes adding up
-the counts across batches and builds.
+The proofs stop once the rows are made. It's only tested that a job is for the right build and has
+the right rules, that all of its rows are sent to the database, and what a statement saves, removes
+or returns. That includes `ignored_count`, and adding up the counts across batches and builds.
 
 ## What's checked at run time
 
 Postgres refuses a commit that would add a build with more or fewer bytes than its log, overwrite a
-log's bytes, or mark a build as extracted twice. It wouldn't stop a part of a stored log from being
-deleted, which no route does. Its keys refuse a second build with one branch and number, a line
-that's saved twice, and rows of a build that's gone.
+log's bytes, or update an extracted build other than for a later redo than its last. It wouldn't
+stop a part of a stored log from being deleted, which no route does. Its keys refuse a second build
+with one branch and number, a line that's saved twice, and a log, excerpts or counts of a build
+that's gone.
 
 ## What's only tested
 
 src/archive_model.tests is a plain model of a project, which shares no code with the service.
 
 - Counts, excerpts and logs match the model after drawn sequences of uploads, retries, deletions, new
-  rules and crashes. After each step, each stored count has to equal its stored error lines.
+  rules, redos and crashes. After each step, each stored count has to equal its stored error lines.
 - An accepted log is kept byte for byte and extracted exactly once, through a sample of simulated
   crashes and lost replies, and through uploads and deletions at the same time.
+- A redo changes a build over all at once and ends with the last request's rules, through simulated
+  crashes and lost replies, and beside readers, uploads, deletions and other requests.
+- Redoing holds up no request or upload. test/redo_backlog.py applies the largest rules to 1,000
+  builds while one is locked, and kills the server half way through.
 - Each list matches the model for drawn builds, searches, filters, orders and page sizes.
 - Any mix of line endings gives the lines that LFs alone would, and the upload's limit counts those.
 - Patterns match as a plain matcher says, and codes that real terminals use make no difference.
@@ -151,8 +185,8 @@ src/archive_model.tests is a plain model of a project, which shares no code with
   builds. test/list_costs.py counts what Postgres reads for each list and filter, with statistics
   that are missing, stale or another project's. Both need `psql`. If those statistics are from a
   nearly empty archive, a filter by branch or fingerprint may pass once through its project's rows.
-- Size. test/largest_log.py sends a 256 MiB log, which takes a few seconds, and then eight at once.
-  test/costly_lines.py sends the lines that take longest to read. slow/densest_logs.py sends a log
+- Size. test/largest_log.py sends a 256 MiB log, which takes a few seconds, and then eight at once
+  as it's redone. test/costly_lines.py sends the lines that take longest to read. slow/densest_logs.py sends a log
   of five million different errors, which takes about five minutes to extract, and half a minute to
   list the fingerprints of. A search of one build of 2.5 million excerpts takes up to about twelve
   seconds.

@@ -15,7 +15,8 @@ Build it with `stet release`, which writes the program to out/. It takes these s
 | `HOST`, `PORT` | Where it listens, by default 127.0.0.1 and 8080 |
 | `HOSTS` | The host names that it answers to, once it's deployed |
 
-Give it 3 GB of memory for logs of the largest size. Then, with `ADMIN_NAME=admin`:
+Give it 3 GB of memory for logs of the largest size, or 4 GB if several come at once without gzip.
+Then, with `ADMIN_NAME=admin`:
 
 ```sh
 API=http://127.0.0.1:${PORT:-8080}
@@ -58,9 +59,10 @@ another error's context. A build's `ignored_count` says how many it has, so look
 `ignore` that's too broad. A `PUT` replaces all of the rules, and one without `ignore` empties that.
 
 Each build is extracted again from its stored log, under the rules as they were at the request.
-Meanwhile it's `redoing` and keeps its old excerpts and counts, and then it changes over all at once.
-So a build's counts change only when the rules are applied to it. An extracted build whose log would
-be refused today, for its format or its number of lines, keeps what it had, and shows its old `rules`.
+Meanwhile it's `redoing` and keeps its old excerpts and counts, and then it changes over all at
+once. So a build's counts change only when the rules are applied to it. An extracted build whose log
+would be refused today, for its format or its number of lines, keeps what it had, and shows its old
+`rules`.
 
 ## Routes
 
@@ -186,7 +188,9 @@ src/archive_model.tests is a plain model of a project, which shares no code with
   that are missing, stale or another project's. Both need `psql`. If those statistics are from a
   nearly empty archive, a filter by branch or fingerprint may pass once through its project's rows.
 - Size. test/largest_log.py sends a 256 MiB log, which takes a few seconds, and then eight at once
-  as it's redone. test/costly_lines.py sends the lines that take longest to read. slow/densest_logs.py sends a log
-  of five million different errors, which takes about five minutes to extract, and half a minute to
-  list the fingerprints of. A search of one build of 2.5 million excerpts takes up to about twelve
-  seconds.
+  as it's redone. test/costly_lines.py sends the lines that take longest to read.
+  slow/densest_logs.py sends a log of five million different errors, which takes about five minutes
+  to extract, and half a minute to list the fingerprints of. A search of one build of 2.5 million
+  excerpts takes up to about twelve seconds. Redoing such a log takes half as long again as
+  extracting it, and its lists then take about twice as long until Postgres has vacuumed the old
+  rows.

@@ -217,8 +217,16 @@ Tallies is tables.OfTenant {
   tenant_column = "project_id"
 }
 
-// One request to extract one build again, with the rules that it's to use. Requests take turns, so
-// a later one has a higher id. It's waiting for as long as that's above its build's `redo_id`.
+// An owner's request to apply the rules, with a copy of them as they were then.
+pub type RedoRequests {}
+
+RedoRequests is tables.OfTenant {
+  name = "redo_request"
+  tenant_column = "project_id"
+}
+
+// One build that a request covers. Requests take turns, so a later one's redo has a higher id. It's
+// waiting for as long as that's above its build's `redo_id`.
 pub type Redos {}
 
 Redos is tables.OfTenant {
@@ -241,9 +249,11 @@ pub fn Extractor.log_chunks(self) -> sql.Rows<LogChunks> { LogChunks.readable(@p
 pub fn Extractor.excerpts(self) -> sql.Writable<Excerpts> { Excerpts.writable(@project) }
 pub fn Extractor.lines(self) -> sql.Writable<Lines> { Lines.writable(@project) }
 pub fn Extractor.tallies(self) -> sql.Writable<Tallies> { Tallies.writable(@project) }
+pub fn Extractor.requests(self) -> sql.Rows<RedoRequests> { RedoRequests.readable(@project) }
 pub fn Extractor.redos(self) -> sql.Writable<Redos> { Redos.writable(@project) }
 
 pub fn Owner.builds(self) -> sql.Writable<Builds> { Builds.writable(@project) }
+pub fn Owner.requests(self) -> sql.Writable<RedoRequests> { RedoRequests.writable(@project) }
 pub fn Owner.redos(self) -> sql.Writable<Redos> { Redos.writable(@project) }
 
 pub fn Viewer.builds(self) -> sql.Rows<Builds> { Builds.readable(@project) }

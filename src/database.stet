@@ -165,14 +165,20 @@ pub Migrations is db.Schema {
     db.step(
       "create_redo",
       """
-        create table redo (
+        create table redo_request (
           project_id text not null references project,
           id bigint generated always as identity,
-          build_id bigint not null,
           patterns text[] not null,
           ignore text[] not null,
           context_lines integer not null,
           primary key (project_id, id));
+        create table redo (
+          project_id text not null,
+          id bigint generated always as identity,
+          request_id bigint not null,
+          build_id bigint not null,
+          primary key (project_id, id),
+          foreign key (project_id, request_id) references redo_request on delete cascade);
         create index redo_by_build on redo (project_id, build_id, id)
         """,
     ),

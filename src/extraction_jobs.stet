@@ -103,8 +103,9 @@ fn extract_again(extractor: Extractor, job: jobs.Job<Int>) {
 // Whichever job gets to a build goes by the last request for it, which settles any earlier ones.
 fn extract(extractor: Extractor, build: Stored) {
   plan = db.one<Plan>("""
-    select id as redo_id, patterns, ignore, context_lines from {extractor.redos()}
-    where build_id = {build.id} order by id desc limit 1
+    select latest.id as redo_id, patterns, ignore, context_lines
+    from (select * from {extractor.redos()} where build_id = {build.id} order by id desc limit 1) latest
+    join {extractor.requests()} on redo_request.id = latest.request_id
     """)
     else copy build.plan
 

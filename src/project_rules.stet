@@ -39,12 +39,15 @@ data Covered is Json { build_count: Int }
 
 // This locks no build, since a job may have one locked for minutes.
 fn apply_rules(owner: Owner, edit tx: Tx, scope: Scope) -> Accepted<Covered> {
+  request_id = row.required(tx.execute_one<Int>("""
+    insert into {owner.requests()} (patterns, ignore, context_lines)
+    select patterns, ignore, context_lines from {owner.own_project()} returning id
+    """))
+
   var covered = owner.builds().read_only()
   if scope.branch is some(branch) { covered = covered.where("branch = {branch}") }
   build_count = tx.execute_and_count("""
-    insert into {owner.redos()} (build_id, patterns, ignore, context_lines)
-    select build.id, project.patterns, project.ignore, project.context_lines
-    from {covered} cross join {owner.own_project()} order by build.id
+    insert into {owner.redos()} (request_id, build_id) select {request_id}, id from {covered}
     """)
   Accepted(Covered { build_count })
 }

@@ -1,7 +1,7 @@
 # Notes
 
 ## Open questions
-None.
+- Should a date with no separators, such as `04Feb2027` or `Dec25`, count as a date and not as a hash? `Feb` and `Dec` are hex digits, so those words are hashes and stay `<n>`, while `04Jan2027` becomes `<n><month><n>`. Taking them for dates would change the fingerprints of hashes that look like that.
 
 ## Rules that must always hold
 1. No error is lost, however the log's lines end: every error line is in an excerpt, and every excerpt contains an error line that produced it.
@@ -20,6 +20,8 @@ None.
 14. A redone build changes over all at once. Each reply goes by its old excerpts and counts, or by exactly those that a fresh upload would get under the requested rules, whatever crashes or happens at the same time.
 15. A request to apply the rules is carried out even if the server crashes. A build is `extracted` only when no request is waiting for it, and ends with the rules of the last. One that's deleted meanwhile stays gone.
 16. Redoing doesn't hold up the day's work. A request for 1,000 builds is answered within two seconds, even while one is being extracted, and no upload queues behind the builds that are waiting to be redone.
+17. Two error lines that differ only in which day or month they name, or in the padding before a number or a hash, get one fingerprint.
+18. A line with no such name and no such padding has only its paths, hashes and numbers blanked, so it has the same fingerprint in builds that earlier versions extracted.
 
 ## Other rules
 **Logs and excerpts**
@@ -47,6 +49,9 @@ None.
 **Fingerprints**
 - A path becomes `<path>`. It's a word with a slash or a backslash, or a dotted name before a line number, as in `main.c:12`.
 - A number or a hash becomes `<n>`. A hash is a UUID or a word of hex digits, and has to have a decimal digit.
+- A number ends a word, so `Jan4` becomes `<month><n>`. Rule 5 needs that, since `Jan<n>` would change if it were blanked again. A name that's part of a hash goes with its hash.
+- No character outside ASCII ends a word, so a name in curly quotes stays.
+- A control character that's shown as a space counts as padding too. Spaces before a sign, as in `(  -5)`, or before a `<n>` that the log itself has, aren't padding.
 - A fingerprint comes from the first 4,096 bytes of the blanked line, of which at most 64 KiB is read. It doesn't depend on the step.
 - First and last go by build number, and not by upload time. A pending build isn't counted yet.
 - Fingerprints are listed by their last build and then their count, highest first.

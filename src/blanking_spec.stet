@@ -2,7 +2,7 @@
 part of fingerprints
 
 pub spec fn blanked_form(line: [u8]) -> [u8] {
-  without_numbers(without_hashes(without_paths(line)))
+  without_numbers(without_padding(without_hashes(without_paths(line)), true))
 }
 
 spec fn is_decimal(byte: u8) -> Bool { '0' <= byte <= '9' }
@@ -79,6 +79,23 @@ spec fn without_hashes(text: [u8]) -> [u8] {
   word = text[..size]
   is_hash = not has_no_digit(word) and (has_uuid_first(text) or is_hex_word(word))
   (if is_hash { "0".bytes } else { word }) + without_hashes(text[size..])
+}
+
+// ## Padding
+
+// Whether there's a digit after any spaces that `text` begins with.
+spec fn leads_to_digit(text: [u8]) -> Bool {
+  text.size > 0 and (is_decimal(text[0]) or (text[0] == ' ' and leads_to_digit(text[1..])))
+}
+
+// A number needs no space between itself and one of these.
+spec fn is_opening(byte: u8) -> Bool { byte is ' ' | '[' | '(' }
+
+// `is_open` says that `text` begins the line, or comes after an opening.
+spec fn without_padding(text: [u8], is_open: Bool) -> [u8] {
+  if text.size == 0 { return [] }
+  rest = without_padding(text[1..], is_opening(text[0]))
+  if is_open and text[0] == ' ' and leads_to_digit(text) { rest } else { [text[0]] + rest }
 }
 
 // ## Numbers

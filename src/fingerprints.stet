@@ -8,13 +8,13 @@ import sha256
 pub fn of_blanked(blanked: [u8]) -> Text { codec.hex(sha256.sha256(blanked)[..16]) }
 
 // Replaces each path with <path>, and each number or hash with <n>. Those two share a placeholder,
-// because one short commit hash in thirty has only digits.
+// because one short commit hash in thirty has only digits. Spaces that pad them are dropped.
 pub fn blank(line: [u8]) -> List<u8> {
   claim result == blanked_form(line)
   claim has_no_digit(result) and has_no_slash(result)
   claim if has_no_digit(line) and has_no_slash(line) { result == line }
 
-  blank_numbers(zero_hashes(blank_paths(line)))
+  blank_numbers(drop_padding(zero_hashes(blank_paths(line))))
 }
 
 pub proof fn blanking_is_idempotent(line: [u8]) { claim blank(blank(line)) == blank(line) }
@@ -115,6 +115,31 @@ fn is_hex(word: [u8]) -> Bool {
 }
 
 fn is_hex_digit(byte: u8) -> Bool { byte is '0'..='9' | 'a'..='f' | 'A'..='F' }
+
+// Spaces before a digit shrink to one, or to none at the start of the line or after [ or (.
+fn drop_padding(line: [u8]) -> List<u8> {
+  claim result == without_padding(line, true)
+
+  var out = List<u8>(), at = 0
+  out.reserve(line.size)
+  while at < line.size {
+    if line[at] == ' ' {
+      end = line.skip(at, " ")
+      if end == line.size or not line[end].is_digit() {
+        out.extend(line[at..end])
+      } else if at > 0 and line[at - 1] is not '[' | '(' {
+        out.push(' ')
+      }
+
+      at = end
+    } else {
+      out.push(line[at])
+      at += 1
+    }
+  }
+
+  out
+}
 
 // A number may have points and commas inside it, so 1,024 and 1.5 are blanked as 7 is.
 fn blank_numbers(line: [u8]) -> List<u8> {

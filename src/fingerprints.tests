@@ -22,6 +22,27 @@ test "hashes are blanked, and words that look like hex aren't" {
   }
 }
 
+test "spaces before a number or a hash shrink to one, or go at the start or after a bracket" {
+  for number in [
+    "7", "1,024", "3fa9c1e", "fa9c1e3", "0x7F", "e23e4567-beef-42d3-a456-426614174000",
+  ] {
+    for width in 0..4 {
+      padded = "{" ".repeat(width)}{number}"
+      expect blanked("{padded} of {padded} [{padded}] ({padded})") == "<n> of <n> [<n>] (<n>)"
+    }
+  }
+
+  expect blanked("took   12ms \{  1} <  2> ]  3") == "took <n>ms \{ <n>} < <n>> ] <n>"
+  expect blanked("1,  2 a.c:  3") == "<n>, <n> a.c: <n>"
+}
+
+test "other spaces stay, and so do tabs" {
+  expect blanked("  a  [  b] (  face)  7  ") == "  a  [  b] (  face) <n>  "
+  expect blanked("\t\t1  \t2\t  3 [\t4") == "\t\t<n>  \t<n>\t <n> [\t<n>"
+  expect blanked("(  -5)  v2  <n> [  9/10]") == "(  -<n>)  v<n>  <n> [  <path>]"
+  expect blanked("   ") == "   " and blanked("") == ""
+}
+
 test "errors that differ in words keep different fingerprints" {
   fingerprints = ["a.c:1: error: no foo", "lib/b.c:22: error: no foo", "a.c:1: error: no bar"].map(
     line => of_blanked(blank(line))

@@ -57,3 +57,25 @@ test "a progress bar before an error doesn't change its fingerprint" {
     expect summary(web, "") == ["cargo: 2 of 'error[<n>]: mismatched types' in 1..2"]
   })
 }
+
+test "padding doesn't split a failure" {
+  with_server(() => {
+    web = new_project()
+    log = """
+      [  9%] ERROR x
+      [ 42%] ERROR x
+      [100%] ERROR x
+        9) FAIL login
+      10) FAIL login
+      FAIL ( 3 of  12) at   3fa9c1e
+      FAIL (10 of 120) at 77b0d2a
+
+      """
+    _ = web.store("pad", 1, log)
+    expect summary(web, "branch=pad&sort=text") == [
+      "pad: 2 of '<n>) FAIL login' in 1..1",
+      "pad: 2 of 'FAIL (<n> of <n>) at <n>' in 1..1",
+      "pad: 3 of '[<n>%] ERROR x' in 1..1",
+    ]
+  })
+}

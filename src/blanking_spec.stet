@@ -2,7 +2,7 @@
 part of fingerprints
 
 pub spec fn blanked_form(line: [u8]) -> [u8] {
-  without_numbers(without_padding(without_hashes(without_paths(line)), true))
+  without_names(without_numbers(without_padding(without_hashes(without_paths(line)), true)))
 }
 
 spec fn is_decimal(byte: u8) -> Bool { '0' <= byte <= '9' }
@@ -117,4 +117,56 @@ spec fn without_numbers(text: [u8]) -> [u8] {
   if text.size == 0 { return [] }
   if not is_decimal(text[0]) { return [text[0]] + without_numbers(text[1..]) }
   "<n>".bytes + without_numbers(after_number(text[1..]))
+}
+
+// ## Days and months
+
+spec fn may_be_letter(byte: u8) -> Bool { byte >= 128 or byte is 'a'..='z' | 'A'..='Z' }
+
+// How many of the first bytes could be letters.
+spec fn letters_size(text: [u8]) -> Int {
+  claim 0 <= result <= text.size and (result == text.size or not may_be_letter(text[result]))
+  claim every at in 0..result { may_be_letter(text[at]) }
+
+  if text.size > 0 and may_be_letter(text[0]) { 1 + letters_size(text[1..]) } else { 0 }
+}
+
+// Whether `word` is `name` in full, or its first three letters.
+spec fn spells(word: [u8], name: [u8]) -> Bool {
+  word == name or (word.size == 3 and name.starts_with(word))
+}
+
+spec fn is_day(word: [u8]) -> Bool {
+  spells(word, "Monday")
+    or spells(word, "Tuesday")
+    or spells(word, "Wednesday")
+    or spells(word, "Thursday")
+    or spells(word, "Friday")
+    or spells(word, "Saturday")
+    or spells(word, "Sunday")
+}
+
+spec fn is_month(word: [u8]) -> Bool {
+  spells(word, "January")
+    or spells(word, "February")
+    or spells(word, "March")
+    or spells(word, "April")
+    or spells(word, "May")
+    or spells(word, "June")
+    or spells(word, "July")
+    or spells(word, "August")
+    or spells(word, "September")
+    or spells(word, "October")
+    or spells(word, "November")
+    or spells(word, "December")
+}
+
+spec fn word_form(word: [u8]) -> [u8] {
+  if is_day(word) { "<day>".bytes } else if is_month(word) { "<month>".bytes } else { word }
+}
+
+spec fn without_names(text: [u8]) -> [u8] {
+  if text.size == 0 { return [] }
+  size = max(letters_size(text), 1)
+  word_form(text[..size]) + without_names(text[size..])
 }

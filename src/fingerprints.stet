@@ -1,4 +1,4 @@
-// Gives the same name to errors that differ only in their numbers, paths and hashes.
+// Gives one name to errors that differ only in their numbers, paths, hashes, dates and padding.
 part blanking_spec, blanking_proofs
 
 import codec
@@ -8,13 +8,15 @@ import sha256
 pub fn of_blanked(blanked: [u8]) -> Text { codec.hex(sha256.sha256(blanked)[..16]) }
 
 // Replaces each path with <path>, and each number or hash with <n>. Those two share a placeholder,
-// because one short commit hash in thirty has only digits. Spaces that pad them are dropped.
+// because one short commit hash in thirty has only digits. Spaces that pad them are dropped, and
+// the names of days and months become <day> and <month>.
 pub fn blank(line: [u8]) -> List<u8> {
   claim result == blanked_form(line)
   claim has_no_digit(result) and has_no_slash(result)
   claim if has_no_digit(line) and has_no_slash(line) { result == line }
 
-  blank_numbers(drop_padding(zero_hashes(blank_paths(line))))
+  // Names go last. Otherwise Jan4 would become Jan<n>, which a second blanking would change.
+  blank_names(blank_numbers(drop_padding(zero_hashes(blank_paths(line)))))
 }
 
 pub proof fn blanking_is_idempotent(line: [u8]) { claim blank(blank(line)) == blank(line) }
@@ -167,4 +169,40 @@ fn blank_numbers(line: [u8]) -> List<u8> {
   }
 
   out
+}
+
+// A name counts wherever it's a word of its own, even if it isn't part of a date.
+fn blank_names(line: [u8]) -> List<u8> {
+  claim result == without_names(line)
+
+  var out = List<u8>(), at = 0
+  out.reserve(line.size)
+  while at < line.size {
+    var end = at + 1
+    if is_in_word(line[at]) {
+      while end < line.size and is_in_word(line[end]) { end += 1 }
+      out.extend(blank_word(line[at..end]))
+    } else {
+      out.push(line[at])
+    }
+
+    at = end
+  }
+
+  out
+}
+
+// Any character outside ASCII may be a letter, as in Março.
+fn is_in_word(byte: u8) -> Bool { byte >= 128 or byte.is_letter() }
+
+fn blank_word(word: [u8]) -> [u8] {
+  match word {
+    "Mon" | "Tue" | "Wed" | "Thu" | "Fri" | "Sat" | "Sun" => "<day>"
+    "Monday" | "Tuesday" | "Wednesday" | "Thursday" | "Friday" | "Saturday" | "Sunday" => "<day>"
+    "Jan" | "Feb" | "Mar" | "Apr" | "Jun" | "Jul" | "Aug" | "Sep" | "Oct" | "Nov" | "Dec" =>
+      "<month>"
+    "January" | "February" | "March" | "April" | "May" | "June" => "<month>"
+    "July" | "August" | "September" | "October" | "November" | "December" => "<month>"
+    else => word
+  }
 }

@@ -43,6 +43,39 @@ test "other spaces stay, and so do tabs" {
   expect blanked("   ") == "   " and blanked("") == ""
 }
 
+const days: Str = "Monday Tuesday Wednesday Thursday Friday Saturday Sunday"
+
+const months: Str =
+  "January February March April May June July August September October November December"
+
+test "a name is blanked in full or as three letters, with only its first a capital" {
+  for (names, placeholder) in [(days, "<day>"), (months, "<month>")] {
+    for name in names.words() {
+      for size in 1..=name.size {
+        word = name[..size]
+        expect blanked(word) == if size == 3 or size == name.size { placeholder } else { word }
+        for other in [word.lower_ascii(), word.upper_ascii(), "x{word}", "{word}x"] {
+          expect blanked(other) == other
+        }
+      }
+    }
+  }
+}
+
+test "ASCII punctuation ends a word, and a character outside ASCII doesn't" {
+  for mark in " \t!\"#$%&'()*+,-.:;<=>?@[]^_`\{|}~".chars {
+    expect blanked("a{mark}Sat{mark}Dec{mark}b") == "a{mark}<day>{mark}<month>{mark}b"
+  }
+
+  expect blanked("Março éMon ‘Sun’") == "Março éMon ‘Sun’"
+}
+
+test "a number ends a word, and a name goes with its path or its hash" {
+  expect blanked("Jan4 4Mon 04Jan2027 Jan<n>") == "<month><n> <n><day> <n><month><n> <month><n>"
+  expect blanked(`logs/Mon Tue\a Jan.java:12 Jan.java`) == "<path> <path> <path>:<n> <month>.java"
+  expect blanked("0x5Dec9 04Feb2027") == "<n> <n>"
+}
+
 test "errors that differ in words keep different fingerprints" {
   fingerprints = ["a.c:1: error: no foo", "lib/b.c:22: error: no foo", "a.c:1: error: no bar"].map(
     line => of_blanked(blank(line))
@@ -61,4 +94,20 @@ test "an error keeps its text whatever its number, path and hash are" (
 
 test "blanked text is still text, and blanking it again changes nothing" (line: Text) {
   expect blanked(blanked(line)) == blanked(line)
+}
+
+// Drawn text seldom has a name, let alone one that touches a number, a hash or a placeholder.
+const pieces: List<Text> = [
+  "Mon", "day", "Dec", "May", "7", "a", "0x", "é", " ", "  ", "\t", "[", "(", "-", ".", ":", "/",
+  "<n>",
+]
+
+test "blanking again changes nothing, whatever a name or padding is next to" {
+  pairs = pieces.flat_map(first => pieces.map(second => "{first}{second}"))
+  for left in pairs {
+    for right in pairs {
+      once = blanked("{left}{right}")
+      expect blanked(once) == once
+    }
+  }
 }

@@ -79,3 +79,44 @@ test "padding doesn't split a failure" {
     ]
   })
 }
+
+test "the name of a day or a month doesn't split a failure" {
+  with_server(() => {
+    web = new_project()
+    log = """
+      04-Jan-2027 ERROR x
+      11-Dec-2026 ERROR x
+      ERROR on Monday, 4 January
+      ERROR on Sunday, 30 May
+      ERROR backup_Sat failed
+      ERROR backup_Wednesday failed
+
+      """
+    _ = web.store("names", 1, log)
+    expect summary(web, "branch=names&sort=text") == [
+      "names: 2 of '<n>-<month>-<n> ERROR x' in 1..1",
+      "names: 2 of 'ERROR backup_<day> failed' in 1..1",
+      "names: 2 of 'ERROR on <day>, <n> <month>' in 1..1",
+    ]
+  })
+}
+
+test "other words and spaces stay in a fingerprint, but a name goes even if it isn't a date" {
+  with_server(() => {
+    web = new_project()
+    log = """
+      ERROR Monitor may MAY SunOS Março Sept
+      ERROR  a [ b]\t\t7
+      ERROR /var/Mon/x  Jan.java:12
+      ERROR May not be null
+
+      """
+    _ = web.store("same", 1, log)
+    expect summary(web, "branch=same&sort=text") == [
+      "same: 1 of 'ERROR  a [ b]\t\t<n>' in 1..1",
+      "same: 1 of 'ERROR <month> not be null' in 1..1",
+      "same: 1 of 'ERROR <path>  <path>:<n>' in 1..1",
+      "same: 1 of 'ERROR Monitor may MAY SunOS Março Sept' in 1..1",
+    ]
+  })
+}

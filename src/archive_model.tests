@@ -14,6 +14,7 @@ pub type Entry =
   | no_foo(Digit)
   | no_bar
   | failure(Digit)
+  | dated_failure(Digit)
   | progress
   | progress_bar
   | joined_file
@@ -42,6 +43,10 @@ fn Entry.lines(self) -> List<LogLine> {
     :no_foo(n) => [LogLine { text: "src/a{n}.c:1{n}: error: no foo", blanked: foo }]
     :no_bar => [LogLine { text: "b.c:2: error: No bar_", blanked: "<path>:<n>: error: No bar_" }]
     :failure(n) => [LogLine { text: "FAIL at 3fa9c1e{n}", blanked: "FAIL at <n>" }]
+    :dated_failure(n) => {
+      date = ["Mon Jan  4 [  9%]", "Tue Feb 16 [ 42%]", "Friday December 31 [100%]"][n % 3]
+      [LogLine { text: "{date} FAIL", blanked: "<day> <month> <n> [<n>%] FAIL" }]
+    }
     :progress => [LogLine { text: "100% Done" }]
     :progress_bar => [LogLine { text: "10%", after: "\r" }, LogLine { text: "90%", after: "\r\r" }]
     :joined_file => [

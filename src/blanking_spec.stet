@@ -1,9 +1,14 @@
 // What blanking has to give, stated slowly and apart from the code, which is proved to match it.
 part of fingerprints
 
-pub spec fn blanked_form(line: [u8]) -> [u8] {
-  without_names(without_numbers(without_padding(without_hashes(without_paths(line)), true)))
+pub spec fn blanked_form(line: [u8]) -> [u8] { without_names(with_only_names_left(line)) }
+
+spec fn with_only_names_left(line: [u8]) -> [u8] {
+  without_numbers(without_padding(without_paths_or_hashes(line), true))
 }
+
+// Every digit that's left here belongs to a number, or stands for a hash.
+spec fn without_paths_or_hashes(line: [u8]) -> [u8] { without_hashes(without_paths(line)) }
 
 spec fn is_decimal(byte: u8) -> Bool { '0' <= byte <= '9' }
 spec fn is_hexadecimal(byte: u8) -> Bool { byte is '0'..='9' | 'a'..='f' | 'A'..='F' }
@@ -136,7 +141,16 @@ spec fn spells(word: [u8], name: [u8]) -> Bool {
   word == name or (word.size == 3 and name.starts_with(word))
 }
 
+// What the proofs need to know of a name.
+spec fn looks_like_name(word: [u8]) -> Bool {
+  word.size >= 3 and word[0] is 'A'..='Z' and (every at in 1..word.size { word[at] is 'a'..='z' })
+}
+
 spec fn is_day(word: [u8]) -> Bool {
+  opaque
+
+  claim if result { looks_like_name(word) }
+
   spells(word, "Monday")
     or spells(word, "Tuesday")
     or spells(word, "Wednesday")
@@ -147,6 +161,10 @@ spec fn is_day(word: [u8]) -> Bool {
 }
 
 spec fn is_month(word: [u8]) -> Bool {
+  opaque
+
+  claim if result { looks_like_name(word) }
+
   spells(word, "January")
     or spells(word, "February")
     or spells(word, "March")

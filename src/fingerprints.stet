@@ -1,5 +1,5 @@
 // Gives one name to errors that differ only in their numbers, paths, hashes, dates and padding.
-part blanking_spec, blanking_proofs
+part blanking_spec, blanking_proofs, name_proofs, padding_proofs
 
 import codec
 import sha256
@@ -13,13 +13,18 @@ pub fn of_blanked(blanked: [u8]) -> Text { codec.hex(sha256.sha256(blanked)[..16
 pub fn blank(line: [u8]) -> List<u8> {
   claim result == blanked_form(line)
   claim has_no_digit(result) and has_no_slash(result)
-  claim if has_no_digit(line) and has_no_slash(line) { result == line }
+  claim if is_plain(line) { result == line } by { nameless_text_is_kept(line) }
 
   // Names go last. Otherwise Jan4 would become Jan<n>, which a second blanking would change.
   blank_names(blank_numbers(drop_padding(zero_hashes(blank_paths(line)))))
 }
 
-pub proof fn blanking_is_idempotent(line: [u8]) { claim blank(blank(line)) == blank(line) }
+pub proof fn blanking_is_idempotent(line: [u8]) {
+  claim blank(blank(line)) == blank(line)
+
+  plain_text_is_kept(blank(line))
+  names_are_blanked_once(with_only_names_left(line))
+}
 
 const path_bytes =
   ascii_set_where(byte => byte.is_letter() or byte.is_digit() or `/\._-~+@%`.has(byte))
@@ -121,12 +126,19 @@ fn is_hex_digit(byte: u8) -> Bool { byte is '0'..='9' | 'a'..='f' | 'A'..='F' }
 // Spaces before a digit shrink to one, or to none at the start of the line or after [ or (.
 fn drop_padding(line: [u8]) -> List<u8> {
   claim result == without_padding(line, true)
+  claim if has_no_slash(line) { has_no_slash(result) }
+  claim if has_no_digit(line) { result == line }
 
   var out = List<u8>(), at = 0
   out.reserve(line.size)
   while at < line.size {
+    invariant at <= line.size
+      and out + without_padding(line[at..], ends_open(line[..at])) == without_padding(line, true)
+    invariant if 0 < at < line.size { line[at - 1] != ' ' or line[at] != ' ' }
+
     if line[at] == ' ' {
       end = line.skip(at, " ")
+      proof spaces_go_together(line[at..], end - at, ends_open(line[..at]))
       if end == line.size or not line[end].is_digit() {
         out.extend(line[at..end])
       } else if at > 0 and line[at - 1] is not '[' | '(' {
@@ -174,10 +186,14 @@ fn blank_numbers(line: [u8]) -> List<u8> {
 // A name counts wherever it's a word of its own, even if it isn't part of a date.
 fn blank_names(line: [u8]) -> List<u8> {
   claim result == without_names(line)
+  claim if has_no_digit(line) { has_no_digit(result) }
+  claim if has_no_slash(line) { has_no_slash(result) }
 
   var out = List<u8>(), at = 0
   out.reserve(line.size)
   while at < line.size {
+    invariant at <= line.size and out + without_names(line[at..]) == without_names(line)
+
     var end = at + 1
     if is_in_word(line[at]) {
       while end < line.size and is_in_word(line[end]) { end += 1 }
@@ -186,6 +202,7 @@ fn blank_names(line: [u8]) -> List<u8> {
       out.push(line[at])
     }
 
+    prove end - at == max(letters_size(line[at..]), 1)
     at = end
   }
 
@@ -196,6 +213,8 @@ fn blank_names(line: [u8]) -> List<u8> {
 fn is_in_word(byte: u8) -> Bool { byte >= 128 or byte.is_letter() }
 
 fn blank_word(word: [u8]) -> [u8] {
+  claim result == word_form(word)
+
   match word {
     "Mon" | "Tue" | "Wed" | "Thu" | "Fri" | "Sat" | "Sun" => "<day>"
     "Monday" | "Tuesday" | "Wednesday" | "Thursday" | "Friday" | "Saturday" | "Sunday" => "<day>"

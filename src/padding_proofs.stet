@@ -1,0 +1,59 @@
+// The terms and lemmas that claims about padding need.
+part of fingerprints
+
+// Whether a number that came next would need no space before it.
+spec fn ends_open(text: [u8]) -> Bool { text.size == 0 or is_opening(text[text.size - 1]) }
+
+// Whether there's a number or a hash after any spaces that `text` begins with.
+spec fn leads_to_number(text: [u8]) -> Bool { leads_to_digit(without_paths_or_hashes(text)) }
+
+// The spec takes one space at a time, and the code takes a run of `count`.
+proof fn spaces_go_together(text: [u8], count: Int, is_open: Bool) {
+  require 0 < count <= text.size, count == text.size or text[count] != ' '
+  require every at in 0..count { text[at] == ' ' }
+
+  spec rest = without_padding(text[count..], true)
+  claim leads_to_digit(text) == (count < text.size and is_decimal(text[count]))
+  claim without_padding(text, is_open)
+    == if not leads_to_digit(text) {
+      text[..count] + rest
+    } else if is_open {
+      rest
+    } else {
+      [' '] + rest
+    }
+
+  decreases count
+
+  if count > 1 { spaces_go_together(text[1..], count - 1, true) }
+}
+
+proof fn openings_are_kept(text: [u8]) {
+  claim ends_open(without_paths_or_hashes(text)) == ends_open(text)
+  claim if without_paths_or_hashes(text).starts_with(" ") { text.starts_with(" ") }
+
+  paths_keep_the_ends(text)
+  hashes_keep_the_ends(without_paths(text))
+}
+
+proof fn padding_stops_at(left: [u8], right: [u8], is_open: Bool) {
+  require left.size == 0 or left[left.size - 1] != ' ' or not leads_to_digit(right)
+  claim if left.size > 0 { leads_to_digit(left + right) == leads_to_digit(left) }
+  claim without_padding(left + right, is_open)
+    == without_padding(left, is_open)
+      + without_padding(right, if left.size == 0 { is_open } else { ends_open(left) })
+  decreases left.size
+
+  if left.size > 0 { padding_stops_at(left[1..], right, is_opening(left[0])) }
+}
+
+proof fn extra_space_is_dropped(left: [u8], right: [u8], is_open: Bool) {
+  require leads_to_digit(right), ends_open(left), left.size > 0 or is_open
+  claim leads_to_digit(left + [' '] + right) == leads_to_digit(left + right)
+  claim without_padding(left + [' '] + right, is_open) == without_padding(left + right, is_open)
+  decreases left.size
+
+  if left.size > 0 {
+    extra_space_is_dropped(left[1..], right, is_opening(left[0]))
+  }
+}

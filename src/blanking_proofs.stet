@@ -121,6 +121,33 @@ pub proof fn padding_is_ignored(left: [u8], right: [u8]) {
   extra_space_is_dropped(before, after, true)
 }
 
+// Two errors that differ only in which day or month they name are always taken for one, whatever
+// punctuation is around the name.
+pub proof fn names_are_merged(left: [u8], one: [u8], other: [u8], right: [u8]) {
+  require (is_day(one) and is_day(other)) or (is_month(one) and is_month(other))
+  require sets_apart(left, right)
+  claim blanked_form(left + one + right) == blanked_form(left + other + right)
+
+  paths_take_both_or_neither(left, one, other, right)
+  paths_keep_the_ends(left)
+  paths_keep_the_ends(right)
+  name_is_blanked_alone(without_paths(left), one, without_paths(right))
+  name_is_blanked_alone(without_paths(left), other, without_paths(right))
+}
+
+// A line with no padding, and no name outside its paths and hashes, is blanked as it was by the
+// versions that knew of neither. So its count goes on across their builds and ours.
+pub proof fn other_lines_are_blanked_as_before(line: [u8]) {
+  spec as_before = without_numbers(without_hashes(without_paths(line)))
+
+  require has_no_padding(without_paths_or_hashes(line), true), has_no_name(as_before)
+
+  claim blanked_form(line) == as_before
+
+  unpadded_text_is_kept(without_paths_or_hashes(line), true)
+  nameless_text_is_kept(as_before)
+}
+
 // ## Lemmas
 
 proof fn paths_and_hashes_stop_at(left: [u8], gap: u8, right: [u8]) {
@@ -210,7 +237,7 @@ proof fn hashes_stop_at(left: [u8], gap: u8, right: [u8]) {
 }
 
 proof fn numbers_stop_at(left: [u8], gap: u8, right: [u8]) {
-  require is_gap(gap)
+  require is_gap(gap) or may_be_letter(gap)
   claim without_numbers(left + [gap] + right)
     == without_numbers(left) + [gap] + without_numbers(right)
   decreases left.size
@@ -223,7 +250,7 @@ proof fn numbers_stop_at(left: [u8], gap: u8, right: [u8]) {
 }
 
 proof fn number_ends_by(left: [u8], gap: u8, right: [u8]) {
-  require is_gap(gap)
+  require is_gap(gap) or may_be_letter(gap)
   claim after_number(left + [gap] + right) == after_number(left) + [gap] + right
 
   if left.size > 0 { number_ends_by(left[1..], gap, right) }
@@ -261,5 +288,15 @@ proof fn hashes_keep_the_ends(text: [u8]) {
 
   if text.size > 0 {
     hashes_keep_the_ends(text[if has_uuid_first(text) { 36 } else { max(word_size(text), 1) }..])
+  }
+}
+
+proof fn numbers_keep_the_ends(text: [u8]) {
+  claim has_same_ends(text, without_numbers(text))
+  decreases text.size
+
+  if text.size > 0 {
+    numbers_keep_the_ends(text[1..])
+    numbers_keep_the_ends(after_number(text[1..]))
   }
 }

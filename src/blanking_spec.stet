@@ -112,6 +112,7 @@ spec fn continues_number(text: [u8]) -> Bool {
 
 spec fn after_number(text: [u8]) -> [u8] {
   claim result.size <= text.size
+  claim result.size == 0 or result.last() == text.last()
 
   if continues_number(text) { after_number(text[1..]) } else { text }
 }
@@ -141,9 +142,13 @@ spec fn spells(word: [u8], name: [u8]) -> Bool {
   word == name or (word.size == 3 and name.starts_with(word))
 }
 
-// What the proofs need to know of a name.
+// What the proofs need to know of a name. Only Feb and Dec are all hex digits, and they're too
+// short to be one of a UUID's groups.
 spec fn looks_like_name(word: [u8]) -> Bool {
-  word.size >= 3 and word[0] is 'A'..='Z' and (every at in 1..word.size { word[at] is 'a'..='z' })
+  3 <= word.size <= 9
+    and word[0] is 'A'..='Z'
+    and (every at in 1..word.size { word[at] is 'a'..='z' })
+    and (word.size == 3 or not is_hex_word(word))
 }
 
 spec fn is_day(word: [u8]) -> Bool {

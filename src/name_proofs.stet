@@ -67,3 +67,124 @@ proof fn names_are_blanked_once(text: [u8]) {
     names_stop_at(word, without_names(text[size..]))
   }
 }
+
+// ## A name that isn't in a path comes whole through the other passes
+
+spec fn is_separator(byte: u8) -> Bool { byte < 128 and not is_alphanumeric(byte) }
+
+// Whether a word between these has a space, punctuation or the line's end on each side.
+spec fn sets_apart(left: [u8], right: [u8]) -> Bool {
+  (left.size == 0 or is_separator(left[left.size - 1]))
+    and (right.size == 0 or is_separator(right[0]))
+}
+
+proof fn paths_take_both_or_neither(left: [u8], one: [u8], other: [u8], right: [u8]) {
+  require looks_like_name(one), looks_like_name(other)
+
+  spec first = without_paths(left + one + right)
+  spec second = without_paths(left + other + right)
+  claim first == second
+    or (first == without_paths(left) + one + without_paths(right)
+      and second == without_paths(left) + other + without_paths(right))
+
+  decreases left.size
+
+  if name_size(left) == left.size {
+    path_around(left, one, right)
+    path_around(left, other, right)
+  } else {
+    path_before(left, one, right)
+    path_before(left, other, right)
+    paths_take_both_or_neither(left[max(name_size(left), 1)..], one, other, right)
+  }
+}
+
+proof fn path_before(left: [u8], name: [u8], right: [u8]) {
+  require looks_like_name(name), name_size(left) < left.size
+
+  spec size = max(name_size(left), 1)
+  spec line = left + name + right
+  claim name_size(line) == name_size(left)
+  claim line[..size] == left[..size] and line[size..] == left[size..] + name + right
+  claim starts_with_line_number(line[size..]) == starts_with_line_number(left[size..])
+}
+
+proof fn path_around(left: [u8], name: [u8], right: [u8]) {
+  require looks_like_name(name), name_size(left) == left.size
+
+  spec tail = right[..name_size(right)]
+  spec rest = right[name_size(right)..]
+  spec is_file = not has_no_slash(left)
+    or not has_no_slash(tail)
+    or ((left.has('.') or tail.has('.')) and starts_with_line_number(rest))
+  claim without_paths(left + name + right)
+    == if is_file {
+      "<path>".bytes + without_paths(rest)
+    } else {
+      without_paths(left) + name + without_paths(right)
+    }
+
+  whole = left + name + tail
+  prove name_size(left + name + right) == whole.size
+  prove has_no_slash(whole) == (has_no_slash(left) and has_no_slash(tail))
+  prove whole.has('.') == (left.has('.') or tail.has('.'))
+}
+
+proof fn hashes_pass_over(left: [u8], name: [u8], right: [u8]) {
+  require looks_like_name(name), sets_apart(left, right)
+  claim without_hashes(left + name + right) == without_hashes(left) + name + without_hashes(right)
+  decreases left.size
+
+  line = left + name + right
+  prove has_uuid_first(line) == has_uuid_first(left)
+  if left.size > 0 {
+    prove word_size(line) == word_size(left)
+    size = if has_uuid_first(left) { 36 } else { max(word_size(left), 1) }
+    hashes_pass_over(left[size..], name, right)
+  } else {
+    prove word_size(line) == name.size
+  }
+}
+
+proof fn numbers_pass_over(left: [u8], letters: [u8], right: [u8]) {
+  require letters.size > 0, every byte in letters { may_be_letter(byte) }
+  claim without_numbers(left + letters + right)
+    == without_numbers(left) + letters + without_numbers(right)
+  decreases letters.size
+
+  numbers_stop_at(left, letters[0], letters[1..] + right)
+  if letters.size > 1 { numbers_pass_over([], letters[1..], right) }
+}
+
+// The passes that come after the one for paths.
+spec fn later_passes(text: [u8], is_open: Bool) -> [u8] {
+  without_names(without_numbers(without_padding(without_hashes(text), is_open)))
+}
+
+proof fn name_is_blanked_alone(left: [u8], name: [u8], right: [u8]) {
+  require looks_like_name(name), sets_apart(left, right)
+  claim later_passes(left + name + right, true)
+    == later_passes(left, true) + word_form(name) + later_passes(right, false)
+
+  hashes_pass_over(left, name, right)
+  hashes_keep_the_ends(left)
+  hashes_keep_the_ends(right)
+
+  (before, after) = (without_hashes(left), without_hashes(right))
+  (unpadded_before, unpadded_after) = (without_padding(before, true), without_padding(after, false))
+  prove without_padding(before + name + after, true) == unpadded_before + name + unpadded_after by {
+    plain_text_is_kept(name)
+    padding_stops_at(before, name, true)
+    padding_stops_at(before + name, after, true)
+  }
+
+  padding_keeps_the_end(before, true)
+  numbers_pass_over(unpadded_before, name, unpadded_after)
+  numbers_keep_the_ends(unpadded_before)
+  numbers_keep_the_ends(unpadded_after)
+
+  (start, end) = (without_numbers(unpadded_before), without_numbers(unpadded_after))
+  prove without_names(name) == word_form(name)
+  names_stop_at(start, name)
+  names_stop_at(start + name, end)
+}

@@ -7,6 +7,24 @@ spec fn ends_open(text: [u8]) -> Bool { text.size == 0 or is_opening(text[text.s
 // Whether there's a number or a hash after any spaces that `text` begins with.
 spec fn leads_to_number(text: [u8]) -> Bool { leads_to_digit(without_paths_or_hashes(text)) }
 
+// Any space before a digit comes after something that isn't an opening.
+spec fn has_no_padding(text: [u8], is_open: Bool) -> Bool {
+  every at in 0..text.size - 1 {
+    if text[at] == ' ' and is_decimal(text[at + 1]) {
+      not (if at == 0 { is_open } else { is_opening(text[at - 1]) })
+    }
+  }
+}
+
+proof fn unpadded_text_is_kept(text: [u8], is_open: Bool) {
+  require has_no_padding(text, is_open)
+  claim if is_open and text.size > 0 and text[0] == ' ' { not leads_to_digit(text) }
+  claim without_padding(text, is_open) == text
+  decreases text.size
+
+  if text.size > 0 { unpadded_text_is_kept(text[1..], is_opening(text[0])) }
+}
+
 // The spec takes one space at a time, and the code takes a run of `count`.
 proof fn spaces_go_together(text: [u8], count: Int, is_open: Bool) {
   require 0 < count <= text.size, count == text.size or text[count] != ' '
@@ -56,4 +74,11 @@ proof fn extra_space_is_dropped(left: [u8], right: [u8], is_open: Bool) {
   if left.size > 0 {
     extra_space_is_dropped(left[1..], right, is_opening(left[0]))
   }
+}
+
+proof fn padding_keeps_the_end(text: [u8], is_open: Bool) {
+  claim without_padding(text, is_open).last() == text.last()
+  decreases text.size
+
+  if text.size > 0 { padding_keeps_the_end(text[1..], is_opening(text[0])) }
 }

@@ -92,9 +92,8 @@ pub proof fn repeats_are_merged(left: [u8], one: [u8], other: [u8], right: [u8])
   blanked_between(left, one, right)
   blanked_between(left, other, right)
   if is_whole_path(one) and is_whole_path(other) {
-    // Both become <path>.
-    path_is_blanked(one)
-    path_is_blanked(other)
+    path_is_blanked(one)    // This becomes <path>,
+    path_is_blanked(other)  // and so does this.
   } else {
     // Both become the same number.
     hash_is_blanked(one)
@@ -116,8 +115,6 @@ pub proof fn padding_is_ignored(left: [u8], right: [u8]) {
     }
   }
 
-  paths_and_hashes_stop_at(left, ' ', right)
-  openings_are_kept(left)
   extra_space_is_dropped(before, after, true)
 }
 
@@ -206,8 +203,6 @@ proof fn hash_is_blanked(word: [u8]) {
   claim without_paths_or_hashes(word) == "0".bytes and blanked_form(word) == "<n>".bytes
 
   prove not has_uuid_first(word)
-
-  nameless_text_is_kept("<n>".bytes)
 }
 
 proof fn paths_stop_at(left: [u8], gap: u8, right: [u8]) {

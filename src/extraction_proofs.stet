@@ -102,6 +102,7 @@ proof fn first_windows_have_their_errors(
     == occurrences_at(range_list(1, start_of_next(found, kinds, count) + 1), text, kinds, lines)
   decreases count
 
+  // The lines up to the next window add nothing to the count.
   gap_has_no_error(found, kinds, count)
   (end, next) = (end_of(found, count), start_of_next(found, kinds, count))
   prove occurrences_at(range_list(end + 1, next + 1), text, kinds, lines) == 0

@@ -22,7 +22,6 @@ pub fn blank(line: [u8]) -> List<u8> {
 pub proof fn blanking_is_idempotent(line: [u8]) {
   claim blank(blank(line)) == blank(line)
 
-  plain_text_is_kept(blank(line))
   names_are_blanked_once(with_only_names_left(line))
 }
 

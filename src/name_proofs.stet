@@ -35,7 +35,6 @@ proof fn nameless_rest_is_kept(text: [u8], start: Int) {
 
   if start < text.size {
     end = start + max(letters_size(text[start..]), 1)
-    prove not has_name_at(text, start, end)
     nameless_rest_is_kept(text, end)
   }
 }
@@ -141,8 +140,6 @@ proof fn hashes_pass_over(left: [u8], name: [u8], right: [u8]) {
     prove word_size(line) == word_size(left)
     size = if has_uuid_first(left) { 36 } else { max(word_size(left), 1) }
     hashes_pass_over(left[size..], name, right)
-  } else {
-    prove word_size(line) == name.size
   }
 }
 

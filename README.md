@@ -112,14 +112,39 @@ CR CR LF each end one line, and so does a progress bar's CR. Line numbers, conte
 lines all go by those, so the numbers can differ from those of a tool that counts only LFs. A UTF-8
 byte order mark at the start of any line is dropped. A download is still the log as it was sent.
 
+## Fingerprints
+
+Errors share a fingerprint if they read the same once they're blanked:
+
+| In the line | In the fingerprint |
+|-|-|
+| A path | `<path>` |
+| A number or a hash | `<n>` |
+| The English name of a day or a month, as in `Mon`, `Monday`, `Jan` and `January` | `<day>` or `<month>` |
+| Spaces directly before a number or a hash | One space, or none at the line's start or after `[` or `(` |
+
+So `Mon Jan  4 [  9%] ERROR x` becomes `<day> <month> <n> [<n>%] ERROR x`. A name has to be a word of
+its own, with only its first letter a capital, so `Monitor` and `MAY` stay. Spaces, tabs, numbers and
+ASCII punctuation, `_` too, end a word. Patterns, excerpts and searches of excerpts see the line
+without any blanking.
+
+A build that was extracted before names and padding were blanked keeps its fingerprints until an
+owner applies the rules to it, so a failure's count may be split until then. Upgrade every copy of
+the server, and then send `POST /rules/apply`. The rules needn't have changed.
+
 ## Limits
 
+- A name is blanked whether or not it's a date, so `May not be null` becomes `<month> not be null`.
+- A date with no separators can be a hash, since `Feb` and `Dec` are hex digits. `04Feb2027` becomes
+  `<n>`, and so isn't counted with `04Jan2027`.
+- `9/100` is a path, so the padding in `[  9/100]` stays, and splits an error's count.
 - A path goes on through characters outside ASCII. In a language without spaces it takes the whole
   sentence with it, so different errors can share the fingerprint of `error: <path>`.
 - A hash isn't blanked as one if it's all letters, or is joined to a letter, as in `git describe`'s
   `g3fa9c1e`. Such a hash splits an error's count.
 - A long line keeps only its first 4,096 bytes. An error that begins past those is counted, but its
-  words aren't shown or found, and it shares a fingerprint with others that start alike.
+  words aren't shown or found, and it shares a fingerprint with others that start alike. The cut
+  comes after blanking, so a fingerprint's text can end in the `Mon` of `Monitor`.
 - A search of 200 builds of 500 excerpts answers within two seconds for up to 3 lines of context.
   With 20, one that finds nothing takes nearly three. For any context, twice the excerpts take about
   twice as long.
@@ -139,12 +164,18 @@ byte order mark at the start of any line is dropped. A download is still the log
 - **Counts within a build.** However its lines are batched, the batches' counts for a blanked text
   add up to the number of such errors in the whole log. The excerpts' error counts add up to the
   build's.
-- **Blanking** follows the rules for paths, hashes and numbers that src/blanking_spec.stet spells
-  out. No digit or slash is left, and blanking a blanked line changes nothing. Words between spaces
-  that have no digit or slash stay in place, so two errors that differ only in those are blanked
-  differently. Two that differ only in a path with a slash, or only in a whole number or a hash of
-  hex digits, are blanked alike if it stands between spaces. Errors that differ only past the cut
-  still share a fingerprint, and SHA-256 is trusted to tell the others apart.
+- **Blanking** follows the rules for paths, hashes, numbers, padding and names that
+  src/blanking_spec.stet spells out. No digit or slash is left, and blanking a blanked line changes
+  nothing. A line with no padding, and no name outside a path or a hash, has only its paths, hashes
+  and numbers blanked.
+- **Repeats are merged.** Two errors that differ only in a path with a slash, or only in a whole
+  number or a hash of hex digits, are blanked alike if it stands between spaces. So are two that
+  differ only in padding, or in which day or which month they name, if it has a space, a tab, ASCII
+  punctuation or the line's end on each side.
+- **Different errors stay apart.** Words between spaces that have no digit, slash, day or month, and
+  don't end in a number's padding, stay in place. So two errors that differ only in those are blanked
+  differently. This and the last two points are about a line before it's cut. Errors that differ
+  only past the cut still share a fingerprint, and SHA-256 is trusted to tell the others apart.
 - **The order of the work.** An upload that adds a build also adds a job. A job makes rows only
   after it has locked a build, and found it pending or not yet redone for that request or a later
   one. Unless it's pending, the job first calls for its old rows to be removed. No other code adds

@@ -156,7 +156,8 @@ the server, and then send `POST /rules/apply`. The rules needn't have changed.
 - **Excerpts' bounds.** Given which lines are errors and which begin steps, every error is in an
   excerpt and every excerpt has an error. Excerpts hold exactly the errors' context, never cross a
   step boundary, and never overlap or touch. A line is an error just if it isn't a step's marker,
-  and matches one of `patterns` and none of `ignore`. Whether a pattern matches is only tested.
+  and matches one of `patterns` and none of `ignore`. Matching a line against those two lists is
+  only tested.
 - **Excerpts' rows.** Each excerpt gets one row, with its own first and last line, its step's name
   and its number of errors. So does each of its lines, with its number and its text, less the
   terminal codes that src/log_lines.stet spells out, and cut at 4,096 bytes. A line has a
@@ -166,20 +167,29 @@ the server, and then send `POST /rules/apply`. The rules needn't have changed.
   build's.
 - **Blanking** follows the rules for paths, hashes, numbers, padding and names that
   src/blanking_spec.stet spells out. No digit or slash is left, and blanking a blanked line changes
-  nothing. A line with no padding, and no name outside a path or a hash, has only its paths, hashes
-  and numbers blanked.
-- **Repeats are merged.** Two errors that differ only in a path with a slash, or only in a whole
-  number or a hash of hex digits, are blanked alike if it stands between spaces. So are two that
-  differ only in padding, or in which day or which month they name, if it has a space, a tab, ASCII
-  punctuation or the line's end on each side.
-- **Different errors stay apart.** Words between spaces that have no digit, slash, day or month, and
-  don't end in a number's padding, stay in place. So two errors that differ only in those are blanked
-  differently. This and the last two points are about a line before it's cut. Errors that differ
-  only past the cut still share a fingerprint, and SHA-256 is trusted to tell the others apart.
+  nothing. A line with no padding, and no day or month outside a path or a hash, has only its paths,
+  hashes and numbers blanked.
+- **Repeats are merged.** Two errors are blanked alike if they differ only in one of these:
+  - A path that stands between spaces. It has to have a slash or a backslash, and no other ASCII
+    punctuation but `._-~+@%`. So `C:\a` and `D:\a` aren't merged.
+  - A whole number or a hash that stands between spaces. A hash has to be hex digits, with at least
+    one from 0 to 9.
+  - Extra spaces before a number or a hash, at the line's start or after a space, `[` or `(`. So
+    `frame=  9` is merged with `frame= 10`, but not with `frame=100`.
+  - Which day they name, or which month. Each side of the name has to have a space, a tab, ASCII
+    punctuation, or the line's start or end.
+- **Errors in different words stay apart.** Two errors are blanked differently if they differ only
+  in one run of words, with a space on each side. The run can't have a digit, slash, backslash, day
+  or month, or end in a number's padding. Other errors may be merged, as `FAIL: TestLogin/empty` and
+  `FAIL: TestPay/refund` are.
 - **The order of the work.** An upload that adds a build also adds a job. A job makes rows only
-  after it has locked a build, and found it pending or not yet redone for that request or a later
-  one. Unless it's pending, the job first calls for its old rows to be removed. No other code adds
-  excerpts, lines or counts.
+  after it has locked a build, and found that it's still waiting to be extracted or redone. In a
+  redo, the job first calls for the old rows to be removed. No other code adds excerpts, lines or
+  counts.
+
+The three points on blanking are about a whole line, but a fingerprint has only the first 4,096 bytes
+of the blanked line. So errors that differ only past those share one. SHA-256 is trusted to tell the
+others apart.
 
 The proofs stop once the rows are made. It's only tested that a job is for the right build and has
 the right rules, that all of its rows are sent to the database, and what a statement saves, removes

@@ -63,3 +63,80 @@ each one happen.
 
 **A disabled account's CI keys still upload,** until an owner revokes them. The list of members
 doesn't show that the account is disabled.
+
+## 2027-01-07, at bf542d9
+
+A second look, where the review above didn't go. Two small bugs, one of which widens that review's.
+I found no lost data, wrong count, panic or way into another project.
+
+### What I tried
+All of it was through the built server, on Postgres 15 with autovacuum on.
+- A copy of the server frozen during a job, and woken after another had taken over with new rules.
+  A stop during a redo. Rules applied to a build of 1.5 million errors during its first extraction.
+- Backlogs of 1,000 to 20,000 redos, with the builds listed by status meanwhile.
+- With `STET_MEMORY` at 3 GB: six of the largest logs at once, stalled uploads beside another
+  project's, and 80 of the largest pages at once.
+- 500 drawn sorts, searches and page sizes over odd branches, steps and texts, against a sort of my
+  own. Odd filters, another list's `after`, and paging across an upload or a deletion.
+- Fifty patterns, plain or with wildcards, on a 100 MB log. Logs in the styles of several CI systems.
+- A key after its maker changes password or leaves, a key named as a member, a member named as a
+  key, and a viewer removed during a download. Account names that look alike.
+- Chunked and HTTP/1.0 uploads, other spellings of `Content-Encoding`, and `HEAD`.
+
+### Bugs
+1. **A search misses its two seconds with short lines too, if errors come in groups.**
+   - Input: in a new project with the starting rules, upload 200 builds of this 2 MB log. No line is
+     over 80 bytes, and each build gets 500 excerpts of 15 errors. Once they're extracted, send
+     `GET /excerpts?text=timeout`.
+
+     ```python
+     note = "note: candidate function not viable".ljust(79, ".") + "\n"
+     log = (note * 4 + ("a.c:1: error: no foo\n" + note * 3) * 15) * 500
+     ```
+   - Right answer: an empty list within two seconds. Rule 9 in NOTES.md and README.md's limits
+     promise that for 200 builds of 500 excerpts with 3 lines of context, and set no length of
+     excerpt.
+   - What it did: the empty list took 4.0 to 4.2 s, four times out of four, on four cores that had
+     been idle for over a minute.
+2. **A log's download isn't gzipped.**
+   - Input: upload `"line of output\n" * 200000`, and get its `/builds/:id/log` with
+     `curl --compressed`.
+   - Right answer: about 6 KB, with `Content-Encoding: gzip`. README.md says "Replies are gzipped
+     for clients that accept that", and a log is the largest reply. SPEC.md asks it only of pages.
+   - What it did: it sent all 3,000,000 bytes, with no `Content-Encoding`. The bytes were right.
+
+### Gaps for the owner to decide
+An owner could fairly want or accept each of these. I saw each one happen.
+
+**A reply misleads, with no warning.**
+- Paging through fingerprints can end early if a build arrives. Upload 150 different errors, get the
+  first 100 fingerprints, and upload the same log as the next build. The second page is now empty and
+  has no `next`, so 50 failures are never shown.
+- An unknown query parameter is ignored, though an unknown JSON field gets 400.
+  `POST /rules/apply?branch=main` with `{}` redoes every branch. `GET /builds?number=1` lists every
+  build, so a script that deleted the first item would delete the newest. `GET /fingerprints?step=x`
+  filters nothing.
+
+**A failed build passes for a clean one.** Each of these gets 202, and then `error_count` 0.
+- A log that begins with a marker, sent by `curl -d @build.log`. That drops the line ends, so the
+  whole log is one marker.
+- A log that's packed as zlib or `.lzma`. Rule 12 reads wider than README.md's list of formats.
+- With the starting rules, MSVC's `error C2065:` and `fatal error C1083:`, C#'s `error CS1002:`, Go's
+  `./main.go:5:2: undefined: foo`, `npm ERR!` and `make: *** [Makefile:3: all] Error 1`.
+
+**A step is missed** if anything comes before its marker, so an excerpt can run across two steps.
+- A CI system that stamps each line, as in `2027-01-07T10:00:00.1Z ##[step] test`, gets no steps.
+- Nor does one whose stamp is a code that terminals hide, as Buildkite's `ESC _bk;t=1700000000000 BEL`
+  is. Each line is also shown with `bk;t=1700000000000` in front.
+- After output with no final newline, as in `building...##[step] test`, the step's errors are filed
+  under the one before.
+
+**Different failures are counted as one.**
+- A name that's spelled in hex digits is a hash, so `FAIL e2e`, `FAIL ec2` and `FAIL ed25519` are all
+  `FAIL <n>`.
+- `ERROR HTTP 401` and `ERROR HTTP 503` merge, and so do `ERROR exit 1` and `ERROR exit 137`.
+- In Windows-1251, `error: нет файла` and `error: нет места` are shown as the same run of U+FFFD, and
+  share a fingerprint.
+
+**One project can hold up another's excerpts.** With two logs of 1.5 million errors being extracted
+for one project, another's one-line log stayed `pending` for 84 s.

@@ -1,3 +1,4 @@
+import gzip
 import keys { FakeKeys }
 import tasks
 import server/scenarios { anonymous }
@@ -178,6 +179,66 @@ test "a log that only begins like a packed file, or has a stray byte, is read" {
     for i, log in logs {
       reply = web.runner.call_with_bytes("POST", "{web.path}/builds?branch=b{i}&number=1", log)
       expect reply.status() == 202 and web.extracted(reply.int_at("id")).int_at("error_count") == 1
+    }
+  })
+}
+
+const one_error: Str = "##[step] cc\na.c:1: error: no foo\n"
+
+// That log, packed as zlib and as .lzma.
+const packed_forms: List<Text> = [
+  "789c53568e2e2e492d8855484ee64ad44bb632b452482d2aca2fb252c8cb5748cbcfe70200abcd0a31",
+  "5d00008000ffffffffffffffff0011e168e67431a10acfd22a8585c25f25d2b11bc6c1e6ac06d9f4ba8ef3b7"
+    + "8f3cedce2432cbffff16a00000",
+]
+
+test "a failed build doesn't pass for a clean one because of how its log was sent" {
+  with_server(() => {
+    web = new_project()
+    path = "{web.path}/builds?branch=bad&number=1"
+    zipping = web.runner.with_header("content-encoding", "gzip")
+    for log in packed_forms.map(from_hex) + [
+      wide_text(one_error, 2, false),
+      wide_text(one_error, 2, true),
+      one_error.replace("\n", "").into_bytes(),
+    ] {
+      for reply in [
+        web.runner.call_with_bytes("POST", path, log),
+        zipping.call_with_bytes("POST", path, gzip.compress(log)),
+      ] {
+        expect reply.status() == 415 and reply.text_at("error").lower_ascii().contains("send")
+      }
+    }
+
+    form = concat([
+      "--b\r\nContent-Disposition: form-data; name=\"log\"; filename=\"log.gz\"\r\n\r\n",
+      gzip.compress(one_error),
+      "\r\n--b--\r\n",
+    ])
+    in_form = web.runner.with_header("content-type", "multipart/form-data; boundary=b")
+    refusal = in_form.call_with_bytes("POST", path, form)
+    expect refusal.status() == 415 and refusal.contains("--data-binary")
+    expect web.get("/builds?branch=bad").int_at("items.size") == 0
+
+    // curl --data-binary gives its body this type.
+    reply = web.runner.post(path, one_error, :form)
+    expect reply.status() == 202 and web.extracted(reply.int_at("id")).int_at("error_count") == 1
+  })
+}
+
+test "leading zeros, a missing line end or a lone marker don't get a log refused" {
+  with_server(() => {
+    web = new_project()
+    for at, (log, errors) in [
+      ("\u{0}\u{0}\u{0}\u{0}ERROR x\n", 1),
+      ("ERROR x", 1),
+      ("x^2 ERROR\n", 1),
+      ("##[step] cc\n", 0),
+      ("", 0),
+    ] {
+      reply = web.upload("ok", at + 1, log)
+      expect reply.status() == 202
+      expect web.extracted(reply.int_at("id")).int_at("error_count") == errors
     }
   })
 }

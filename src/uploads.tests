@@ -2,6 +2,7 @@ import gzip
 import keys { FakeKeys }
 import tasks
 import server/scenarios { anonymous }
+import ./extraction
 import ./scenes { new_project, with_server }
 
 with scenarios, Keys, KeyChecks = FakeKeys.with_keys([("DATABASE_URL", "".bytes)])
@@ -268,13 +269,63 @@ test "any text is refused in UTF-16 and UTF-32, and accepted in UTF-8" (text: Te
   expect not is_refused(marked)
 }
 
-// How the files that can't be read begin: gzip, UTF-16 and UTF-32, zip, xz, zstd and bzip2.
+type Sending = plain | utf16_le | utf16_be | unlabeled_gzip | by_curl_d
+
+test "a failed build's log is refused, or else its error is found" (step: Text, output: Text) {
+  text = "##[step]{step}\n{output}\nerror: no foo\n"
+  sending = each(Sending.all)
+  log = match sending {
+    :plain => copy text.bytes
+    :utf16_le => wide_text(text, 2, false)
+    :utf16_be => wide_text(text, 2, true)
+    :unlabeled_gzip => gzip.compress(text)
+    :by_curl_d => text.bytes.filter(byte => byte is not '\r' | '\n')
+  }
+
+  if is_refused(log) {
+    expect sending is not :plain
+  } else {
+    rules = Rules { patterns: ["error: no foo"], context_lines: 0 }
+    expect extraction.outline(Frozen.of(log), rules).error_count() > 0
+  }
+}
+
+// How the files that can't be read begin: gzip, UTF-16 and UTF-32, zip, xz, zstd, bzip2 and zlib.
 fn signatures() -> List<List<u8>> {
   ["1f8b", "fffe", "feff", "0000feff", "504b0304", "fd377a585a00", "28b52ffd"].map(from_hex)
     + List.filled_by(9, i => concat(["BZh{i + 1}1AY&SY"]))
+    + ["7801", "789c", "78da"].map(from_hex)
 }
 
-test "a log is refused just if it begins with a whole signature" (rest: List<u8>) {
+fn shows_a_sign(log: [u8], signatures: [List<u8>]) -> Bool {
+  signatures.any(signature => log.starts_with(signature))
+    or (log.size >= 2 and log[..2].count(byte => byte == 0) == 1)
+    or (log.starts_with("##[step]") and not log.has('\r') and not log.has('\n'))
+}
+
+test "whatever its first two bytes are, a log is refused just if it shows a sign" {
+  all = signatures()
+  for first in 0..256 {
+    for second in 0..256 {
+      log = concat([[u8(first), u8(second)], "ERROR x\n"])
+      for size in [1, 2, log.size] {
+        expect is_refused(log[..size]) == shows_a_sign(log[..size], all)
+      }
+    }
+  }
+}
+
+test "a log with a marker is refused just if that comes first and no line ends" (rest: List<u8>) {
+  all = signatures()
+  for start in ["##[step]", "##[step", " ##[step]", "\u{FEFF}##[step]", "##[STEP]"] {
+    for ending in ["", "\r", "\n", "\nERROR x"] {
+      log = concat([start, rest, ending])
+      expect is_refused(log) == shows_a_sign(log, all)
+    }
+  }
+}
+
+test "a signature counts only if it's whole, and comes first" (rest: List<u8>) {
   all = signatures()
   for signature in all {
     expect is_refused(signature + rest)
@@ -284,7 +335,7 @@ test "a log is refused just if it begins with a whole signature" (rest: List<u8>
       for change in [1, 0x20, 0xFF] {
         var log = signature + rest
         log[at] +%= u8(change)
-        expect is_refused(log) == all.any(other => log.starts_with(other))
+        expect is_refused(log) == shows_a_sign(log, all)
       }
     }
   }

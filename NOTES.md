@@ -15,7 +15,7 @@
 9. A project with twice the excerpts takes no more than about twice as long to search, with any amount of context. With 200 builds of 500 excerpts and up to 3 lines of context, every list and filter answers within two seconds.
 10. A project always has an owner who can log in, unless the admin disables the last one. The admin can then name another.
 11. No extraction, and no deletion that waits for one, keeps an owner from revoking a key or removing a member.
-12. A log whose first bytes show that it can't be read is refused, so that it doesn't pass for a clean build.
+12. An upload that shows one of README.md's signs that it can't be read is refused, and nothing is stored, so that it doesn't pass for a clean build. Nothing else is guessed at.
 13. The admin can't get into a project, or add anyone to it, while it has an owner who can log in.
 14. A redone build changes over all at once. Each reply goes by its old excerpts and counts, or by exactly those that a fresh upload would get under the requested rules, whatever crashes or happens at the same time.
 15. A request to apply the rules is carried out even if the server crashes. A build is `extracted` only when no request is waiting for it, and ends with the rules of the last. One that's deleted meanwhile stays gone.

@@ -102,10 +102,16 @@ and a backslash makes the next one literal.
 
 ## Logs
 
-Send a log as UTF-8, either plain or with `Content-Encoding: gzip`. Once that's undone, a log gets
-415 and isn't stored if its first bytes are those of UTF-16, UTF-32, gzip, zip, xz, zstd or bzip2.
-Any other is accepted, stray bytes and all. UTF-16 without a byte order mark isn't recognized, so
-such a log is stored and shows no errors.
+Send a log as the request's whole body, in UTF-8, either plain or with `Content-Encoding: gzip`. An
+upload gets 415 and isn't stored if its `Content-Type` is `multipart/form-data`, as `curl -F`'s is,
+or if, once any gzip encoding is undone:
+
+- it begins with a UTF-16 or UTF-32 byte order mark, or as gzip, zip, xz, zstd or bzip2 does
+- it begins with the bytes `78 01`, `78 9C` or `78 DA`, as zlib does
+- exactly one of its first two bytes is zero, as in `.lzma`, or UTF-16 with no byte order mark
+- it begins with `##[step]` and has no CR or LF, as when `curl -d` has dropped them
+
+Any other is accepted, stray bytes and all.
 
 A line ends at an LF, or at a run of CRs together with an LF if one follows directly. So CR LF and
 CR CR LF each end one line, and so does a progress bar's CR. Line numbers, context and the limit on
@@ -134,6 +140,10 @@ the server, and then send `POST /rules/apply`. The rules needn't have changed.
 
 ## Limits
 
+- Only the signs under "Logs" get a log refused, so any other that can't be read is stored, and may
+  show no errors. That goes for Brotli, zlib that begins `78 5E` (which is `x^`), and with no byte
+  order mark, UTF-32BE or UTF-16 that begins outside Latin-1. A log that has lost its line ends is
+  read as one line if anything comes before its marker, and after a byte order mark has no errors.
 - A name is blanked whether or not it's a date, so `May not be null` becomes `<month> not be null`.
 - A date with no separators can be a hash, since `Feb` and `Dec` are hex digits. `04Feb2027` becomes
   `<n>`, and so isn't counted with `04Jan2027`.

@@ -65,6 +65,11 @@ pub fn has_more_than(log: [u8], max_lines: Int) -> Bool {
   start < log.size
 }
 
+// Any error in such a log would be read as part of its step's name.
+pub fn is_one_unended_marker(log: [u8]) -> Bool {
+  log.starts_with(step_marker) and log.find_in(line_ends) is none
+}
+
 // Returns where the line at `start` ends, and where the next begins. Between them are any CRs, and
 // then perhaps an LF.
 fn find_ending(log: [u8], start: Size) -> (Size, Size) {

@@ -48,11 +48,27 @@ fn upload(
   tag: Tag,
   body: http.Later<http.Body>,
 ) -> http.Response {
+  // A form's own header would hide the first bytes of the file in it.
+  if is_form(request) {
+    fail error.new(
+      415,
+      "Send the log as the whole body, as curl --data-binary does, and not in a form.",
+      code: "in_a_form",
+    )
+  }
+
   slots.run_when_free("uploads", () => max_uploads_at_once, 5m, () => {
     compression.with_decompressed_body(body, max_log_bytes, log => {
       store(runner, request, tag, log.bytes)
     })
   }) else fail error.unavailable("too many logs are waiting to be stored")
+}
+
+// `media_type` would fail for a header that's repeated or isn't UTF-8, and the log would be lost.
+fn is_form(request: Request) -> Bool {
+  request.headers_to_forward(["content-type"]).any(((_, value)) => {
+    value.cut(';').0.trim().equals_no_case_ascii("multipart/form-data")
+  })
 }
 
 fn store(runner: Runner, request: Request, tag: Tag, log: [u8]) -> http.Response {
@@ -67,7 +83,7 @@ fn store(runner: Runner, request: Request, tag: Tag, log: [u8]) -> http.Response
   })
 }
 
-type Format = utf8 | utf16_or_32 | gzip | zip | xz | zstd | bzip2
+type Format = utf8 | utf16_or_32 | utf16_or_lzma | gzip | zip | xz | zstd | bzip2 | zlib
 
 // Goes by the first bytes alone, so a log with stray bytes is still taken for UTF-8.
 fn format_of(log: [u8]) -> Format {
@@ -78,6 +94,8 @@ fn format_of(log: [u8]) -> Format {
     [0xFD, 0x37, 0x7A, 0x58, 0x5A, 0x00, ..] => :xz
     [0x28, 0xB5, 0x2F, 0xFD, ..] => :zstd
     ['B', 'Z', 'h', '1'..='9', '1', 'A', 'Y', '&', 'S', 'Y', ..] => :bzip2
+    [0x78, 0x01 | 0x9C | 0xDA, ..] => :zlib
+    [0, 1..=0xFF, ..] | [1..=0xFF, 0, ..] => :utf16_or_lzma
     else => :utf8
   }
 }
@@ -88,15 +106,28 @@ fn check_log(log: [u8], max_lines: Int) {
     :utf8 => {}
     :utf16_or_32 =>
       fail error.new(415, "Send the log as UTF-8, and not as UTF-16 or UTF-32.", code: "not_utf8")
+    :utf16_or_lzma => fail error.new(
+      415,
+      "This looks like UTF-16 or .lzma. Send the log as UTF-8, either plain or with content-encoding: gzip.",
+      code: "not_utf8",
+    )
     :gzip => fail error.new(
       415,
       "Send a compressed log with content-encoding: gzip.",
       code: "still_compressed",
     )
-    :zip | :xz | :zstd | :bzip2 => fail error.new(
+    :zip | :xz | :zstd | :bzip2 | :zlib => fail error.new(
       415,
       "Unpack the log and send it as UTF-8, either plain or with content-encoding: gzip.",
       code: "still_compressed",
+    )
+  }
+
+  if log_lines.is_one_unended_marker(log) {
+    fail error.new(
+      415,
+      "The log has lost its line ends. Send it with curl --data-binary, and not with -d.",
+      code: "no_line_ends",
     )
   }
 

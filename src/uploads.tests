@@ -227,6 +227,27 @@ test "a failed build doesn't pass for a clean one because of how its log was sen
   })
 }
 
+test "only a form's type gets a log refused, however it's spelled or repeated" {
+  with_server(() => {
+    web = new_project()
+    for number, (value, status) in [
+      ("Multipart/Form-Data ; boundary=b", 415),
+      ("multipart/form-data", 415),
+      ("multipart/mixed", 202),
+      ("text/plain", 202),
+    ] {
+      var call = web.runner.new_request(
+        "POST",
+        "{web.path}/builds?branch=a&number={number}",
+        one_error,
+        :text,
+      )
+      call.headers.append([("content-type", "text/plain"), ("Content-Type", value)])
+      expect call.send().status() == status
+    }
+  })
+}
+
 test "leading zeros, a missing line end or a lone marker don't get a log refused" {
   with_server(() => {
     web = new_project()
@@ -329,7 +350,8 @@ test "a signature counts only if it's whole, and comes first" (rest: List<u8>) {
   all = signatures()
   for signature in all {
     expect is_refused(signature + rest)
-    expect not is_refused(concat(["\n", signature, rest]))
+    expect is_refused(concat(["\n", signature, rest])) == (signature[0] == 0)
+    expect not is_refused(concat(["\n\n", signature, rest]))
     for at in 0..signature.size {
       expect not is_refused(signature[..at])
       for change in [1, 0x20, 0xFF] {

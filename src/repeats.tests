@@ -1,6 +1,6 @@
 import keys { FakeKeys }
 import tasks
-import server/scenarios
+import server/scenarios { Reply }
 import ./scenes { Project, new_project, with_server }
 
 with scenarios, Keys, KeyChecks = FakeKeys.with_keys([("DATABASE_URL", "".bytes)])
@@ -118,5 +118,56 @@ test "other words and spaces stay in a fingerprint, but a name goes even if it i
       "same: 1 of 'ERROR <path>  <path>:<n>' in 1..1",
       "same: 1 of 'ERROR Monitor may MAY SunOS Março Sept' in 1..1",
     ]
+  })
+}
+
+// ## Paging while builds come and go
+
+// Each fingerprint's text, count and last build.
+fn counts_in(page: Reply) -> List<(Text, Int, Int)> {
+  json.decode<List<Repeat>>(page.json_at("items"))
+    .map(each => (copy each.text, each.count, each.last_build))
+}
+
+fn Project.page_after(self, page: Reply, path: Str) -> Reply {
+  @get("{path}&after={page.text_at("next")}")
+}
+
+test "the second page has the other 50 failures, though the same log has come again" {
+  with_server(() => {
+    web = new_project()
+    log = List.filled_by(150, i => "ERROR {"x".repeat(i + 1)}\n").join("")
+    _ = web.store("main", 1, log)
+    path = "/fingerprints?sort={each("", "count")}"
+    first = web.get(path)
+    _ = web.store("main", 2, log)
+
+    shown = counts_in(first) + counts_in(web.page_after(first, path))
+    expect shown.sorted() == log.lines().map(line => (copy line, 1, 1))
+  })
+}
+
+test "a later page leaves out a new build, and says to start again if an old one has gone" {
+  with_server(() => {
+    web = new_project()
+    oldest = web.store("main", 1, "ERROR x\nERROR y\nERROR z\n")
+    path = "/fingerprints?branch=main&limit=2"
+    first = web.get(path)
+    _ = web.store("main", 2, "ERROR x\nERROR y\nERROR z\nERROR w\n")
+    second = web.page_after(first, path)
+    expect counts_in(second).size == 1 and not second.contains(`"next":"`)
+    expect (counts_in(first) + counts_in(second)).sorted()
+      == [("ERROR x", 1, 1), ("ERROR y", 1, 1), ("ERROR z", 1, 1)]
+    expect counts_in(web.get("/fingerprints?branch=main&sort=text"))
+      == [("ERROR w", 1, 2), ("ERROR x", 2, 2), ("ERROR y", 2, 2), ("ERROR z", 2, 2)]
+
+    by_count = "{path}&sort=-count,text"
+    commonest = web.get(by_count)
+    expect counts_in(commonest) == [("ERROR x", 2, 2), ("ERROR y", 2, 2)]
+    expect web.owner.delete("{web.path}/builds/{oldest}").status() == 204
+    refusal = web.page_after(commonest, by_count)
+    expect refusal.status() == 409 and refusal.contains("start again")
+    expect counts_in(web.get("/fingerprints?branch=main&sort=text"))
+      == [("ERROR w", 1, 2), ("ERROR x", 1, 2), ("ERROR y", 1, 2), ("ERROR z", 1, 2)]
   })
 }

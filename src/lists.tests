@@ -1,4 +1,5 @@
 // Drawn searches, filters, orders and page sizes on drawn builds, against the model.
+import json
 import keys { FakeKeys }
 import random { Rng }
 import server/scenarios
@@ -199,7 +200,8 @@ fn compare_excerpts(edit rng: Rng, project: Project, model: Archive) {
     == expected.map(excerpt => excerpt.as_listed())
 }
 
-fn compare_repeats(edit rng: Rng, project: Project, model: Archive) {
+// Returns a query for fingerprints, and its whole list.
+fn draw_repeats(edit rng: Rng, model: Archive) -> (Text, List<Repeat>) {
   (branch, search) = (sometimes(edit rng, branches), sometimes(edit rng, searches))
   selection = draw_selection(edit rng, model.repeats().map(each => repeat_fields(each)))
   var expected = model.repeats().filter(repeat => {
@@ -212,6 +214,11 @@ fn compare_repeats(edit rng: Rng, project: Project, model: Archive) {
     (a, b) => selection.is_before(["branch", "fingerprint"], repeat_fields(a), repeat_fields(b))
   )
   query = [parameter("branch", branch), parameter("text", search), selection.query()].join("&")
+  (query, expected)
+}
+
+fn compare_repeats(edit rng: Rng, project: Project, model: Archive) {
+  (query, expected) = draw_repeats(edit rng, model)
   expect all_pages<Repeat>(project, "/fingerprints", query, pick(edit rng, [1, 3, 100])) == expected
 }
 
@@ -259,5 +266,70 @@ test "paging by text tells apart errors that differ only after thousands of byte
     texts = ["x", "y", "z"].map(ending => "error: {"long ".repeat(800)}{ending}")
     _ = web.store("main", 1, texts.reversed().join("\n"))
     expect all_pages<Repeat>(web, "/fingerprints", "sort=text", 1).map(each => each.text) == texts
+  })
+}
+
+// ## Paging while the archive changes
+
+// Returns the ids of the builds that it deleted or redid.
+fn change_archive(edit rng: Rng, project: Project, edit model: Archive) -> List<Int> {
+  branch = pick(edit rng, branches)
+  stored = model.builds.filter(build => build.branch == branch)
+  match rng.below(5) {
+    0 if not stored.is_empty() => {
+      id = pick(edit rng, stored).id
+      expect project.owner.delete("{project.path}/builds/{id}").status() == 204
+      model.builds.retain(build => build.id != id)
+      [id]
+    }
+    1 => {
+      model.rules.ignore = [pick(edit rng, ["foo", "bar", "FAIL"])]
+      project.set_rules(json.encode(model.rules))
+      expect project.apply(json.object().put("branch", branch).finish())
+        == model.apply(some(branch))
+      project.wait_for_all()
+      stored.map(build => build.id)
+    }
+    else => {
+      (number, log) = (rng.below(100), draw_log(edit rng))
+      if stored.all(build => build.number != number) {
+        model.add(project.store(branch, number, log_of(log)), branch, number, log)
+      }
+
+      []
+    }
+  }
+}
+
+fn page_through_changes(edit rng: Rng, project: Project, edit model: Archive) {
+  (query, expected) = draw_repeats(edit rng, model)
+  (earlier, limit) = (model.builds.map(build => build.id), 1 + rng.below(3))
+  var shown = 0, after = "", may_refuse = false
+  loop {
+    reply = project.get("/fingerprints?limit={limit}&{query}&after={after}")
+    if may_refuse and reply.status() == 409 { return }
+    expect reply.status() == 200
+
+    page = json.parse(reply.body)
+    expect page.at("items").decode<List<Repeat>>() == expected[shown..].first_items(limit)
+    shown += limit
+    next = page.at("next").opt_text()
+    expect (next is none) == (shown >= expected.size)
+    after = next else return
+    if change_archive(edit rng, project, edit model).any(id => earlier.has(id)) {
+      may_refuse = true
+    }
+  }
+}
+
+test "fingerprints' pages are the first one's list, or get 409 once one of its builds changes" (
+  seed: u32,
+) {
+  set_time_limit(5m)
+  with_server(() => {
+    var rng = random.new(u64(seed))
+    web = new_project()
+    var model = draw_archive(edit rng, web)
+    for _ in 0..4 { page_through_changes(edit rng, web, edit model) }
   })
 }

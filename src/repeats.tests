@@ -1,6 +1,7 @@
 import keys { FakeKeys }
 import tasks
-import server/scenarios { Reply }
+import server/scenarios { Reply, wait }
+import server/test_db
 import ./scenes { Project, new_project, with_server }
 
 with scenarios, Keys, KeyChecks = FakeKeys.with_keys([("DATABASE_URL", "".bytes)])
@@ -169,5 +170,60 @@ test "a later page leaves out a new build, and says to start again if an old one
     expect refusal.status() == 409 and refusal.contains("start again")
     expect counts_in(web.get("/fingerprints?branch=main&sort=text"))
       == [("ERROR w", 1, 2), ("ERROR x", 1, 2), ("ERROR y", 1, 2), ("ERROR z", 1, 2)]
+  })
+}
+
+test "an upload that began before the first page and ends after it doesn't shift the list" {
+  with_server(() => {
+    web = new_project()
+    _ = web.store("main", 1, "ERROR x\nERROR y\nERROR y\n")
+    path = "/fingerprints?sort=count&limit=1"
+    _ = tasks.map_index(3, i => {
+      wait(200ms * i)
+      match i {
+        0 => with db.Pool = db.new_pool(), db.Db = test_db.of_scene() {
+          db.transaction_no_retry(tx => {
+            _ = tx.execute_and_count("lock table log_chunk in share mode")
+            wait(2.5s)
+          })
+        }
+        1 => expect web.upload("main", 2, "ERROR x\nERROR x\n").status() == 202
+        else => {
+          // An empty log has no chunk to wait for, so it overtakes a build that has a lower id.
+          expect web.store("main", 3, "") == 3 and web.get("/builds/2").status() == 404
+          first = web.get(path)
+          expect counts_in(first) == [("ERROR x", 1, 1)]
+          wait(3s)
+          _ = web.extracted(2)
+          expect web.page_after(first, path).status() == 409
+        }
+      }
+    })
+  })
+}
+
+test "a reader sees each fingerprint once or is told to start again, in any race with writers" {
+  set_time_limit(5m)
+  with_server(() => {
+    web = new_project()
+    (log, path) = ("ERROR x\nERROR y\nERROR z\n", "/fingerprints?sort=count&limit=1")
+    _ = web.store("main", 1, log)
+    doomed = web.store("main", 2, log)
+    _ = simulate(only: [], () => tasks.map_index(4, i => match i {
+      0 => expect web.owner.delete("{web.path}/builds/{doomed}").status() == 204
+      1 | 2 => _ = web.store("main", 2 + i, log)
+      else => for _ in 0..4 {
+        var page = web.get(path)
+        var shown = counts_in(page)
+        while page.contains(`"next":"`) {
+          page = web.page_after(page, path)
+          if page.status() != 409 { shown.append(counts_in(page)) }
+        }
+
+        // At any one moment, all three have the same count and last build.
+        expect shown.all(((_, count, last)) => (count, last) == (shown[0].1, shown[0].2))
+        expect Set.of(shown).size == shown.size and (shown.size == 3 or page.status() == 409)
+      }
+    }))
   })
 }

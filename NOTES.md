@@ -22,6 +22,7 @@
 16. Redoing doesn't hold up the day's work. A request for 1,000 builds is answered within two seconds, even while one is being extracted, and no upload queues behind the builds that are waiting to be redone.
 17. Two error lines that differ only in which day or month they name, or in the padding before a number or a hash, get one fingerprint.
 18. A line with no such name and no such padding has only its paths, hashes and numbers blanked, so it has the same fingerprint in builds that earlier versions extracted.
+19. Paging through fingerprints shows each one exactly once, as the list was at its first page, or gets 409, which says to start again. A build whose upload began after that page is left out, and never causes the 409.
 
 ## Other rules
 **Logs and excerpts**
@@ -55,6 +56,7 @@
 - A fingerprint comes from the first 4,096 bytes of the blanked line, of which at most 64 KiB is read. It doesn't depend on the step.
 - First and last go by build number, and not by upload time. A pending build isn't counted yet.
 - Fingerprints are listed by their last build and then their count, highest first.
+- A list of fingerprints with `branch` gets the 409 only for that branch's builds. Any other gets it for any of the project's, even one that its filter leaves out. A `next` never expires, but one from before rule 19 gets 400.
 
 **Uploads**
 - A new build gets 202. The same log again is taken as a retry, and gets 200. A different log under the same branch and number gets 409, until an owner deletes the first. An upload that meets that deletion may get 503, and can be sent again.

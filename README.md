@@ -97,6 +97,10 @@ Replies are gzipped for clients that accept that. Excerpts and fingerprints also
 and a `sort` on their fields, such as `filter=count > 5 and text contains "link"` and
 `sort=-count,first_build`, percent-encoded.
 
+Later pages of fingerprints go on with the list as it was at the first, counts included, and leave
+out any build whose upload began after it. If an earlier build has since been extracted, redone or
+deleted, a later page may get 409. Then start again, without `after`.
+
 A pattern is found anywhere in a line, and case matters. `*` stands for any characters, `?` for one,
 and a backslash makes the next one literal.
 
@@ -226,6 +230,8 @@ src/archive_model.tests is a plain model of a project, which shares no code with
 - Redoing holds up no request or upload. test/redo_backlog.py applies the largest rules to 1,000
   builds while one is locked, and kills the server half way through.
 - Each list matches the model for drawn builds, searches, filters, orders and page sizes.
+- Pages of fingerprints are the first page's list or get 409, with drawn uploads, deletions and
+  redos between them, and beside writers.
 - Any mix of line endings gives the lines that LFs alone would, and the upload's limit counts those.
 - Patterns match as a plain matcher says, and codes that real terminals use make no difference.
 - Each route keeps projects and roles apart, and nothing that an outsider is sent depends on what

@@ -1,6 +1,6 @@
 import keys { FakeKeys }
 import tasks
-import server/scenarios { Reply, wait }
+import server/scenarios { Reply, kill, start, wait }
 import server/test_db
 import ./scenes { Project, new_project, with_server }
 
@@ -170,6 +170,26 @@ test "a later page leaves out a new build, and says to start again if an old one
     expect refusal.status() == 409 and refusal.contains("start again")
     expect counts_in(web.get("/fingerprints?branch=main&sort=text"))
       == [("ERROR w", 1, 2), ("ERROR x", 1, 2), ("ERROR y", 1, 2), ("ERROR z", 1, 2)]
+  })
+}
+
+test "paging goes on across a restart and another branch's changes, and refuses a bad `after`" {
+  with_server(() => {
+    web = new_project()
+    other = web.store("dev", 1, "ERROR x\n")
+    _ = web.store("main", 1, "ERROR x\nERROR y\n")
+    path = "/fingerprints?branch=main&sort=text&limit=1"
+    first = web.get(path)
+    expect web.owner.delete("{web.path}/builds/{other}").status() == 204
+    kill()
+    start([])
+    expect counts_in(web.page_after(first, path)) == [("ERROR y", 1, 1)]
+
+    // An earlier version's `next` was the position alone.
+    cursor = Cursor.parse(first.text_at("next")) else panic("the server wrote it")
+    for after in ["junk", "x-y-z", cursor.position, Cursor { ..copy cursor, position: "" }.text()] {
+      expect web.get("{path}&after={after}").status() == 400
+    }
   })
 }
 

@@ -1,7 +1,7 @@
 import keys { FakeKeys }
-import server/scenarios { Reply }
+import server/scenarios { Reply, served_routes }
 import server/test_db
-import ./scenes { new_project, with_server }
+import ./scenes { add_account, new_project, with_server }
 
 with scenarios, Keys, KeyChecks = FakeKeys.with_keys([("DATABASE_URL", "".bytes)])
 
@@ -28,5 +28,53 @@ test "a parameter that a route doesn't take is named in a 400, and nothing chang
     expect web.get("/excerpts?branch=main&step=&limit=1&sort=first_line").status() == 200
     upload = "{web.path}/builds?branch=extra&number=1&commit=abc"
     expect web.runner.post(upload, log, :text).status() == 202
+  })
+}
+
+// Each name that some route takes, and some that none does.
+const names: List<Text> = [
+  "after", "limit", "filter", "sort", "branch", "number", "status", "step", "text", "fingerprint",
+  "from", "to", "id", "project", "Branch", "branch[]", "é",
+]
+
+fn saved_rows() -> List<List<Text?>> {
+  test_db.rows("""
+    select build::text from build union all select project::text from project
+    union all select redo_request::text from redo_request union all select st_seat::text from st_seat
+    union all select st_member::text from st_member order by 1
+    """)
+}
+
+// A route that reads a parameter refuses to have it twice, so only one that ignores it would go on.
+// This finds each route by itself, including any that's added later.
+test "no route but an upload ignores a parameter, however its name is encoded" {
+  with_server(() => {
+    web = new_project()
+    (build, key, ann) =
+      (web.store("main", 1, log), web.get("/keys").text_at("items.0.id"), add_account("ann"))
+    _ = web.owner.put("{web.path}/members/{ann}", `{"role":"viewer"}`)
+    before = saved_rows()
+    expect served_routes().size >= 20
+    for (method, pattern) in served_routes() {
+      if "{method} {pattern}" is "POST /projects/:project/builds" | "GET /healthz" { continue }
+      path = pattern
+        .replace("/projects/:project", web.path)
+        .replace("builds/:id", "builds/{build}")
+        .replace("keys/:id", "keys/{key}")
+        .replace("accounts/:id", "accounts/{ann}")
+        .replace(":account", ann)
+      for name in names {
+        escaped = name.bytes.map(byte => "%{byte.hex(2)}").join("")
+        for spelling in [name.percent_encode(), escaped] {
+          expect_refused(web.owner.call(method, "{path}?{spelling}=1&{spelling}=1", ""), name)
+        }
+      }
+
+      for query in ["other", "other=", "&other=1&"] {
+        expect_refused(web.owner.call(method, "{path}?{query}", ""), "other")
+      }
+    }
+
+    expect saved_rows() == before
   })
 }

@@ -2,6 +2,7 @@
 
 ## Open questions
 - Should a date with no separators, such as `04Feb2027` or `Dec25`, count as a date and not as a hash? `Feb` and `Dec` are hex digits, so those words are hashes and stay `<n>`, while `04Jan2027` becomes `<n><month><n>`. Taking them for dates would change the fingerprints of hashes that look like that.
+- Is rule 20 meant for the routes outside a project? It says "no request", so `/login`, `/projects` and the others refuse an unknown parameter too. `GET /healthz` alone still ignores its query: the library answers it before any of our code, and a load balancer may add one.
 
 ## Rules that must always hold
 1. No error is lost, however the log's lines end: every error line is in an excerpt, and every excerpt contains an error line that produced it.
@@ -23,6 +24,7 @@
 17. Two error lines that differ only in which day or month they name, or in the padding before a number or a hash, get one fingerprint.
 18. A line with no such name and no such padding has only its paths, hashes and numbers blanked, so it has the same fingerprint in builds that earlier versions extracted.
 19. Paging through fingerprints shows each one exactly once, as the list was at its first page, or gets 409, which says to start again. A build whose upload began after that page is left out, and never causes the 409.
+20. No request but an upload is carried out with a query parameter ignored. One that the route doesn't take gets 400, even if it's empty, and nothing changes.
 
 ## Other rules
 **Logs and excerpts**
@@ -72,3 +74,4 @@
 - An admin who doesn't own a project gets the usual 404 or 403 for any change of its members but naming a missing owner. The exception is a `PUT` of over 64 KiB, which gets 413 first.
 - A CI key can only upload, and nothing else can. It works until it's revoked, even if its maker leaves.
 - The `Idempotency-Key` header is ignored.
+- An unknown query parameter's 400 comes after any 401, 403 or 404 for who is calling. It names only the first such parameter.

@@ -92,6 +92,9 @@ While a project has no owner who can log in, the admin may name one, even as a n
 disabled one gets 409 and an unknown one 404. Nothing else in the project changes, and naming
 someone else doesn't make the admin a member.
 
+A query parameter that a route doesn't take gets 400, even if it's empty. The reply's `field` names
+it, and nothing changes. Only uploads and `/healthz` ignore extra ones.
+
 A list has `items`, and a `next` to pass as `after` if there are more. `limit` shortens a page.
 Replies are gzipped for clients that accept that. Excerpts and fingerprints also take a `filter`
 and a `sort` on their fields, such as `filter=count > 5 and text contains "link"` and
@@ -236,6 +239,7 @@ src/archive_model.tests is a plain model of a project, which shares no code with
 - Patterns match as a plain matcher says, and codes that real terminals use make no difference.
 - Each route keeps projects and roles apart, and nothing that an outsider is sent depends on what
   another project's log says. How long a reply takes isn't compared.
+- No route but an upload and `/healthz` ignores a query parameter.
 - The admin can name an owner just while none can log in, and can change no other member. That holds
   for two such requests at once, and for one that races with the last owner's handing over.
 - Accounts, keys, the limits on uploads, the formats that are refused, and compression.

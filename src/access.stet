@@ -8,7 +8,7 @@ import client/new_token { NewToken }
 import server/api_keys_sql
 import server/auth
 import server/db { Tx }
-import server/http { MaybeStaff, SignedIn }
+import server/http { MaybeStaff, Request, SignedIn }
 import server/members_sql
 import server/owned { Tenant }
 import server/row
@@ -16,6 +16,7 @@ import server/tables { Admits }
 import server/verbs
 import ./database
 import ./extraction { Rules }
+import ./parameters
 
 pub fn sign_in(request: http.SignInRequest) -> auth.SignIn<Text> {
   session = members_sql.identify_caller(request, database.accounts)
@@ -25,7 +26,7 @@ pub fn sign_in(request: http.SignInRequest) -> auth.SignIn<Text> {
 
 // ## Callers
 // Each project is a tenant. Whoever isn't in the path's project gets 404, and a member whose role
-// is too low gets 403.
+// is too low gets 403. After those, a query parameter that the route doesn't take gets 400.
 
 // In order of rank. A CI key is a runner.
 pub type Role = runner | viewer | owner
@@ -35,7 +36,7 @@ pub Role is Row
 pub data Membership is Row { role: Role }
 pub type Memberships = tables.Seats<Membership>
 
-data InProject { project: Text }
+data InProject { project: Text, request: Request }
 
 // An engineer who may read the project. What a read costs mustn't depend on other projects' rows.
 pub check Viewer { project: Tenant }
@@ -46,6 +47,7 @@ pub Viewer is verbs.Caller<Text> {
   fn admit(take by: SignedIn<Text>, given: InProject, edit tx: Tx) -> Viewer {
     (project, membership) = Memberships.admit_in(edit tx, by.owner(), given.project)
     if membership.role is :runner { fail error.forbidden() }
+    if parameters.refusal(given.request) is some(bad_query) { fail bad_query }
     database.follow_indexes(edit tx)
     Viewer { project }
   }
@@ -64,12 +66,18 @@ pub Owner is verbs.Caller<Text> {
 fn project_owned_by(caller: SignedIn<Text>, given: InProject, edit tx: Tx) -> Tenant {
   (project, membership) = Memberships.admit_in(edit tx, caller.owner(), given.project)
   if membership.role is not :owner { fail error.forbidden() }
+  if parameters.refusal(given.request) is some(bad_query) { fail bad_query }
   project
 }
 
 // An owner, or else the admin, who may name an owner while the project has none who can log in.
 // For anything else, the admin gets the `refusal` that an owners' route gives them.
-pub check Appointer { project: Tenant, caller: SignedIn<Text>, pub readonly refusal: error.Error? }
+pub check Appointer {
+  project: Tenant,
+  caller: SignedIn<Text>,
+  pub readonly refusal: error.Error?,
+  bad_query: error.Error?,
+}
 
 pub Appointer is verbs.Caller<Text> {
   checks = ["viewer or admin", "owner or admin"]
@@ -79,14 +87,15 @@ pub Appointer is verbs.Caller<Text> {
       found =
         owned.owner_by_row_in(edit tx, Projects.whole(), "id", given.project) else fail refusal
       tx.lock(found)
-      return Appointer { project: found, caller: by.caller, refusal }
+      bad_query = parameters.refusal(given.request)
+      return Appointer { project: found, caller: by.caller, refusal, bad_query }
     }
 
-    Appointer { project, caller: by.caller, refusal: none }
+    Appointer { project, caller: by.caller, refusal: none, bad_query: none }
   }
 }
 
-// A CI key of the project.
+// A CI key of the project. Its extra query parameters are ignored, so that no log is lost to one.
 pub check Runner { pub readonly project: Tenant }
 
 pub Runner is verbs.Caller<Text> {
@@ -156,6 +165,7 @@ pub fn Appointer.as_owner(self, edit tx: Tx, role: Role?, disabled: [Text]) -> O
     if role is not some(:owner) or not owners.all(id => disabled.has(id)) { fail refusal }
   }
 
+  if @bad_query is some(bad_query) { fail bad_query }
   Owner { project: @project, caller: @caller }
 }
 

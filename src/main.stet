@@ -23,6 +23,7 @@ import ./database
 import ./excerpts
 import ./extraction
 import ./extraction_jobs
+import ./parameters
 import ./project_rules
 import ./projects
 import ./repeats
@@ -100,7 +101,7 @@ fn main() {
         access.sign_in,
         http.json_errors,
         add_routes,
-        order: compression.Gzipped(),
+        order: compression.Gzipped(parameters.Strict {}),
       )
     })
   }

@@ -1,7 +1,7 @@
 import keys { FakeKeys }
-import server/scenarios { Reply, served_routes }
+import server/scenarios { Reply, anonymous, served_routes }
 import server/test_db
-import ./scenes { add_account, new_project, with_server }
+import ./scenes { add_account, add_engineer, add_project, logged_in, new_project, with_server }
 
 with scenarios, Keys, KeyChecks = FakeKeys.with_keys([("DATABASE_URL", "".bytes)])
 
@@ -76,5 +76,53 @@ test "no route but an upload ignores a parameter, however its name is encoded" {
     }
 
     expect saved_rows() == before
+  })
+}
+
+test "a caller who has no right to a route is told that first" {
+  with_server(() => {
+    web = new_project()
+    _ = web.owner.put("{web.path}/members/{add_account("ann")}", `{"role":"viewer"}`)
+    (ann, bo) = (logged_in("ann"), add_engineer("bo"))
+    expect anonymous().get("{web.path}/builds?x=1").status() == 401
+    expect bo.get("{web.path}/builds?x=1").status() == 404
+    expect ann.post("{web.path}/rules/apply?x=1", `{}`).status() == 403
+    expect anonymous().get("/projects?x=1").status() == 401
+    expect bo.post("/accounts?x=1", `{}`).status() == 403
+  })
+}
+
+test "the admin is told of a parameter just when they could have named an owner" {
+  with_server(() => {
+    (admin, ann_id) = (logged_in("admin"), add_account("ann"))
+    project = add_project(logged_in("ann"))
+    path = "{project}/members/{add_account("bo")}?dry_run=1"
+    expect admin.put(path, `{"role":"owner"}`).status() == 404
+
+    _ = admin.post("/accounts/{ann_id}/disable", "")
+    expect_refused(admin.put(path, `{"role":"owner"}`), "dry_run")
+    expect logged_in("bo").get("{project}/builds").status() == 404
+  })
+}
+
+test "every list can still be paged, and asked for by HEAD" {
+  with_server(() => {
+    web = new_project()
+    id = web.store("main", 1, log)
+    lists: List<Text> = [
+      "members",
+      "keys",
+      "builds",
+      "builds/{id}/lines",
+      "excerpts",
+      "fingerprints",
+    ]
+    for path in lists.map(list => "{web.path}/{list}") + ["/projects"] {
+      for method in ["GET", "HEAD"] {
+        expect web.owner.call(method, "{path}?limit=1&after=&", "").status() == 200
+      }
+    }
+
+    expect web.get("/rules?").status() == 200
   })
 }

@@ -47,6 +47,18 @@ test "each route keeps projects apart" {
   ])
 }
 
+// The test above can't try this `after`, since it changes the builds that one was made for.
+test "one project's place in its fingerprints is of no use in another" {
+  with_server(() => {
+    (ann, bo) = (new_project_of(add_engineer("ann")), new_project_of(add_engineer("bo")))
+    _ = bo.store("main", 1, "ERROR c\n")
+    _ = ann.store("main", 1, "ERROR a\nERROR b\n")
+    path = "/fingerprints?after={ann.get("/fingerprints?limit=1").text_at("next")}"
+    expect ann.get(path).int_at("items.size") == 1
+    expect bo.get(path).status() == 409 and bo.owner.get("{ann.path}{path}").status() == 404
+  })
+}
+
 const secret_log: Str = "##[step] cc\nerror: shared\nFAIL secret"
 
 // Build ids come from one counter, so an outsider can tell that some project uploaded something.

@@ -81,6 +81,33 @@ test "padding doesn't split a failure" {
   })
 }
 
+test "padding before a path, or a hash's 0X, doesn't split a failure" {
+  with_server(() => {
+    web = new_project()
+    log = """
+      [  9/100] ERROR x
+      [ 10/100] ERROR x
+      [100/100] ERROR x
+          src/a.c:3: error: y
+      b.c:41: error: y
+      ERROR at 0X7FFE
+      ERROR at 0x1a2b
+      ERROR /var/Mon/x  Jan.java:12
+
+      """
+    _ = web.store("pad", 1, log)
+    expect summary(web, "branch=pad&sort=text") == [
+      "pad: 2 of '<path>:<n>: error: y' in 1..1",
+      "pad: 1 of 'ERROR <path> <path>:<n>' in 1..1",
+      "pad: 2 of 'ERROR at <n>' in 1..1",
+      "pad: 3 of '[<path>] ERROR x' in 1..1",
+    ]
+
+    excerpts = web.get("/excerpts")
+    for at, line in log.lines() { expect excerpts.text_at("items.0.lines.{at}.text") == line }
+  })
+}
+
 test "the name of a day or a month doesn't split a failure" {
   with_server(() => {
     web = new_project()

@@ -80,7 +80,8 @@ spec fn is_whole_path(word: [u8]) -> Bool {
 
 // That includes any whole number.
 spec fn is_whole_hash(word: [u8]) -> Bool {
-  not has_no_digit(word) and every byte in word { is_hexadecimal(byte) }
+  prefix = if word.starts_with("0x") or word.starts_with("0X") { 2 } else { 0 }
+  not has_no_digit(word) and every at in prefix..word.size { is_hexadecimal(word[at]) }
 }
 
 // Two errors that differ only in a path, or only in a number or a hash, are always taken for one.
@@ -116,6 +117,19 @@ pub proof fn padding_is_ignored(left: [u8], right: [u8]) {
   }
 
   extra_space_is_dropped(before, after, true)
+}
+
+spec fn starts_with_path(text: [u8]) -> Bool {
+  (name, rest) = (text[..name_size(text)], text[name_size(text)..])
+  not has_no_slash(name) or (name.has('.') and starts_with_line_number(rest))
+}
+
+// Nor does it before a path.
+pub proof fn padding_of_a_path_is_ignored(left: [u8], right: [u8]) {
+  require ends_open(left), starts_with_path(right)
+  claim blanked_form(left + [' '] + right) == blanked_form(left + right)
+
+  padding_is_ignored(left, right)
 }
 
 // Two errors that differ only in which day or month they name are always taken for one, whatever

@@ -21,8 +21,8 @@
 14. A redone build changes over all at once. Each reply goes by its old excerpts and counts, or by exactly those that a fresh upload would get under the requested rules, whatever crashes or happens at the same time.
 15. A request to apply the rules is carried out even if the server crashes. A build is `extracted` only when no request is waiting for it, and ends with the rules of the last. One that's deleted meanwhile stays gone.
 16. Redoing doesn't hold up the day's work. A request for 1,000 builds is answered within two seconds, even while one is being extracted, and no upload queues behind the builds that are waiting to be redone.
-17. Two error lines that differ only in which day or month they name, or in the padding before a number or a hash, get one fingerprint.
-18. A line with no such name and no such padding has only its paths, hashes and numbers blanked, so it has the same fingerprint in builds that earlier versions extracted.
+17. Two error lines that differ only in which day or month they name, in the padding before a number, a hash or a path, or in a hash's `0x` or `0X`, get one fingerprint.
+18. A line with no such name and no such padding has only its paths, hashes and numbers blanked, so it has the same fingerprint in builds that earlier versions extracted, unless a hash in it begins with `0X`.
 19. Paging through fingerprints shows each one exactly once, as the list was at its first page, or gets 409, which says to start again. A build whose upload began after that page is left out, and never causes the 409.
 20. No request but an upload is carried out with a query parameter ignored. One that the route doesn't take gets 400, even if it's empty, and nothing changes.
 
@@ -51,10 +51,10 @@
 
 **Fingerprints**
 - A path becomes `<path>`. It's a word with a slash or a backslash, or a dotted name before a line number, as in `main.c:12`.
-- A number or a hash becomes `<n>`. A hash is a UUID or a word of hex digits, and has to have a decimal digit.
+- A number or a hash becomes `<n>`. A hash is a UUID or a word of hex digits, and has to have a decimal digit or begin with `0x` or `0X`.
 - A number ends a word, so `Jan4` becomes `<month><n>`. Rule 5 needs that, since `Jan<n>` would change if it were blanked again. A name that's part of a hash goes with its hash.
 - No character outside ASCII ends a word, so a name in curly quotes stays.
-- A control character that's shown as a space counts as padding too. Spaces before a sign, as in `(  -5)`, or before a `<n>` that the log itself has, aren't padding.
+- A control character that's shown as a space counts as padding too. Spaces before a sign, as in `(  -5)`, before a path's quote or drive letter, or before a `<n>` or `<path>` that the log itself has, aren't padding.
 - A fingerprint comes from the first 4,096 bytes of the blanked line, of which at most 64 KiB is read. It doesn't depend on the step.
 - First and last go by build number, and not by upload time. A pending build isn't counted yet.
 - Fingerprints are listed by their last build and then their count, highest first.

@@ -132,18 +132,18 @@ Errors share a fingerprint if they read the same once they're blanked:
 | In the line | In the fingerprint |
 |-|-|
 | A path | `<path>` |
-| A number or a hash | `<n>` |
+| A number, or a hash, which may begin with `0x` or `0X` | `<n>` |
 | The English name of a day or a month, as in `Mon`, `Monday`, `Jan` and `January` | `<day>` or `<month>` |
-| Spaces directly before a number or a hash | One space, or none at the line's start or after `[` or `(` |
+| Spaces directly before a number, a hash or a path | One space, or none at the line's start or after `[` or `(` |
 
 So `Mon Jan  4 [  9%] ERROR x` becomes `<day> <month> <n> [<n>%] ERROR x`. A name has to be a word of
 its own, with only its first letter a capital, so `Monitor` and `MAY` stay. Spaces, tabs, numbers and
 ASCII punctuation, `_` too, end a word. Patterns, excerpts and searches of excerpts see the line
 without any blanking.
 
-A build that was extracted before names and padding were blanked keeps its fingerprints until an
-owner applies the rules to it, so a failure's count may be split until then. Upgrade every copy of
-the server, and then send `POST /rules/apply`. The rules needn't have changed.
+Earlier versions didn't blank names, padding or `0X`. A build that one of them extracted keeps its
+fingerprints until an owner applies the rules to it, so a failure's count may be split until then.
+Upgrade every copy of the server, and then send `POST /rules/apply`. The rules needn't have changed.
 
 ## Limits
 
@@ -154,7 +154,6 @@ the server, and then send `POST /rules/apply`. The rules needn't have changed.
 - A name is blanked whether or not it's a date, so `May not be null` becomes `<month> not be null`.
 - A date with no separators can be a hash, since `Feb` and `Dec` are hex digits. `04Feb2027` becomes
   `<n>`, and so isn't counted with `04Jan2027`.
-- `9/100` is a path, so the padding in `[  9/100]` stays, and splits an error's count.
 - A path goes on through characters outside ASCII. In a language without spaces it takes the whole
   sentence with it, so different errors can share the fingerprint of `error: <path>`.
 - A hash isn't blanked as one if it's all letters, or is joined to a letter, as in `git describe`'s
@@ -190,9 +189,9 @@ the server, and then send `POST /rules/apply`. The rules needn't have changed.
   - A path that stands between spaces. It has to have a slash or a backslash, and no other ASCII
     punctuation but `._-~+@%`. So `C:\a` and `D:\a` aren't merged.
   - A whole number or a hash that stands between spaces. A hash has to be hex digits, with at least
-    one from 0 to 9.
-  - Extra spaces before a number or a hash, at the line's start or after a space, `[` or `(`. So
-    `frame=  9` is merged with `frame= 10`, but not with `frame=100`.
+    one from 0 to 9 or else after `0x` or `0X`.
+  - Extra spaces before a number, a hash or a path, at the line's start or after a space, `[` or
+    `(`. So `frame=  9` is merged with `frame= 10`, but not with `frame=100`.
   - Which day they name, or which month. Each side of the name has to have a space, a tab, ASCII
     punctuation, or the line's start or end.
 - **Errors in different words stay apart.** Two errors are blanked differently if they differ only

@@ -15,6 +15,7 @@ pub type Entry =
   | no_bar
   | failure(Digit)
   | dated_failure(Digit)
+  | counted_failure(Digit)
   | progress
   | progress_bar
   | joined_file
@@ -46,6 +47,10 @@ fn Entry.lines(self) -> List<LogLine> {
     :dated_failure(n) => {
       date = ["Mon Jan  4 [  9%]", "Tue Feb 16 [ 42%]", "Friday December 31 [100%]"][n % 3]
       [LogLine { text: "{date} FAIL", blanked: "<day> <month> <n> [<n>%] FAIL" }]
+    }
+    :counted_failure(n) => {
+      (counter, prefix) = (["  9/100", " 10/100", "100/100"][n % 3], ["0x", "0X"][n % 2])
+      [LogLine { text: "[{counter}] FAIL at {prefix}7FF{n}", blanked: "[<path>] FAIL at <n>" }]
     }
     :progress => [LogLine { text: "100% Done" }]
     :progress_bar => [LogLine { text: "10%", after: "\r" }, LogLine { text: "90%", after: "\r\r" }]

@@ -6,7 +6,7 @@ spec fn is_gap(byte: u8) -> Bool { not may_be_in_path(byte) and byte != ':' and 
 
 // Whether the gap is itself padding, or has a space after it that's kept only because it's there.
 spec fn affects_padding(left: [u8], gap: u8, right: [u8]) -> Bool {
-  leads_to_number(right)
+  leads_to_value(right)
     and if gap == ' ' { ends_open(left) } else { not is_opening(gap) and right.starts_with(" ") }
 }
 
@@ -33,17 +33,17 @@ spec fn between(left: [u8], words: [u8], right: [u8]) -> [u8] {
   left + [' '] + words + [' '] + right
 }
 
-// Whether the space after `words` is one of several before a number.
+// Whether the space after `words` is one of several before a number, a hash or a path.
 spec fn ends_in_padding(words: [u8], right: [u8]) -> Bool {
-  leads_to_number(right) and (words.size == 0 or words[words.size - 1] == ' ')
+  leads_to_value(right) and (words.size == 0 or words[words.size - 1] == ' ')
 }
 
 // Words with no digit, slash, day or month stay in their place, whatever else the line has. So does
-// the space after them, unless it's between a bracket and a number.
+// the space after them, unless it's between a bracket and a number, a hash or a path.
 pub proof fn words_are_kept(left: [u8], words: [u8], right: [u8]) {
   require is_plain(words), not ends_in_padding(words, right)
   claim blanked_form(between(left, words, right))
-    == if ends_open(words) and leads_to_number(right) {
+    == if ends_open(words) and leads_to_value(right) {
       blanked_form(left) + [' '] + words + blanked_form(right)
     } else {
       between(blanked_form(left), words, blanked_form(right))
@@ -56,7 +56,7 @@ pub proof fn words_are_kept(left: [u8], words: [u8], right: [u8]) {
     each_side_is_blanked_alone(left, ' ', words)
   }
 
-  if ends_open(words) and leads_to_number(right) {
+  if ends_open(words) and leads_to_value(right) {
     padding_is_ignored(start, right)
     blanked_after_bracket(start, right)
   } else {
@@ -102,10 +102,10 @@ pub proof fn repeats_are_merged(left: [u8], one: [u8], other: [u8], right: [u8])
   }
 }
 
-// A space more or less before a number or a hash makes no difference, if it's at the start of the
-// line or after another space, [ or (.
+// A space more or less before a number, a hash or a path makes no difference, if it's at the start
+// of the line or after another space, [ or (.
 pub proof fn padding_is_ignored(left: [u8], right: [u8]) {
-  require ends_open(left), leads_to_number(right)
+  require ends_open(left), leads_to_value(right)
   claim blanked_form(left + [' '] + right) == blanked_form(left + right)
 
   (before, after) = (without_paths_or_hashes(left), without_paths_or_hashes(right))
@@ -124,7 +124,7 @@ spec fn starts_with_path(text: [u8]) -> Bool {
   not has_no_slash(name) or (name.has('.') and starts_with_line_number(rest))
 }
 
-// Nor does it before a path.
+// That goes for any path as the log has it, whatever the passes make of one.
 pub proof fn padding_of_a_path_is_ignored(left: [u8], right: [u8]) {
   require ends_open(left), starts_with_path(right)
   claim blanked_form(left + [' '] + right) == blanked_form(left + right)
@@ -147,9 +147,10 @@ pub proof fn names_are_merged(left: [u8], one: [u8], other: [u8], right: [u8]) {
 }
 
 // A line with no padding, and no name outside its paths and hashes, is blanked as it was by the
-// versions that knew of neither. So its count goes on across their builds and ours.
+// versions that knew of neither, unless a hash begins with 0X. So its count goes on across their
+// builds and ours.
 pub proof fn other_lines_are_blanked_as_before(line: [u8]) {
-  spec as_before = without_numbers(without_hashes(without_paths(line)))
+  spec as_before = with_placeholders(without_hashes(without_paths(line)))
 
   require has_no_padding(without_paths_or_hashes(line), true), has_no_name(as_before)
 
@@ -192,9 +193,9 @@ proof fn blanked_after_bracket(left: [u8], right: [u8]) {
 proof fn plain_text_is_kept(text: [u8]) {
   require has_no_digit(text), has_no_slash(text)
   claim without_paths(text) == text and without_hashes(text) == text
-  claim not leads_to_digit(text)
+  claim not leads_to_mark(text)
     and without_padding(text, true) == without_padding(text, false) == text
-  claim without_numbers(text) == text
+  claim with_placeholders(text) == text
   decreases text.size
 
   if text.size > 0 {
@@ -206,9 +207,8 @@ proof fn plain_text_is_kept(text: [u8]) {
 
 proof fn path_is_blanked(word: [u8]) {
   require is_whole_path(word)
-  claim without_paths_or_hashes(word) == blanked_form(word) == "<path>".bytes
+  claim without_paths_or_hashes(word) == "/".bytes and blanked_form(word) == "<path>".bytes
 
-  plain_text_is_kept("<path>".bytes)
   nameless_text_is_kept("<path>".bytes)
 }
 
@@ -247,8 +247,8 @@ proof fn hashes_stop_at(left: [u8], gap: u8, right: [u8]) {
 
 proof fn numbers_stop_at(left: [u8], gap: u8, right: [u8]) {
   require is_gap(gap) or may_be_letter(gap)
-  claim without_numbers(left + [gap] + right)
-    == without_numbers(left) + [gap] + without_numbers(right)
+  claim with_placeholders(left + [gap] + right)
+    == with_placeholders(left) + [gap] + with_placeholders(right)
   decreases left.size
 
   if left.size > 0 {
@@ -265,12 +265,12 @@ proof fn number_ends_by(left: [u8], gap: u8, right: [u8]) {
   if left.size > 0 { number_ends_by(left[1..], gap, right) }
 }
 
-// Whether `after` begins and ends as `before` does, but for a placeholder's brackets.
+// Whether `after` begins and ends as `before` does, but for a path's / or a placeholder's brackets.
 spec fn has_same_ends(before: [u8], after: [u8]) -> Bool {
   if before.size == 0 { return after.size == 0 }
   after.size > 0
-    and (after[0] == before[0] or after[0] == '<')
-    and (after[after.size - 1] == before[before.size - 1] or after[after.size - 1] == '>')
+    and (after[0] == before[0] or after[0] is '/' | '<')
+    and (after[after.size - 1] == before[before.size - 1] or after[after.size - 1] is '/' | '>')
 }
 
 proof fn paths_keep_the_ends(text: [u8]) {
@@ -301,7 +301,7 @@ proof fn hashes_keep_the_ends(text: [u8]) {
 }
 
 proof fn numbers_keep_the_ends(text: [u8]) {
-  claim has_same_ends(text, without_numbers(text))
+  claim has_same_ends(text, with_placeholders(text))
   decreases text.size
 
   if text.size > 0 {

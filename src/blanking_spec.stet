@@ -4,10 +4,11 @@ part of fingerprints
 pub spec fn blanked_form(line: [u8]) -> [u8] { without_names(with_only_names_left(line)) }
 
 spec fn with_only_names_left(line: [u8]) -> [u8] {
-  without_numbers(without_padding(without_paths_or_hashes(line), true))
+  with_placeholders(without_padding(without_paths_or_hashes(line), true))
 }
 
-// Every digit that's left here belongs to a number, or stands for a hash.
+// Every digit that's left here belongs to a number, or stands for a hash. Every / stands for a
+// path.
 spec fn without_paths_or_hashes(line: [u8]) -> [u8] { without_hashes(without_paths(line)) }
 
 spec fn is_decimal(byte: u8) -> Bool { '0' <= byte <= '9' }
@@ -21,6 +22,10 @@ spec fn has_no_digit(text: [u8]) -> Bool {
 
 spec fn has_no_slash(text: [u8]) -> Bool {
   every byte in text { not is_slash(byte) }
+}
+
+spec fn has_no_backslash(text: [u8]) -> Bool {
+  every byte in text { byte != '\\' }
 }
 
 // ## Paths
@@ -49,7 +54,7 @@ spec fn without_paths(text: [u8]) -> [u8] {
   size = max(name_size(text), 1)
   (name, rest) = (text[..size], text[size..])
   names_a_file = not has_no_slash(name) or (name.has('.') and starts_with_line_number(rest))
-  (if names_a_file { "<path>".bytes } else { name }) + without_paths(rest)
+  (if names_a_file { "/".bytes } else { name }) + without_paths(rest)
 }
 
 // ## Hashes
@@ -73,7 +78,7 @@ spec fn has_uuid_first(text: [u8]) -> Bool {
 }
 
 spec fn is_hex_word(word: [u8]) -> Bool {
-  prefix = if word.size >= 2 and word[0] == '0' and word[1] == 'x' { 2 } else { 0 }
+  prefix = if word.size >= 2 and word[0] == '0' and word[1] is 'x' | 'X' { 2 } else { 0 }
   every at in prefix..word.size { is_hexadecimal(word[at]) }
 }
 
@@ -88,22 +93,25 @@ spec fn without_hashes(text: [u8]) -> [u8] {
 
 // ## Padding
 
-// Whether there's a digit after any spaces that `text` begins with.
-spec fn leads_to_digit(text: [u8]) -> Bool {
-  text.size > 0 and (is_decimal(text[0]) or (text[0] == ' ' and leads_to_digit(text[1..])))
+// What a number, a hash or a path begins with by now.
+spec fn is_mark(byte: u8) -> Bool { is_decimal(byte) or byte == '/' }
+
+// Whether there's a mark after any spaces that `text` begins with.
+spec fn leads_to_mark(text: [u8]) -> Bool {
+  text.size > 0 and (is_mark(text[0]) or (text[0] == ' ' and leads_to_mark(text[1..])))
 }
 
-// A number needs no space between itself and one of these.
+// A mark needs no space between itself and one of these.
 spec fn is_opening(byte: u8) -> Bool { byte is ' ' | '[' | '(' }
 
 // `is_open` says that `text` begins the line, or comes after an opening.
 spec fn without_padding(text: [u8], is_open: Bool) -> [u8] {
   if text.size == 0 { return [] }
   rest = without_padding(text[1..], is_opening(text[0]))
-  if is_open and text[0] == ' ' and leads_to_digit(text) { rest } else { [text[0]] + rest }
+  if is_open and text[0] == ' ' and leads_to_mark(text) { rest } else { [text[0]] + rest }
 }
 
-// ## Numbers
+// ## Numbers, and the placeholders
 
 spec fn continues_number(text: [u8]) -> Bool {
   (text.size >= 1 and is_decimal(text[0]))
@@ -117,12 +125,13 @@ spec fn after_number(text: [u8]) -> [u8] {
   if continues_number(text) { after_number(text[1..]) } else { text }
 }
 
-spec fn without_numbers(text: [u8]) -> [u8] {
+spec fn with_placeholders(text: [u8]) -> [u8] {
   decreases text.size
 
   if text.size == 0 { return [] }
-  if not is_decimal(text[0]) { return [text[0]] + without_numbers(text[1..]) }
-  "<n>".bytes + without_numbers(after_number(text[1..]))
+  if text[0] == '/' { return "<path>".bytes + with_placeholders(text[1..]) }
+  if not is_decimal(text[0]) { return [text[0]] + with_placeholders(text[1..]) }
+  "<n>".bytes + with_placeholders(after_number(text[1..]))
 }
 
 // ## Days and months

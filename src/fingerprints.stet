@@ -16,7 +16,7 @@ pub fn blank(line: [u8]) -> List<u8> {
   claim if is_plain(line) { result == line } by { nameless_text_is_kept(line) }
 
   // Names go last. Otherwise Jan4 would become Jan<n>, which a second blanking would change.
-  blank_names(blank_numbers(drop_padding(zero_hashes(blank_paths(line)))))
+  blank_names(put_placeholders(drop_padding(zero_hashes(slash_paths(line)))))
 }
 
 pub proof fn blanking_is_idempotent(line: [u8]) {
@@ -30,9 +30,10 @@ const path_bytes =
 
 const word_bytes = ascii_set_where(byte => byte.is_letter() or byte.is_digit())
 
-fn blank_paths(line: [u8]) -> List<u8> {
+// Each path becomes a /, so that later passes can tell it from a <path> that the log itself has.
+fn slash_paths(line: [u8]) -> List<u8> {
   claim result == without_paths(line)
-  claim has_no_slash(result)
+  claim has_no_backslash(result)
   claim if has_no_digit(line) and has_no_slash(line) { result == line }
 
   var out = List<u8>(), at = 0
@@ -45,11 +46,7 @@ fn blank_paths(line: [u8]) -> List<u8> {
     }
 
     prove end - at == max(name_size(line[at..]), 1)
-    if is_path(line[at..end], line[end..]) {
-      out.extend("<path>")
-    } else {
-      out.extend(line[at..end])
-    }
+    if is_path(line[at..end], line[end..]) { out.push('/') } else { out.extend(line[at..end]) }
 
     at = end
   }
@@ -74,11 +71,11 @@ fn is_separator_and_digit(text: [u8], separators: [u8]) -> Bool {
   text.size >= 2 and separators.has(text[0]) and text[1].is_digit()
 }
 
-// A hash is a UUID or a word of hex digits, with or without 0x, that has a decimal digit in it.
+// A hash is a UUID or a word of hex digits, perhaps after 0x or 0X, that has a decimal digit in it.
 // Words such as "face" and "added" stay. Each hash becomes a 0, which is then blanked as a number.
 fn zero_hashes(line: [u8]) -> List<u8> {
   claim result == without_hashes(line)
-  claim if has_no_slash(line) { has_no_slash(result) }
+  claim if has_no_backslash(line) { has_no_backslash(result) }
   claim if has_no_digit(line) { result == line }
 
   var out = List<u8>(), at = 0
@@ -117,16 +114,16 @@ fn starts_with_uuid(text: [u8]) -> Bool {
 fn is_hex(word: [u8]) -> Bool {
   claim result == is_hex_word(word)
 
-  (word.strip_prefix("0x") else word).all(byte => is_hex_digit(byte))
+  (word.strip_prefix("0x") else word.strip_prefix("0X") else word).all(byte => is_hex_digit(byte))
 }
 
 fn is_hex_digit(byte: u8) -> Bool { byte is '0'..='9' | 'a'..='f' | 'A'..='F' }
 
-// Spaces before a digit shrink to one, or to none at the start of the line or after [ or (.
+// Spaces before a digit or a / shrink to one, or to none at the start of the line or after [ or (.
 fn drop_padding(line: [u8]) -> List<u8> {
   claim result == without_padding(line, true)
-  claim if has_no_slash(line) { has_no_slash(result) }
-  claim if has_no_digit(line) { result == line }
+  claim if has_no_backslash(line) { has_no_backslash(result) }
+  claim if has_no_digit(line) and has_no_slash(line) { result == line }
 
   var out = List<u8>(), at = 0
   out.reserve(line.size)
@@ -138,7 +135,7 @@ fn drop_padding(line: [u8]) -> List<u8> {
     if line[at] == ' ' {
       end = line.skip(at, " ")
       proof spaces_go_together(line[at..], end - at, ends_open(line[..at]))
-      if end == line.size or not line[end].is_digit() {
+      if end == line.size or line[end] is not '0'..='9' | '/' {
         out.extend(line[at..end])
       } else if at > 0 and line[at - 1] is not '[' | '(' {
         out.push(' ')
@@ -155,15 +152,15 @@ fn drop_padding(line: [u8]) -> List<u8> {
 }
 
 // A number may have points and commas inside it, so 1,024 and 1.5 are blanked as 7 is.
-fn blank_numbers(line: [u8]) -> List<u8> {
-  claim result == without_numbers(line)
+fn put_placeholders(line: [u8]) -> List<u8> {
+  claim result == with_placeholders(line)
   claim has_no_digit(result)
-  claim if has_no_slash(line) { has_no_slash(result) }
-  claim if has_no_digit(line) { result == line }
+  claim if has_no_backslash(line) { has_no_slash(result) }
+  claim if has_no_digit(line) and has_no_slash(line) { result == line }
 
   var out = List<u8>(), at = 0
   while at < line.size {
-    invariant at <= line.size and out + without_numbers(line[at..]) == without_numbers(line)
+    invariant at <= line.size and out + with_placeholders(line[at..]) == with_placeholders(line)
 
     if line[at].is_digit() {
       out.extend("<n>")
@@ -173,6 +170,9 @@ fn blank_numbers(line: [u8]) -> List<u8> {
 
         at += 1
       }
+    } else if line[at] == '/' {
+      out.extend("<path>")
+      at += 1
     } else {
       out.push(line[at])
       at += 1

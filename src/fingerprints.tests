@@ -17,7 +17,9 @@ test "paths are blanked" {
 }
 
 test "hashes are blanked, and words that look like hex aren't" {
-  for hash in ["3fa9c1e", "1234567", "0x7FFE", "123e4567-beef-42d3-a456-426614174000"] {
+  for hash in [
+    "3fa9c1e", "1234567", "0x7FFE", "0X7FFE", "0Xff", "123e4567-beef-42d3-a456-426614174000",
+  ] {
     expect blanked("at {hash}: bad face added") == "at <n>: bad face added"
   }
 }
@@ -36,10 +38,26 @@ test "spaces before a number or a hash shrink to one, or go at the start or afte
   expect blanked("1,  2 a.c:  3") == "<n>, <n> a.c: <n>"
 }
 
+test "spaces before a path go just as those before a number do" {
+  for path in ["9/10", "/", `a\b`, "é/Mon", "a.c:1"] {
+    for width in 0..4 {
+      (padded, shown) = ("{" ".repeat(width)}{path}", blanked(path))
+      expect blanked("{padded} of {padded} [{padded}] ({padded})")
+        == "{shown} of {shown} [{shown}] ({shown})"
+    }
+  }
+}
+
+test "0X begins a hash just where 0x does" {
+  expect blanked("0x 0X 0xZ 0XZ 10x1f 10X1f 0x0X1")
+    == "<n> <n> <n>xZ <n>XZ <n>x<n>f <n>X<n>f <n>x<n>X<n>"
+}
+
 test "other spaces stay, and so do tabs" {
   expect blanked("  a  [  b] (  face)  7  ") == "  a  [  b] (  face) <n>  "
   expect blanked("\t\t1  \t2\t  3 [\t4") == "\t\t<n>  \t<n>\t <n> [\t<n>"
-  expect blanked("(  -5)  v2  <n> [  9/10]") == "(  -<n>)  v<n>  <n> [  <path>]"
+  expect blanked("(  -5)  v2  <n> [  <path>]  a.c") == "(  -<n>)  v<n>  <n> [  <path>]  a.c"
+  expect blanked("\t\ta/b  'a/b'  C:\\a") == "\t\t<path>  '<path>'  C:<path>"
   expect blanked("   ") == "   " and blanked("") == ""
 }
 
@@ -99,7 +117,7 @@ test "blanked text is still text, and blanking it again changes nothing" (line: 
 // Drawn text seldom has a name, let alone one that touches a number, a hash or a placeholder.
 const pieces: List<Text> = [
   "Mon", "day", "Dec", "May", "7", "a", "0x", "é", " ", "  ", "\t", "[", "(", "-", ".", ":", "/",
-  "<n>",
+  "<n>", "0X", "<path>",
 ]
 
 test "blanking again changes nothing, whatever a name or padding is next to" {

@@ -118,7 +118,7 @@ proof fn path_around(left: [u8], name: [u8], right: [u8]) {
     or ((left.has('.') or tail.has('.')) and starts_with_line_number(rest))
   claim without_paths(left + name + right)
     == if is_file {
-      "<path>".bytes + without_paths(rest)
+      "/".bytes + without_paths(rest)
     } else {
       without_paths(left) + name + without_paths(right)
     }
@@ -145,8 +145,8 @@ proof fn hashes_pass_over(left: [u8], name: [u8], right: [u8]) {
 
 proof fn numbers_pass_over(left: [u8], letters: [u8], right: [u8]) {
   require letters.size > 0, every byte in letters { may_be_letter(byte) }
-  claim without_numbers(left + letters + right)
-    == without_numbers(left) + letters + without_numbers(right)
+  claim with_placeholders(left + letters + right)
+    == with_placeholders(left) + letters + with_placeholders(right)
   decreases letters.size
 
   numbers_stop_at(left, letters[0], letters[1..] + right)
@@ -155,7 +155,7 @@ proof fn numbers_pass_over(left: [u8], letters: [u8], right: [u8]) {
 
 // The passes that come after the one for paths.
 spec fn later_passes(text: [u8], is_open: Bool) -> [u8] {
-  without_names(without_numbers(without_padding(without_hashes(text), is_open)))
+  without_names(with_placeholders(without_padding(without_hashes(text), is_open)))
 }
 
 proof fn name_is_blanked_alone(left: [u8], name: [u8], right: [u8]) {
@@ -180,7 +180,7 @@ proof fn name_is_blanked_alone(left: [u8], name: [u8], right: [u8]) {
   numbers_keep_the_ends(unpadded_before)
   numbers_keep_the_ends(unpadded_after)
 
-  (start, end) = (without_numbers(unpadded_before), without_numbers(unpadded_after))
+  (start, end) = (with_placeholders(unpadded_before), with_placeholders(unpadded_after))
   prove without_names(name) == word_form(name)
   names_stop_at(start, name)
   names_stop_at(start + name, end)

@@ -143,7 +143,7 @@ test "other words and spaces stay in a fingerprint, but a name goes even if it i
     expect summary(web, "branch=same&sort=text") == [
       "same: 1 of 'ERROR  a [ b]\t\t<n>' in 1..1",
       "same: 1 of 'ERROR <month> not be null' in 1..1",
-      "same: 1 of 'ERROR <path>  <path>:<n>' in 1..1",
+      "same: 1 of 'ERROR <path> <path>:<n>' in 1..1",
       "same: 1 of 'ERROR Monitor may MAY SunOS Março Sept' in 1..1",
     ]
   })

@@ -1,3 +1,4 @@
+import gzip
 import keys { FakeKeys }
 import tasks
 import server/db
@@ -17,6 +18,20 @@ test "a log is downloaded byte for byte" {
     expect web.get("/builds/{id}/log").bytes() == log
     expect web.get("/builds/{web.upload("a", 2, "").int_at("id")}/log").body == ""
     expect web.get("/builds/99/log").status() == 404
+  })
+}
+
+test "a download is gzipped for a client that accepts that" {
+  with_server(() => {
+    web = new_project()
+    log = "line of output\n".repeat(200_000)
+    path = "{web.path}/builds/{web.store("big", 1, log)}/log"
+    zipped = web.owner.with_header("accept-encoding", "gzip").get(path)
+    expect zipped.header("content-encoding") == "gzip" and zipped.bytes().size < 100_000
+    expect gzip.decompress(zipped.bytes(), max_output: log.size) == log.bytes
+
+    plain = web.owner.get(path)
+    expect plain.header("content-length") == "3000000" and plain.body == log
   })
 }
 

@@ -25,6 +25,7 @@
 18. A line with no such name and no such padding has only its paths, hashes and numbers blanked, so it has the same fingerprint in builds that earlier versions extracted, unless a hash in it begins with `0X`.
 19. Paging through fingerprints shows each one exactly once, as the list was at its first page, or gets 409, which says to start again. A build whose upload began after that page is left out, and never causes the 409.
 20. No request but an upload is carried out with a query parameter ignored. One that the route doesn't take gets 400, even if it's empty, and nothing changes.
+21. A download, once unpacked, is the log byte for byte, and a client can tell if one was cut short.
 
 ## Other rules
 **Logs and excerpts**
@@ -66,6 +67,7 @@
 - A branch's name has 1 to 255 bytes, and a build number is 0 or more.
 - All projects' build ids come from one counter, so gaps in them show roughly how many uploads other projects had.
 - Builds are kept until an owner deletes them, and there's no quota. A deletion waits for an extraction that's under way, and is refused if its caller stops being an owner or logs out meanwhile.
+- A download that isn't empty is gzipped for just the clients whose pages would be, so not for a page on another origin. A large gzipped one has no `Content-Length`. If it's cut short, it lacks HTTP's last chunk and gzip's trailer.
 - A failed extraction is tried again until it works.
 
 **People and keys**

@@ -123,7 +123,8 @@ Any other is accepted, stray bytes and all.
 A line ends at an LF, or at a run of CRs together with an LF if one follows directly. So CR LF and
 CR CR LF each end one line, and so does a progress bar's CR. Line numbers, context and the limit on
 lines all go by those, so the numbers can differ from those of a tool that counts only LFs. A UTF-8
-byte order mark at the start of any line is dropped. A download is still the log as it was sent.
+byte order mark at the start of any line is dropped. A download, once any gzip is undone, is still
+the log as it was sent.
 
 ## Fingerprints
 
@@ -242,6 +243,7 @@ src/archive_model.tests is a plain model of a project, which shares no code with
 - The admin can name an owner just while none can log in, and can change no other member. That holds
   for two such requests at once, and for one that races with the last owner's handing over.
 - Accounts, keys, the limits on uploads, the formats that are refused, and compression.
+- A download unpacks to its log, up to the largest, and one that's cut short doesn't pass for whole.
 - A deletion that waits for its build's job holds up no other request.
 - Speed in a new project. test/new_project_search.py times searches in projects of 12 and 200
   builds. test/list_costs.py counts what Postgres reads for each list and filter, with statistics

@@ -4,6 +4,7 @@ import format
 import json { Json }
 import sql { Row }
 import tasks
+import server/compression
 import server/db { Page, Tx }
 import server/http
 import server/owned
@@ -14,7 +15,12 @@ import ./extraction { Rules }
 pub fn add_routes(edit router: http.Router<Text>) {
   router.query("GET /projects/:project/builds", list_builds)
   router.query("GET /projects/:project/builds/:id", show_build)
-  router.stream("GET /projects/:project/builds/:id/log", download_log)
+
+  // The limit is for each chunk. The hardest to compress take a third of the usual one.
+  router.with(http.Options { cpu: 2s }, group => {
+    group.stream("GET /projects/:project/builds/:id/log", download_log)
+  })
+
   router.with(http.Options { time_limit: 10m }, group => {
     group.write("DELETE /projects/:project/builds/:id", delete_build)
   })
@@ -81,25 +87,43 @@ fn show_build(viewer: Viewer, edit tx: Tx, id: Int) -> BuildWithRules {
   BuildWithRules { build: format.Flat(build), rules }
 }
 
-// Each chunk is a read of its own, so that a slow client doesn't hold a connection.
-fn download_log(viewer: Viewer, edit out: http.Stream, id: Int) {
+// Nothing from the request is in the body, so a caller can't probe a log by its gzipped size.
+fn download_log(viewer: Viewer, edit out: http.Stream, request: http.Request, id: Int) {
   build = error.found(db.find<Build>(viewer.builds(), id))
-  out.send_with(http.download("build-{build.number}.log", []), body => {
-    body.set_length(build.size_bytes)
-    var position = 0
-    while body.size_so_far < build.size_bytes {
-      // If the build is deleted meanwhile, this fails, and the client sees that the body is cut
-      // off.
-      chunk = error.found(
-        db.one<List<u8>>(
-          "select bytes from {viewer.log_chunks()} where build_id = {id} and position = {position}"
-        )
-      )
+  headers = http.download("build-{build.number}.log", [])
+  if accepts_gzip(request) {
+    compression.send_gzipped(request, edit out, headers, add => each_chunk(viewer, build, add))
+  } else {
+    out.send_with(headers, body => {
+      body.set_length(build.size_bytes)
+      each_chunk(viewer, build, chunk => body.add(chunk))
+    })
+  }
+}
 
-      body.add(chunk)
-      position += 1
-    }
-  })
+// `send_gzipped` would send other clients no length. The library doesn't say who they are, so this
+// sees what it does with the smallest reply that it compresses.
+fn accepts_gzip(request: http.Request) -> Bool {
+  var sample = http.text(200, " ".repeat(1_024))
+  compression.gzip(request, edit sample)
+  sample.get_header("content-encoding") is not none
+}
+
+// Each chunk is a read of its own, so that a slow client doesn't hold a connection.
+fn each_chunk(viewer: Viewer, build: Build, add: fn([u8]) fails error.Error) {
+  var position = 0, size_so_far = 0
+  while size_so_far < build.size_bytes {
+    // If the build is deleted meanwhile, this fails, and the client sees that the body is cut off.
+    chunk = error.found(
+      db.one<List<u8>>(
+        "select bytes from {viewer.log_chunks()} where build_id = {build.id} and position = {position}"
+      )
+    )
+
+    add(chunk)
+    size_so_far += chunk.size
+    position += 1
+  }
 }
 
 // A build's job may have it locked for minutes. A transaction that waited for that would hold up

@@ -1,5 +1,6 @@
 import gzip
 import keys { FakeKeys }
+import random
 import tasks
 import server/db
 import server/scenarios { wait }
@@ -32,6 +33,47 @@ test "a download is gzipped for a client that accepts that" {
 
     plain = web.owner.get(path)
     expect plain.header("content-length") == "3000000" and plain.body == log
+  })
+}
+
+// It doesn't compress, so its first chunk is sent before its second is read.
+fn noisy_log(size: Size) -> List<u8> {
+  var rng = random.new(1)
+  List.filled_by(size, at => if at < 2 { u8('\n') } else { u8(rng.below(256)) })
+}
+
+test "a download unpacks to its log, whatever its size and whatever the client accepts" {
+  set_time_limit(2m)
+  with_server(() => {
+    web = new_project()
+    log = noisy_log(each(0, 1, 1_024, 1 << 20, (2 << 20) + 1))
+    id = web.runner.call_with_bytes("POST", "{web.path}/builds?branch=a&number=1", log).int_at("id")
+    path = "{web.path}/builds/{id}/log"
+    for accepted in ["gzip", "br, GZIP;q=0.5", "*"] {
+      reply = web.owner.with_header("accept-encoding", accepted).get(path)
+      if log.is_empty() {
+        expect reply.header("content-length") == "0" and not reply.contains("content-encoding")
+      } else {
+        expect reply.header("content-encoding") == "gzip"
+        expect gzip.decompress(reply.bytes(), max_output: log.size) == log
+      }
+    }
+
+    for accepted in ["", "identity", "br", "gzip;q=0", "*, gzip;q=0"] {
+      reply = web.owner.with_header("accept-encoding", accepted).get(path)
+      expect reply.header("content-length") == "{log.size}" and reply.bytes() == log
+    }
+  })
+}
+
+test "a download whose later chunks have gone doesn't pass for a whole one" {
+  with_server(() => {
+    web = new_project()
+    log = if each(false, true) { noisy_log(2 << 20) } else { List.filled(2 << 20, u8('x')) }
+    id = web.runner.call_with_bytes("POST", "{web.path}/builds?branch=a&number=1", log).int_at("id")
+    with db.Db = test_db.of_scene() { _ = db.execute("delete from log_chunk where position > 0") }
+    client = web.owner.with_header("accept-encoding", each("gzip", "identity"))
+    expect client.get("{web.path}/builds/{id}/log").end is :truncated
   })
 }
 

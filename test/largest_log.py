@@ -2,7 +2,10 @@
 """Runs a log of the largest size through the built server, and then ones that are too large."""
 import concurrent.futures
 import gzip
+import http.client
 import os
+import random
+import urllib.request
 
 from archive_client import MAX_LOG_BYTES, MAX_LOG_LINES, Project, running_server, timed
 
@@ -19,6 +22,12 @@ def largest_log():
     return b"".join(parts).ljust(MAX_LOG_BYTES, b".")
 
 
+def download(project, build, encoding):
+    headers = {"authorization": f"Bearer {project.token}", "accept-encoding": encoding}
+    address = f"{os.environ['URL']}{project.path}/builds/{build['id']}/log"
+    return urllib.request.urlopen(urllib.request.Request(address, headers=headers), timeout=600)
+
+
 os.environ["STET_MEMORY"] = "3G"  # as README.md says
 with running_server():
     project, log = Project(), largest_log()
@@ -33,8 +42,21 @@ with running_server():
 
     with timed("send it again, plain"):
         assert project.upload("main", 1, log) == (200, build)
-    with timed("download it"):
-        assert project.get(f"/builds/{build['id']}/log") == log
+    with timed("download it, plain"):
+        assert download(project, build, "identity").read() == log
+    with timed("download it, gzipped"):
+        assert gzip.decompress(download(project, build, "gzip").read()) == log
+
+    # This log doesn't compress, so most of it is still to be sent when it's deleted.
+    doomed = project.extracted(project.upload("noise", 1, b"ok\n" + random.Random(1).randbytes(64 << 20)))
+    begun = [download(project, doomed, encoding) for encoding in ["identity", "gzip"]]
+    project.send("DELETE", f"/builds/{doomed['id']}")
+    for reply in begun:
+        try:
+            reply.read()
+        except (http.client.IncompleteRead, ConnectionResetError):
+            continue
+        raise AssertionError("a download that was cut short passed for a whole one")
 
     [repeat] = project.get("/fingerprints?branch=main")["items"]
     assert repeat["text"] == "<path>:<n>:<n>: error: no object <n>", repeat

@@ -1,7 +1,6 @@
 # Notes
 
 ## Open questions
-- Should a date with no separators, such as `04Feb2027` or `Dec25`, count as a date and not as a hash? `Feb` and `Dec` are hex digits, so those words are hashes and stay `<n>`, while `04Jan2027` becomes `<n><month><n>`. Taking them for dates would change the fingerprints of hashes that look like that.
 - Is rule 20 meant for the routes outside a project? It says "no request", so `/login`, `/projects` and the others refuse an unknown parameter too. `GET /healthz` alone still ignores its query: the library answers it before any of our code, and a load balancer may add one.
 
 ## Rules that must always hold
@@ -13,7 +12,7 @@
 6. A log that was accepted is kept byte for byte, and gets its excerpts even if the server crashes.
 7. Only a project's members see its logs, and a CI key can upload only to its own project.
 8. A list or a search is as prompt in a new project as in an old one of the same size, whatever other projects have stored. That holds from the moment that its builds are extracted, with nothing for an operator to do.
-9. A project with twice the excerpts takes no more than about twice as long to search, with any amount of context. With 200 builds of 500 excerpts and up to 3 lines of context, every list and filter answers within two seconds.
+9. A project with twice the excerpts takes no more than about twice as long to search, with any amount of context. With 200 builds of 500 excerpts and up to 3 lines of context, every list and filter answers within two seconds, while those excerpts hold at most 700,000 lines and 140 MB of text.
 10. A project always has an owner who can log in, unless the admin disables the last one. The admin can then name another.
 11. No extraction, and no deletion that waits for one, keeps an owner from revoking a key or removing a member.
 12. An upload that shows one of README.md's signs that it can't be read is refused, and nothing is stored, so that it doesn't pass for a clean build. Nothing else is guessed at.
@@ -21,7 +20,7 @@
 14. A redone build changes over all at once. Each reply goes by its old excerpts and counts, or by exactly those that a fresh upload would get under the requested rules, whatever crashes or happens at the same time.
 15. A request to apply the rules is carried out even if the server crashes. A build is `extracted` only when no request is waiting for it, and ends with the rules of the last. One that's deleted meanwhile stays gone.
 16. Redoing doesn't hold up the day's work. A request for 1,000 builds is answered within two seconds, even while one is being extracted, and no upload queues behind the builds that are waiting to be redone.
-17. Two error lines that differ only in which day or month they name, in the padding before a number, a hash or a path, or in a hash's `0x` or `0X`, get one fingerprint.
+17. Two error lines that differ only in which day or month they name, in the padding before a number, a hash or a path, or in a hash's `0x` or `0X`, get one fingerprint. That covers just what's blanked, so not `frame=  9` against `frame=100`.
 18. A line with no such name and no such padding has only its paths, hashes and numbers blanked, so it has the same fingerprint in builds that earlier versions extracted, unless a hash in it begins with `0X`.
 19. Paging through fingerprints shows each one exactly once, as the list was at its first page, or gets 409, which says to start again. A build whose upload began after that page is left out, and never causes the 409.
 20. No request but an upload is carried out with a query parameter ignored. One that the route doesn't take gets 400, even if it's empty, and nothing changes.
@@ -53,7 +52,7 @@
 **Fingerprints**
 - A path becomes `<path>`. It's a word with a slash or a backslash, or a dotted name before a line number, as in `main.c:12`.
 - A number or a hash becomes `<n>`. A hash is a UUID or a word of hex digits, and has to have a decimal digit or begin with `0x` or `0X`.
-- A number ends a word, so `Jan4` becomes `<month><n>`. Rule 5 needs that, since `Jan<n>` would change if it were blanked again. A name that's part of a hash goes with its hash.
+- A number ends a word, so `Jan4` becomes `<month><n>`. Rule 5 needs that, since `Jan<n>` would change if it were blanked again. A name that's part of a hash goes with its hash, so `04Feb2027` and `Dec25` are hashes.
 - No character outside ASCII ends a word, so a name in curly quotes stays.
 - A control character that's shown as a space counts as padding too. Spaces before a sign, as in `(  -5)`, before a path's quote or drive letter, or before a `<n>` or `<path>` that the log itself has, aren't padding.
 - A fingerprint comes from the first 4,096 bytes of the blanked line, of which at most 64 KiB is read. It doesn't depend on the step.

@@ -150,11 +150,19 @@ Upgrade every copy of the server, and then send `POST /rules/apply`. The rules n
 
 - Only the signs under "Logs" get a log refused, so any other that can't be read is stored, and may
   show no errors. That goes for Brotli, zlib that begins `78 5E` (which is `x^`), and with no byte
-  order mark, UTF-32BE or UTF-16 that begins outside Latin-1. A log that has lost its line ends is
-  read as one line if anything comes before its marker, and after a byte order mark has no errors.
+  order mark, UTF-32BE or UTF-16 that begins outside Latin-1. It also goes for a log that has lost
+  its line ends, if a byte order mark or a terminal's code comes before its marker.
 - A name is blanked whether or not it's a date, so `May not be null` becomes `<month> not be null`.
-- A date with no separators can be a hash, since `Feb` and `Dec` are hex digits. `04Feb2027` becomes
-  `<n>`, and so isn't counted with `04Jan2027`.
+- A date with no separators can be a hash, since `Feb` and `Dec` are hex digits. `04Feb2027` and
+  `Dec25` become `<n>`, and so aren't counted with `04Jan2027` and `Nov25`.
+- Dates and padding are merged only as far as they're blanked. A count is split by `frame=  9`
+  against `frame=100`, `(  -5)` against `(-100)`, `AM` against `PM`, `CET` against `CEST`, `1st`
+  against `2nd`, and a name beside a curly quote or a no-break space.
+- So is one whose paths are blanked in part or not at all, as with `C:\a` and `D:\a`,
+  `app/[id]/a.tsx` and `app/home/a.tsx`, or `a.c(12)` and `b.c(13)`.
+- Different failures are merged if they differ only in a word with a slash or a backslash
+  (`TestLogin/empty`, or JSON's `\"users\"`), a word that looks like a hash (`e2e`, `ec2`), a number
+  (`HTTP 401`, `HTTP 503`), or bytes that aren't UTF-8, as in Windows-1251.
 - A path goes on through characters outside ASCII. In a language without spaces it takes the whole
   sentence with it, so different errors can share the fingerprint of `error: <path>`.
 - A hash isn't blanked as one if it's all letters, or is joined to a letter, as in `git describe`'s
@@ -162,9 +170,17 @@ Upgrade every copy of the server, and then send `POST /rules/apply`. The rules n
 - A long line keeps only its first 4,096 bytes. An error that begins past those is counted, but its
   words aren't shown or found, and it shares a fingerprint with others that start alike. The cut
   comes after blanking, so a fingerprint's text can end in the `Mon` of `Monitor`.
-- A search of 200 builds of 500 excerpts answers within two seconds for up to 3 lines of context.
-  With 20, one that finds nothing takes nearly three. For any context, twice the excerpts take about
-  twice as long.
+- The starting rules miss MSVC's `error C2065:`, C#'s `error CS1002:`, Go's compile errors,
+  `npm ERR!` and make's `Error 1`. Add patterns for those.
+- A step is missed if anything comes before its marker, such as a CI system's time stamp or output
+  with no final newline. That includes Buildkite's hidden stamps, which are also shown in each line.
+- A search of 200 builds of 500 excerpts answers within two seconds for up to 3 lines of context,
+  while those excerpts hold at most 700,000 lines and 140 MB of text. One that finds nothing takes
+  nearly three with 20 lines of context, about 3.7 with lines of 1,000 bytes, and about 4.1 with 15
+  errors in each excerpt. For any context, twice the excerpts take about twice as long.
+- One project's dense logs can hold up another's extraction. Two of 1.5 million errors did for 84 s.
+- A disabled account's CI keys still upload until an owner revokes them, and the list of members
+  doesn't show that it's disabled.
 
 ## What's proved
 
@@ -197,8 +213,8 @@ Upgrade every copy of the server, and then send `POST /rules/apply`. The rules n
     punctuation, or the line's start or end.
 - **Errors in different words stay apart.** Two errors are blanked differently if they differ only
   in one run of words, with a space on each side. The run can't have a digit, slash, backslash, day
-  or month, or end in a number's padding. Other errors may be merged, as `FAIL: TestLogin/empty` and
-  `FAIL: TestPay/refund` are.
+  or month, or end in the padding of a number, a hash or a path. Other errors may be merged, as
+  `FAIL: TestLogin/empty` and `FAIL: TestPay/refund` are.
 - **The order of the work.** An upload that adds a build also adds a job. A job makes rows only
   after it has locked a build, and found that it's still waiting to be extracted or redone. In a
   redo, the job first calls for the old rows to be removed. No other code adds excerpts, lines or

@@ -18,7 +18,6 @@ pub proof fn each_side_is_blanked_alone(left: [u8], gap: u8, right: [u8]) {
   (before, after) = (without_paths_or_hashes(left), without_paths_or_hashes(right))
   paths_and_hashes_stop_at(left, gap, right)
   openings_are_kept(left)
-  openings_are_kept(right)
   padding_stops_at(before, [gap] + after, true)
   prove without_padding([gap] + after, ends_open(before)) == [gap] + without_padding(after, true)
   numbers_stop_at(without_padding(before, true), gap, without_padding(after, true))
@@ -208,8 +207,6 @@ proof fn plain_text_is_kept(text: [u8]) {
 proof fn path_is_blanked(word: [u8]) {
   require is_whole_path(word)
   claim without_paths_or_hashes(word) == "/".bytes and blanked_form(word) == "<path>".bytes
-
-  nameless_text_is_kept("<path>".bytes)
 }
 
 proof fn hash_is_blanked(word: [u8]) {

@@ -92,6 +92,7 @@ proof fn paths_take_both_or_neither(left: [u8], one: [u8], other: [u8], right: [
     path_around(left, one, right)
     path_around(left, other, right)
   } else {
+    // Both lines begin with the same word, which ends before the name.
     path_before(left, one, right)
     path_before(left, other, right)
     paths_take_both_or_neither(left[max(name_size(left), 1)..], one, other, right)

@@ -249,6 +249,30 @@ test "an upload that began before the first page and ends after it doesn't shift
   })
 }
 
+test "a page still counts a build that's deleted just after the page has checked for it" {
+  with_server(() => {
+    web = new_project()
+    for number in 1..=2 { _ = web.store("main", number, "ERROR x\nERROR y\n") }
+    path = "/fingerprints?sort=count,text&limit=1"
+    first = web.get(path)
+    _ = tasks.map_index(2, i => {
+      wait(500ms * i)
+      match i {
+        0 => with db.Pool = db.new_pool(), db.Db = test_db.of_scene() {
+          db.transaction_no_retry(tx => {
+            _ = tx.execute_and_count("lock table tally")
+            wait(2s)
+            tx.execute("delete from build where number = 1")
+          })
+        }
+        else => expect counts_in(web.page_after(first, path)) == [("ERROR y", 2, 2)]
+      }
+    })
+
+    expect web.page_after(first, path).status() == 409
+  })
+}
+
 test "a reader sees each fingerprint once or is told to start again, in any race with writers" {
   set_time_limit(5m)
   with_server(() => {

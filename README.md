@@ -142,9 +142,10 @@ its own, with only its first letter a capital, so `Monitor` and `MAY` stay. Spac
 ASCII punctuation, `_` too, end a word. Patterns, excerpts and searches of excerpts see the line
 without any blanking.
 
-Earlier versions didn't blank names, padding or `0X`. A build that one of them extracted keeps its
-fingerprints until an owner applies the rules to it, so a failure's count may be split until then.
-Upgrade every copy of the server, and then send `POST /rules/apply`. The rules needn't have changed.
+Earlier versions blanked less: they kept a path's padding and `0X`. A build that one extracted
+keeps its fingerprints until an owner applies the rules to it, so a failure's count may be split
+until then. Upgrade every copy of the server, and then send `POST /rules/apply`. The rules needn't
+have changed.
 
 ## Limits
 

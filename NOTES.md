@@ -1,30 +1,22 @@
 # Notes
 
-## Open questions
-- Is rule 20 meant for the routes outside a project? It says "no request", so `/login`, `/projects` and the others refuse an unknown parameter too. `GET /healthz` alone still ignores its query: the library answers it before any of our code, and a load balancer may add one.
-
 ## Rules that must always hold
 1. No error is lost, however the log's lines end: every error line is in an excerpt, and every excerpt contains an error line that produced it.
 2. Context windows that overlap or touch within a step are one excerpt, so no line is shown twice.
 3. An excerpt never crosses a step boundary, however the log's lines end.
 4. A fingerprint's count is the number of error lines that map to it in the branch's stored builds, whatever was retried, crashed, deleted or uploaded out of order. That holds before, during and after a redo.
-5. Blanking a blanked line changes nothing.
-6. A log that was accepted is kept byte for byte, and gets its excerpts even if the server crashes.
-7. Only a project's members see its logs, and a CI key can upload only to its own project.
-8. A list or a search is as prompt in a new project as in an old one of the same size, whatever other projects have stored. That holds from the moment that its builds are extracted, with nothing for an operator to do.
-9. A project with twice the excerpts takes no more than about twice as long to search, with any amount of context. With 200 builds of 500 excerpts and up to 3 lines of context, every list and filter answers within two seconds, while those excerpts hold at most 700,000 lines and 140 MB of text.
-10. A project always has an owner who can log in, unless the admin disables the last one. The admin can then name another.
-11. No extraction, and no deletion that waits for one, keeps an owner from revoking a key or removing a member.
-12. An upload that shows one of README.md's signs that it can't be read is refused, and nothing is stored, so that it doesn't pass for a clean build. Nothing else is guessed at.
-13. The admin can't get into a project, or add anyone to it, while it has an owner who can log in.
-14. A redone build changes over all at once. Each reply goes by its old excerpts and counts, or by exactly those that a fresh upload would get under the requested rules, whatever crashes or happens at the same time.
-15. A request to apply the rules is carried out even if the server crashes. A build is `extracted` only when no request is waiting for it, and ends with the rules of the last. One that's deleted meanwhile stays gone.
-16. Redoing doesn't hold up the day's work. A request for 1,000 builds is answered within two seconds, even while one is being extracted, and no upload queues behind the builds that are waiting to be redone.
-17. Two error lines that differ only in which day or month they name, in the padding before a number, a hash or a path, or in a hash's `0x` or `0X`, get one fingerprint. That covers just what's blanked, so not `frame=  9` against `frame=100`.
-18. A line with no such name and no such padding has only its paths, hashes and numbers blanked, so it has the same fingerprint in builds that earlier versions extracted, unless a hash in it begins with `0X`.
-19. Paging through fingerprints shows each one exactly once, as the list was at its first page, or gets 409, which says to start again. A build whose upload began after that page is left out, and never causes the 409.
-20. No request but an upload is carried out with a query parameter ignored. One that the route doesn't take gets 400, even if it's empty, and nothing changes.
-21. A download, once unpacked, is the log byte for byte, and a client can tell if one was cut short.
+5. Blanking a blanked line changes nothing. That's about the whole line, before it's cut to a fingerprint's 4,096 bytes.
+6. Two error lines that differ only in which day or month they name, in the padding before a number, a hash or a path, or in a hash's `0x` or `0X`, get one fingerprint. That covers just what's blanked, so not `frame=  9` against `frame=100`. A line with no such name or padding has only its paths, hashes and numbers blanked.
+7. An upload that shows one of README.md's signs that it can't be read is refused, and nothing is stored, so that it doesn't pass for a clean build. Nothing else is guessed at.
+8. A log that was accepted is kept byte for byte, and gets its excerpts even if the server crashes. Its download unpacks to the same bytes, and a client can tell if one was cut short.
+9. A request to apply the rules is carried out even if the server crashes. A build is `extracted` only when no request is waiting for it, and ends with the rules of the last. One that's deleted meanwhile stays gone.
+10. A redone build changes over all at once. Each reply goes by its old excerpts and counts, or by exactly those that a fresh upload would get under the requested rules, whatever crashes or happens at the same time.
+11. Paging through fingerprints shows each one exactly once, as the list was at its first page, or gets 409, which says to start again. A build whose upload began after that page is left out, and never causes the 409.
+12. Only a project's members see its logs, and a CI key can upload only to its own project.
+13. A project always has an owner who can log in, unless the admin disables the last one. The admin can then name another, and can't otherwise get into a project or add anyone to it.
+14. A query parameter that its route doesn't take gets 400, even if it's empty, and nothing changes. That goes for the routes outside a project too. Only an upload and `/healthz` ignore one.
+15. How long a list or a search takes depends on its own project's size, and not on the project's age or on what others have stored. Twice the excerpts take no more than about twice as long, with any amount of context. With 200 builds of 500 excerpts and up to 3 lines of context, every list and filter answers within two seconds, while those excerpts hold at most 700,000 lines and 140 MB of text. All of that holds from the moment that the builds are extracted, with nothing for an operator to do.
+16. Slow work doesn't hold up urgent work. No extraction, and no deletion that waits for one, keeps an owner from revoking a key or removing a member. A request to redo 1,000 builds is answered within two seconds, even while one is being extracted, and no upload queues behind the builds that are waiting to be redone.
 
 ## Other rules
 **Logs and excerpts**
@@ -58,7 +50,7 @@
 - A fingerprint comes from the first 4,096 bytes of the blanked line, of which at most 64 KiB is read. It doesn't depend on the step.
 - First and last go by build number, and not by upload time. A pending build isn't counted yet.
 - Fingerprints are listed by their last build and then their count, highest first.
-- A list of fingerprints with `branch` gets the 409 only for that branch's builds. Any other gets it for any of the project's, even one that its filter leaves out. A `next` never expires, but one from before rule 19 gets 400.
+- A list of fingerprints with `branch` gets the 409 only for that branch's builds. Any other gets it for any of the project's, even one that its filter leaves out. A `next` never expires, but one from before rule 11 gets 400.
 
 **Uploads**
 - A new build gets 202. The same log again is taken as a retry, and gets 200. A different log under the same branch and number gets 409, until an owner deletes the first. An upload that meets that deletion may get 503, and can be sent again.

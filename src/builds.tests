@@ -36,6 +36,16 @@ test "a download is gzipped for a client that accepts that" {
   })
 }
 
+test "a download is an attachment that's named for its build's number, gzipped or not" {
+  with_server(() => {
+    web = new_project()
+    id = web.store("steps", 7, "ERROR x\n")
+    client = web.owner.with_header("accept-encoding", each("gzip", "identity"))
+    disposition = client.get("{web.path}/builds/{id}/log").header("content-disposition")
+    expect disposition == `attachment; filename="build-7.log"; filename*=UTF-8''build-7.log`
+  })
+}
+
 // It doesn't compress, so its first chunk is sent before its second is read.
 fn noisy_log(size: Size) -> List<u8> {
   var rng = random.new(1)

@@ -152,6 +152,29 @@ test "a search has to match within one line, and within the part that's shown" {
   })
 }
 
+test "steps may share a name, have none, or have one that's cut" {
+  with_server(() => {
+    web = new_project()
+    log = """
+      ERROR x
+      ##[step] cc
+      ERROR y
+      ##[step] cc
+      ERROR z
+      ##[step] x{"é".repeat(100)}
+      ERROR w
+
+      """
+    _ = web.store("steps", 7, log)
+    expect all_items(web, "branch=steps&step=").map(item => {
+      excerpt = item.excerpt.value
+      "{excerpt.step} {excerpt.first_line}-{excerpt.last_line}"
+    }) == [" 1-1", "cc 3-3", "cc 5-5", "x{"é".repeat(99)} 7-7"]
+
+    expect listed(web, "branch=steps&filter={`step = ""`.percent_encode()}") == ["steps#7/"]
+  })
+}
+
 // ## However the lines end
 
 // Stores a log on a branch of its own, and gives each excerpt as STEP FIRST-LAST: LINE|LINE.

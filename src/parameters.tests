@@ -1,7 +1,10 @@
 import keys { FakeKeys }
 import server/scenarios { Reply, anonymous, served_routes }
 import server/test_db
-import ./scenes { add_account, add_engineer, add_project, logged_in, new_project, with_server }
+import ./scenes {
+  add_account, add_engineer, add_project, credentials, logged_in, new_project, password_of,
+  with_server,
+}
 
 with scenarios, Keys, KeyChecks = FakeKeys.with_keys([("DATABASE_URL", "".bytes)])
 
@@ -28,6 +31,23 @@ test "a parameter that a route doesn't take is named in a 400, and nothing chang
     expect web.get("/excerpts?branch=main&step=&limit=1&sort=first_line").status() == 200
     upload = "{web.path}/builds?branch=extra&number=1&commit=abc"
     expect web.runner.post(upload, log, :text).status() == 202
+  })
+}
+
+test "only the first unknown parameter is named" {
+  with_server(() => {
+    reply = new_project().get("/builds?limit=1&zz=1&aa=1")
+    expect_refused(reply, "zz")
+    expect reply.text_at("code") == "unknown_parameter" and not reply.body.contains("aa")
+  })
+}
+
+test "a login with an unknown parameter gets no token, but a health check ignores one" {
+  with_server(() => {
+    reply = anonymous().post("/login?zz=1", credentials("admin", password_of("admin")))
+    expect_refused(reply, "zz")
+    expect not reply.contains("token")
+    expect anonymous().get("/healthz?zz=1").status() == 200
   })
 }
 

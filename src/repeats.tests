@@ -149,6 +149,33 @@ test "other words and spaces stay in a fingerprint, but a name goes even if it i
   })
 }
 
+test "blanking splits and merges these failures, as README.md's limits say" {
+  with_server(() => {
+    web = new_project()
+    log = """
+      ERROR frame=  9
+      ERROR frame= 10
+      ERROR frame=100
+      ERROR backup_Nov25
+      ERROR backup_Dec25
+      FAIL e2e
+      FAIL ec2
+      FAIL TestLogin/empty
+      FAIL TestPay/refund
+
+      """
+    _ = web.store("limits", 1, log)
+    expect summary(web, "branch=limits&sort=text") == [
+      "limits: 1 of 'ERROR backup_<month><n>' in 1..1",
+      "limits: 1 of 'ERROR backup_<n>' in 1..1",
+      "limits: 2 of 'ERROR frame= <n>' in 1..1",
+      "limits: 1 of 'ERROR frame=<n>' in 1..1",
+      "limits: 2 of 'FAIL <n>' in 1..1",
+      "limits: 2 of 'FAIL <path>' in 1..1",
+    ]
+  })
+}
+
 // ## Paging while builds come and go
 
 // Each fingerprint's text, count and last build.
@@ -217,6 +244,23 @@ test "paging goes on across a restart and another branch's changes, and refuses 
     for after in ["junk", "x-y-z", cursor.position, Cursor { ..copy cursor, position: "" }.text()] {
       expect web.get("{path}&after={after}").status() == 400
     }
+  })
+}
+
+test "another branch's deletion gets a 409 for a list with a `filter`, but not with a `branch`" {
+  with_server(() => {
+    web = new_project()
+    other = web.store("steps", 7, "ERROR x\n")
+    _ = web.store("limits", 1, "ERROR x\nERROR y\n")
+    by_branch = "/fingerprints?limit=1&branch=limits"
+    by_filter = "/fingerprints?limit=1&filter={`branch = "limits"`.percent_encode()}"
+    (first_by_branch, first_by_filter) = (web.get(by_branch), web.get(by_filter))
+    expect web.owner.delete("{web.path}/builds/{other}").status() == 204
+
+    second = web.page_after(first_by_branch, by_branch)
+    expect second.status() == 200 and second.int_at("items.size") == 1
+    refusal = web.page_after(first_by_filter, by_filter)
+    expect refusal.status() == 409 and refusal.text_at("code") == "list_changed"
   })
 }
 

@@ -227,6 +227,34 @@ test "a failed build doesn't pass for a clean one because of how its log was sen
   })
 }
 
+test "a refusal's code says what's wrong, and comes before a 400 for its gzip or a 409" {
+  with_server(() => {
+    web = new_project()
+    (line, unended) = ("ERROR x\n", "##[step] ccERROR x")
+    path = "{web.path}/builds?branch=bad&number=1"
+    for (log, code) in [
+      (wide_text("\u{FEFF}{line}", 2, false), "not_utf8"),
+      (from_hex("5d00008000ffffffffffffffff002294ac9e5358d8b16ff243fffff6bbc000"), "not_utf8"),
+      (from_hex("789c730d0af20f52a8e002000a87022d"), "still_compressed"),
+      (gzip.compress(line), "still_compressed"),
+      (copy unended.bytes, "no_line_ends"),
+    ] {
+      reply = web.runner.call_with_bytes("POST", path, log)
+      expect reply.status() == 415 and reply.text_at("code") == code
+    }
+
+    in_form = web.runner
+      .with_header("content-type", "multipart/form-data")
+      .with_header("content-encoding", "gzip")
+      .call_with_bytes("POST", path, line)
+    expect in_form.status() == 415 and in_form.text_at("code") == "in_a_form"
+
+    _ = web.store("steps", 7, line)
+    again = web.upload("steps", 7, unended)
+    expect again.status() == 415 and again.text_at("code") == "no_line_ends"
+  })
+}
+
 test "only a form's type gets a log refused, however it's spelled or repeated" {
   with_server(() => {
     web = new_project()

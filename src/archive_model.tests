@@ -2,7 +2,6 @@
 import codec
 import json { Json }
 import sha256
-import ./scenes { Project }
 
 pub type Digit = Int where 0 <= it <= 9
 
@@ -247,17 +246,4 @@ pub fn Archive.repeats(self) -> List<Repeat> {
   repeats
     .sorted_by(each => (each.last_build, each.count, each.branch[..], each.fingerprint[..]))
     .reversed()
-}
-
-// Follows every page of one of the server's lists. Each but the last has to be full.
-pub fn all_pages<T: Json + Owned>(project: Project, path: Str, query: Str, limit: Int) -> List<T> {
-  var items = List<T>(), after = ""
-  loop {
-    reply = project.get("{path}?limit={limit}&{query}&after={after}")
-    expect reply.status() == 200 and reply.int_at("items.size") <= limit
-    page = json.parse(reply.body)
-    items.append(page.at("items").decode<List<T>>())
-    after = page.at("next").opt_text() else return items
-    expect reply.int_at("items.size") == limit
-  }
 }

@@ -6,18 +6,10 @@ import ./scenes { Project, new_project, with_server }
 
 with scenarios, Keys, KeyChecks = FakeKeys.with_keys([("DATABASE_URL", "".bytes)])
 
-// Follows every page, and names each excerpt as BRANCH#BUILD/STEP.
+// Names each excerpt as BRANCH#BUILD/STEP.
 fn listed(project: Project, query: Str) -> List<Text> {
-  var names = List<Text>(), after = ""
-  loop {
-    page = project.get("/excerpts?limit=2&{query}&after={after}")
-    for i in 0..page.int_at("items.size") {
-      (branch, step) = (page.text_at("items.{i}.branch"), page.text_at("items.{i}.step"))
-      names.push("{branch}#{page.int_at("items.{i}.build_number")}/{step}")
-    }
-
-    after = json.parse(page.body).at("next").opt_text() else return names
-  }
+  project.list<Excerpt>("/excerpts", query, limit: 2)
+    .map(each => "{each.branch}#{each.build_number}/{each.step}")
 }
 
 fn with_three_builds() -> Project {
@@ -76,16 +68,6 @@ test "an engineer's own filter and order are applied, or refused if they make no
   })
 }
 
-// Follows every page.
-fn all_items(project: Project, query: Str) -> List<Listed> {
-  var items = List<Listed>(), after = ""
-  loop {
-    page = json.parse(project.get("/excerpts?limit=3&{query}&after={after}").body)
-    items.append(page.at("items").decode<List<Listed>>())
-    after = page.at("next").opt_text() else return items
-  }
-}
-
 test "a search lists just the excerpts that have its lines, wherever in a build those are" {
   set_time_limit(2m)
   with_server(() => {
@@ -99,7 +81,7 @@ test "a search lists just the excerpts that have its lines, wherever in a build 
 
     a = fingerprints.of_blanked("error: a")
     for rest in ["", "sort=-error_count,build_number", "branch=main&step=s"] {
-      unsearched = all_items(web, rest)
+      unsearched = web.list<Listed>("/excerpts", rest, limit: 3)
       for (text, fingerprint) in [("hint", ""), (": b", ""), ("", a), ("hint", a)] {
         expected = unsearched.filter(item => {
           item.lines.any(line => line.text.contains(text))
@@ -108,7 +90,7 @@ test "a search lists just the excerpts that have its lines, wherever in a build 
 
         expect 0 < expected.size < unsearched.size
         query = "{rest}&text={text.percent_encode()}&fingerprint={fingerprint}"
-        expect json.encode(all_items(web, query)) == json.encode(expected)
+        expect json.encode(web.list<Listed>("/excerpts", query, limit: 3)) == json.encode(expected)
       }
     }
   })
@@ -166,11 +148,9 @@ test "steps may share a name, have none, or have one that's cut" {
 
       """
     _ = web.store("steps", 7, log)
-    expect all_items(web, "branch=steps&step=").map(item => {
-      excerpt = item.excerpt.value
-      "{excerpt.step} {excerpt.first_line}-{excerpt.last_line}"
-    }) == [" 1-1", "cc 3-3", "cc 5-5", "x{"é".repeat(99)} 7-7"]
-
+    expect web.list<Excerpt>("/excerpts", "branch=steps&step=")
+        .map(each => (copy each.step, each.first_line, each.last_line))
+      == [("", 1, 1), ("cc", 3, 3), ("cc", 5, 5), ("x{"é".repeat(99)}", 7, 7)]
     expect listed(web, "branch=steps&filter={`step = ""`.percent_encode()}") == ["steps#7/"]
   })
 }
@@ -181,7 +161,7 @@ test "steps may share a name, have none, or have one that's cut" {
 fn excerpts_of(project: Project, branch: Str, log: Str) -> List<Text> {
   id = project.store(branch, 1, log)
   expect project.get("/builds/{id}/log").body == log
-  all_items(project, "branch={branch}").map(item => {
+  project.list<Listed>("/excerpts", "branch={branch}", limit: 3).map(item => {
     (excerpt, lines) = (item.excerpt.value, item.lines.map(line => copy line.text).join("|"))
     "{excerpt.step} {excerpt.first_line}-{excerpt.last_line}: {lines}"
   })

@@ -3,7 +3,7 @@ import tasks
 import server/db
 import server/scenarios { becomes_true, kill, start, wait }
 import server/test_db
-import ./archive_model { Excerpt, all_pages }
+import ./archive_model { Excerpt }
 import ./scenes { new_project, with_server }
 
 with scenarios, Keys, KeyChecks = FakeKeys.with_keys([("DATABASE_URL", "".bytes)])
@@ -44,7 +44,7 @@ test "an ignored line is counted, brings no context, and can be another error's"
 
     build = web.extracted(uploaded.int_at("id"))
     expect build.int_at("error_count") == 2 and build.int_at("ignored_count") == 2
-    expect all_pages<Excerpt>(web, "/excerpts", "", 100)
+    expect web.list<Excerpt>("/excerpts")
         .map(excerpt => excerpt.lines.map(line => (line.number, line.fingerprint is not none)))
       == [[(1, true), (2, false)], [(4, false), (5, true), (6, false)]]
   })

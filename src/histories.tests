@@ -5,7 +5,7 @@ import sim
 import tasks
 import server/scenarios { kill, start, wait }
 import server/test_db
-import ./archive_model { Archive, Entry, Excerpt, Repeat, Rules, Summary, all_pages, log_of }
+import ./archive_model { Archive, Entry, Excerpt, Repeat, Rules, Summary, log_of }
 import ./scenes { Project, new_project, with_server }
 
 with scenarios, Keys, KeyChecks = FakeKeys.with_keys([("DATABASE_URL", "".bytes)])
@@ -92,10 +92,9 @@ fn expect_same(project: Project, model: Archive) {
     expect project.get("/builds/{build.id}/log").body == build.log
   }
 
-  expect all_pages<Summary>(project, "/builds", "", 100) == model.summaries()
-  expect all_pages<Repeat>(project, "/fingerprints", "", 100) == model.repeats()
-  expect all_pages<Excerpt>(project, "/excerpts", "", 100)
-    == model.excerpts().map(excerpt => excerpt.as_listed())
+  expect project.list<Summary>("/builds") == model.summaries()
+  expect project.list<Repeat>("/fingerprints") == model.repeats()
+  expect project.list<Excerpt>("/excerpts") == model.excerpts().map(excerpt => excerpt.as_listed())
 }
 
 // Another project has a build with the same branch, number and errors, and has to be left alone.
@@ -253,9 +252,9 @@ test "a redo reaches pending builds, outlasts a crash, and leaves other branches
 // Reads three lists, and returns the position of the state that the last was from. Each has to be
 // wholly from one state, which is no earlier than `from` or than the list's before it.
 fn state_seen(project: Project, states: [Archive], from: Int) -> Int {
-  summaries = all_pages<Summary>(project, "/builds", "", 100)
-  repeats = all_pages<Repeat>(project, "/fingerprints", "", 100)
-  excerpts = all_pages<Excerpt>(project, "/excerpts", "", 100)
+  summaries = project.list<Summary>("/builds")
+  repeats = project.list<Repeat>("/fingerprints")
+  excerpts = project.list<Excerpt>("/excerpts")
 
   var at = from
   while at < states.size and states[at].summaries() != summaries { at += 1 }

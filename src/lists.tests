@@ -3,9 +3,7 @@ import json
 import keys { FakeKeys }
 import random { Rng }
 import server/scenarios
-import ./archive_model {
-  Archive, Entry, Excerpt, Line, Repeat, Summary, all_pages, fingerprint_of, log_of,
-}
+import ./archive_model { Archive, Entry, Excerpt, Line, Repeat, Summary, fingerprint_of, log_of }
 import ./scenes { Project, new_project, with_server }
 
 with scenarios, Keys, KeyChecks = FakeKeys.with_keys([("DATABASE_URL", "".bytes)])
@@ -196,7 +194,7 @@ fn compare_excerpts(edit rng: Rng, project: Project, model: Archive) {
     parameter("fingerprint", fingerprint),
     selection.query(),
   ].join("&")
-  expect all_pages<Excerpt>(project, "/excerpts", query, pick(edit rng, [1, 3, 7, 100]))
+  expect project.list<Excerpt>("/excerpts", query, pick(edit rng, [1, 3, 7, 100]))
     == expected.map(excerpt => excerpt.as_listed())
 }
 
@@ -219,18 +217,18 @@ fn draw_repeats(edit rng: Rng, model: Archive) -> (Text, List<Repeat>) {
 
 fn compare_repeats(edit rng: Rng, project: Project, model: Archive) {
   (query, expected) = draw_repeats(edit rng, model)
-  expect all_pages<Repeat>(project, "/fingerprints", query, pick(edit rng, [1, 3, 100])) == expected
+  expect project.list<Repeat>("/fingerprints", query, pick(edit rng, [1, 3, 100])) == expected
 }
 
 fn compare_builds_and_lines(edit rng: Rng, project: Project, model: Archive) {
   branch = sometimes(edit rng, branches)
-  expect all_pages<Summary>(project, "/builds", parameter("branch", branch), 1 + rng.below(3))
+  expect project.list<Summary>("/builds", parameter("branch", branch), 1 + rng.below(3))
     == model.summaries().filter(build => branch is none or branch == some(build.branch))
 
   build = pick(edit rng, model.builds)
   (first, last) = (pick(edit rng, [-(1 << 40), 0, 1, 5, 12]), pick(edit rng, [4, 12, 20, 1 << 40]))
   lines = build.excerpts.flat_map(excerpt => copy excerpt.lines)
-  expect all_pages<Line>(project, "/builds/{build.id}/lines", "from={first}&to={last}", 4)
+  expect project.list<Line>("/builds/{build.id}/lines", "from={first}&to={last}", 4)
     == lines.filter(line => first <= line.number <= last)
 }
 
@@ -265,7 +263,7 @@ test "paging by text tells apart errors that differ only after thousands of byte
     web = new_project()
     texts = ["x", "y", "z"].map(ending => "error: {"long ".repeat(800)}{ending}")
     _ = web.store("main", 1, texts.reversed().join("\n"))
-    expect all_pages<Repeat>(web, "/fingerprints", "sort=text", 1).map(each => each.text) == texts
+    expect web.list<Repeat>("/fingerprints", "sort=text", 1).map(each => each.text) == texts
   })
 }
 

@@ -5,7 +5,7 @@ import tasks
 import server/db
 import server/scenarios { becomes_true, kill, start, wait }
 import server/test_db
-import ./archive_model { Excerpt, Repeat, Summary, all_pages, fingerprint_of }
+import ./archive_model { Excerpt, Summary, fingerprint_of }
 import ./scenes {
   Project, add_account, add_engineer, logged_in, new_project, with_old_project, with_server,
 }
@@ -32,19 +32,11 @@ fn only(pattern: Str) -> Text {
 
 // Each excerpt's build number, step, and first and last line.
 fn Project.places(self, query: Str) -> List<(Int, Text, Int, Int)> {
-  all_pages<Excerpt>(self, "/excerpts", query, 100)
+  @list<Excerpt>("/excerpts", query)
     .map(each => (each.build_number, copy each.step, each.first_line, each.last_line))
 }
 
-// Each fingerprint's text and count, and its first and last build.
-fn Project.repeats(self, branch: Str) -> List<(Text, Int, Int, Int)> {
-  all_pages<Repeat>(self, "/fingerprints", "branch={branch}", 100)
-    .map(each => (copy each.text, each.count, each.first_build, each.last_build))
-}
-
-fn Project.builds(self, query: Str = "") -> List<Summary> {
-  all_pages<Summary>(self, "/builds", query, 100)
-}
+fn Project.builds(self, query: Str = "") -> List<Summary> { @list<Summary>("/builds", query) }
 
 test "mended rules reach a branch's stored builds once they're applied to it" {
   with_server(() => {
@@ -61,16 +53,16 @@ test "mended rules reach a branch's stored builds once they're applied to it" {
     (noise, real) = ("-- Performing Test HAVE_STRERROR - Success", "<path>(<n>): error TS<n>: no x")
     expect web.places("")[0] == (3, "compile", 5, 7)
     expect web.builds()[0].error_count == 1 and web.builds()[0].ignored_count == 1
-    expect web.repeats("main") == [(real, 1, 3, 3), (noise, 2, 1, 2)]
+    expect web.repeats("branch=main")
+      == ["main: 1 of '{real}' in 3..3", "main: 2 of '{noise}' in 1..2"]
 
     uploaded_at = web.get("/builds/{ids[0]}").text_at("uploaded_at")
     expect web.apply(`{"branch":"main"}`) == 3
     web.wait_for_all()
-    expect web.repeats("main") == [(real, 3, 1, 3)]
+    expect web.repeats("branch=main") == ["main: 3 of '{real}' in 1..3"]
     expect web.places("branch=main")
       == [(3, "compile", 5, 7), (2, "compile", 5, 7), (1, "compile", 5, 7)]
-    expect all_pages<Excerpt>(web, "/excerpts", "text=STRERROR", 100).map(each => each.build_id)
-      == [ids[2]]
+    expect web.list<Excerpt>("/excerpts", "text=STRERROR").map(each => each.build_id) == [ids[2]]
 
     redone = web.get("/builds/{ids[0]}")
     expect redone.text_at("uploaded_at") == uploaded_at and redone.json_at("rules") == mended
@@ -122,9 +114,9 @@ test "a large build changes over all at once across a restart, and stays gone if
     var has_changed = false
     expect becomes_true(5m, () => {
       is_done = web.get("/builds/{id}").text_at("status") == "extracted"
-      found = web.repeats("big")
-      has_changed = has_changed or is_done or found != [("ERROR one", 10_000, 1, 1)]
-      if has_changed { expect found == [("FAIL two", 20_000, 1, 1)] }
+      found = web.repeats("branch=big")
+      has_changed = has_changed or is_done or found != ["big: 10000 of 'ERROR one' in 1..1"]
+      if has_changed { expect found == ["big: 20000 of 'FAIL two' in 1..1"] }
       is_done
     })
 
@@ -133,7 +125,7 @@ test "a large build changes over all at once across a restart, and stays gone if
     _ = web.store("big", 1, "FAIL three\n")
     expect becomes_true(5m, () => test_db.rows("select id from redo").is_empty())
     expect web.builds().size == 1 and web.places("").size == 1
-    expect web.repeats("big") == [("FAIL three", 1, 1, 1)]
+    expect web.repeats("branch=big") == ["big: 1 of 'FAIL three' in 1..1"]
   })
 }
 
@@ -275,8 +267,11 @@ test "an extracted build whose log would be refused today keeps what it had" {
     expect [1, 2].map(id => web.get("/builds/{id}").body) == shown
     expect [3, 4].all(id => web.get("/builds/{id}").json_at("rules") == only("FAIL"))
     expect web.places("") == [(4, "", 1, 1), (3, "", 1, 1), (2, "old", 1, 1), (1, "old", 1, 1)]
-    expect web.repeats("main")
-      == [("\u{FFFD}\u{FFFD}FAIL", 1, 4, 4), ("FAIL", 1, 3, 3), ("old", 2, 1, 2)]
+    expect web.repeats("branch=main") == [
+      "main: 1 of '\u{FFFD}\u{FFFD}FAIL' in 4..4",
+      "main: 1 of 'FAIL' in 3..3",
+      "main: 2 of 'old' in 1..2",
+    ]
   })
 }
 
@@ -306,8 +301,8 @@ test "dated errors have one fingerprint, but excerpts, searches and patterns see
   with_server(() => {
     web = new_project()
     for at, line in dated_lines { _ = web.store("main", at + 1, "{line}\n") }
-    expect web.repeats("main") == [(undated, 3, 1, 3)]
-    expect all_pages<Excerpt>(web, "/excerpts", "", 100).map(each => copy each.lines[0].text)
+    expect web.repeats("branch=main") == ["main: 3 of '{undated}' in 1..3"]
+    expect web.list<Excerpt>("/excerpts").map(each => copy each.lines[0].text)
       == dated_lines.reversed()
     expect web.places("text=Feb") == [(3, "", 1, 1)]
 
@@ -315,7 +310,7 @@ test "dated errors have one fingerprint, but excerpts, searches and patterns see
     expect web.apply(`{"branch":"main"}`) == 3
     web.wait_for_all()
     expect web.builds().map(build => build.error_count) == [1, 0, 1]
-    expect web.repeats("main") == [(undated, 2, 1, 3)]
+    expect web.repeats("branch=main") == ["main: 2 of '{undated}' in 1..3"]
   })
 }
 
@@ -341,15 +336,15 @@ const old_dated_builds: Sql = """
 
 test "an earlier version's builds keep their fingerprints until the rules are applied" {
   with_old_project([old_dated_builds], web => {
-    expect web.repeats("main") == [
-      ("Mon Feb  <n> <n>:<n>:<n> UTC <n> ERROR db down", 1, 3, 3),
-      ("Tue Jan <n> <n>:<n>:<n> UTC <n> ERROR db down", 1, 2, 2),
-      ("Mon Jan  <n> <n>:<n>:<n> UTC <n> ERROR db down", 1, 1, 1),
+    expect web.repeats("branch=main") == [
+      "main: 1 of 'Mon Feb  <n> <n>:<n>:<n> UTC <n> ERROR db down' in 3..3",
+      "main: 1 of 'Tue Jan <n> <n>:<n>:<n> UTC <n> ERROR db down' in 2..2",
+      "main: 1 of 'Mon Jan  <n> <n>:<n>:<n> UTC <n> ERROR db down' in 1..1",
     ]
 
     expect web.apply(`{"branch":"main"}`) == 3
     web.wait_for_all()
-    expect web.repeats("main") == [(undated, 3, 1, 3)]
+    expect web.repeats("branch=main") == ["main: 3 of '{undated}' in 1..3"]
     expect web.places("fingerprint={fingerprint_of(undated)}").size == 3
   })
 }

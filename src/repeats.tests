@@ -2,25 +2,10 @@ import keys { FakeKeys }
 import tasks
 import server/scenarios { Reply, kill, start, wait }
 import server/test_db
-import ./scenes { Project, new_project, with_server }
+import ./archive_model
+import ./scenes { Project, described, items_of, new_project, with_server }
 
 with scenarios, Keys, KeyChecks = FakeKeys.with_keys([("DATABASE_URL", "".bytes)])
-
-// Follows every page.
-fn repeats(project: Project, query: Str) -> List<Repeat> {
-  var found = List<Repeat>(), after = ""
-  loop {
-    page = json.parse(project.get("/fingerprints?limit=2&{query}&after={after}").body)
-    found.append(page.at("items").decode<List<Repeat>>())
-    after = page.at("next").opt_text() else return found
-  }
-}
-
-fn summary(project: Project, query: Str) -> List<Text> {
-  repeats(project, query).map(repeat => {
-    "{repeat.branch}: {repeat.count} of '{repeat.text}' in {repeat.first_build}..{repeat.last_build}"
-  })
-}
 
 test "a recurring failure shows once for each branch, whatever order its builds came in" {
   with_server(() => {
@@ -29,14 +14,15 @@ test "a recurring failure shows once for each branch, whatever order its builds 
     _ = web.store("main", 9, "a.c:3: error: no foo\nFAIL at 3fa9c1e")
     _ = web.store("main", 10, "all good")
     _ = web.store("dev", 1, "a.c:3: error: no foo")
-    expect summary(web, "") == [
+    expect web.repeats() == [
       "main: 3 of '<path>:<n>: error: no foo' in 9..12",
       "main: 1 of 'FAIL at <n>' in 9..9",
       "dev: 1 of '<path>:<n>: error: no foo' in 1..1",
     ]
 
-    expect summary(web, "branch=main&text=fail") == ["main: 1 of 'FAIL at <n>' in 9..9"]
-    [recurring] = repeats(web, "filter=build_count%3E1") else panic("one was expected")
+    expect web.repeats("branch=main&text=fail") == ["main: 1 of 'FAIL at <n>' in 9..9"]
+    [recurring] =
+      web.list<Repeat>("/fingerprints", "filter=build_count%3E1") else panic("one was expected")
     expect recurring.build_count == 2
     expect web.get("/excerpts?fingerprint={recurring.fingerprint}").int_at("items.size") == 4
   })
@@ -46,7 +32,7 @@ test "counts add up when several builds are uploaded at once, each of them twice
   with_server(() => {
     web = new_project()
     _ = tasks.map_index(8, i => web.store("main", i / 2, "error: 1\n".repeat(700 * (i / 2 + 1))))
-    expect summary(web, "") == ["main: 7000 of 'error: <n>' in 0..3"]
+    expect web.repeats() == ["main: 7000 of 'error: <n>' in 0..3"]
   })
 }
 
@@ -55,7 +41,7 @@ test "a progress bar before an error doesn't change its fingerprint" {
     web = new_project()
     _ = web.store("cargo", 1, "Building 3/90: libc\r\u{1B}[Kerror[E0308]: mismatched types\n")
     _ = web.store("cargo", 2, "Building 61/90: serde\r\u{1B}[Kerror[E0308]: mismatched types\n")
-    expect summary(web, "") == ["cargo: 2 of 'error[<n>]: mismatched types' in 1..2"]
+    expect web.repeats() == ["cargo: 2 of 'error[<n>]: mismatched types' in 1..2"]
   })
 }
 
@@ -73,7 +59,7 @@ test "padding doesn't split a failure" {
 
       """
     _ = web.store("pad", 1, log)
-    expect summary(web, "branch=pad&sort=text") == [
+    expect web.repeats("branch=pad&sort=text") == [
       "pad: 2 of '<n>) FAIL login' in 1..1",
       "pad: 2 of 'FAIL (<n> of <n>) at <n>' in 1..1",
       "pad: 3 of '[<n>%] ERROR x' in 1..1",
@@ -96,7 +82,7 @@ test "padding before a path, or a hash's 0X, doesn't split a failure" {
 
       """
     _ = web.store("pad", 1, log)
-    expect summary(web, "branch=pad&sort=text") == [
+    expect web.repeats("branch=pad&sort=text") == [
       "pad: 2 of '<path>:<n>: error: y' in 1..1",
       "pad: 1 of 'ERROR <path> <path>:<n>' in 1..1",
       "pad: 2 of 'ERROR at <n>' in 1..1",
@@ -121,7 +107,7 @@ test "the name of a day or a month doesn't split a failure" {
 
       """
     _ = web.store("names", 1, log)
-    expect summary(web, "branch=names&sort=text") == [
+    expect web.repeats("branch=names&sort=text") == [
       "names: 2 of '<n>-<month>-<n> ERROR x' in 1..1",
       "names: 2 of 'ERROR backup_<day> failed' in 1..1",
       "names: 2 of 'ERROR on <day>, <n> <month>' in 1..1",
@@ -140,7 +126,7 @@ test "other words and spaces stay in a fingerprint, but a name goes even if it i
 
       """
     _ = web.store("same", 1, log)
-    expect summary(web, "branch=same&sort=text") == [
+    expect web.repeats("branch=same&sort=text") == [
       "same: 1 of 'ERROR  a [ b]\t\t<n>' in 1..1",
       "same: 1 of 'ERROR <month> not be null' in 1..1",
       "same: 1 of 'ERROR <path> <path>:<n>' in 1..1",
@@ -165,7 +151,7 @@ test "blanking splits and merges these failures, as README.md's limits say" {
 
       """
     _ = web.store("limits", 1, log)
-    expect summary(web, "branch=limits&sort=text") == [
+    expect web.repeats("branch=limits&sort=text") == [
       "limits: 1 of 'ERROR backup_<month><n>' in 1..1",
       "limits: 1 of 'ERROR backup_<n>' in 1..1",
       "limits: 2 of 'ERROR frame= <n>' in 1..1",
@@ -178,11 +164,7 @@ test "blanking splits and merges these failures, as README.md's limits say" {
 
 // ## Paging while builds come and go
 
-// Each fingerprint's text, count and last build.
-fn counts_in(page: Reply) -> List<(Text, Int, Int)> {
-  json.decode<List<Repeat>>(page.json_at("items"))
-    .map(each => (copy each.text, each.count, each.last_build))
-}
+fn repeats_in(page: Reply) -> List<Text> { described(items_of<archive_model.Repeat>(page)) }
 
 fn Project.page_after(self, page: Reply, path: Str) -> Reply {
   @get("{path}&after={page.text_at("next")}")
@@ -197,8 +179,8 @@ test "the second page has the other 50 failures, though the same log has come ag
     first = web.get(path)
     _ = web.store("main", 2, log)
 
-    shown = counts_in(first) + counts_in(web.page_after(first, path))
-    expect shown.sorted() == log.lines().map(line => (copy line, 1, 1))
+    shown = repeats_in(first) + repeats_in(web.page_after(first, path))
+    expect shown.sorted() == log.lines().map(line => "main: 1 of '{line}' in 1..1").sorted()
   })
 }
 
@@ -210,20 +192,31 @@ test "a later page leaves out a new build, and says to start again if an old one
     first = web.get(path)
     _ = web.store("main", 2, "ERROR x\nERROR y\nERROR z\nERROR w\n")
     second = web.page_after(first, path)
-    expect counts_in(second).size == 1 and not second.contains(`"next":"`)
-    expect (counts_in(first) + counts_in(second)).sorted()
-      == [("ERROR x", 1, 1), ("ERROR y", 1, 1), ("ERROR z", 1, 1)]
-    expect counts_in(web.get("/fingerprints?branch=main&sort=text"))
-      == [("ERROR w", 1, 2), ("ERROR x", 2, 2), ("ERROR y", 2, 2), ("ERROR z", 2, 2)]
+    expect repeats_in(second).size == 1 and not second.contains(`"next":"`)
+    expect (repeats_in(first) + repeats_in(second)).sorted() == [
+      "main: 1 of 'ERROR x' in 1..1",
+      "main: 1 of 'ERROR y' in 1..1",
+      "main: 1 of 'ERROR z' in 1..1",
+    ]
+    expect web.repeats("branch=main&sort=text") == [
+      "main: 1 of 'ERROR w' in 2..2",
+      "main: 2 of 'ERROR x' in 1..2",
+      "main: 2 of 'ERROR y' in 1..2",
+      "main: 2 of 'ERROR z' in 1..2",
+    ]
 
     by_count = "{path}&sort=-count,text"
     commonest = web.get(by_count)
-    expect counts_in(commonest) == [("ERROR x", 2, 2), ("ERROR y", 2, 2)]
+    expect repeats_in(commonest) == ["main: 2 of 'ERROR x' in 1..2", "main: 2 of 'ERROR y' in 1..2"]
     expect web.owner.delete("{web.path}/builds/{oldest}").status() == 204
     refusal = web.page_after(commonest, by_count)
     expect refusal.status() == 409 and refusal.contains("start again")
-    expect counts_in(web.get("/fingerprints?branch=main&sort=text"))
-      == [("ERROR w", 1, 2), ("ERROR x", 1, 2), ("ERROR y", 1, 2), ("ERROR z", 1, 2)]
+    expect web.repeats("branch=main&sort=text") == [
+      "main: 1 of 'ERROR w' in 2..2",
+      "main: 1 of 'ERROR x' in 2..2",
+      "main: 1 of 'ERROR y' in 2..2",
+      "main: 1 of 'ERROR z' in 2..2",
+    ]
   })
 }
 
@@ -237,7 +230,7 @@ test "paging goes on across a restart and another branch's changes, and refuses 
     expect web.owner.delete("{web.path}/builds/{other}").status() == 204
     kill()
     start([])
-    expect counts_in(web.page_after(first, path)) == [("ERROR y", 1, 1)]
+    expect repeats_in(web.page_after(first, path)) == ["main: 1 of 'ERROR y' in 1..1"]
 
     // An earlier version's `next` was the position alone.
     cursor = Cursor.parse(first.text_at("next")) else panic("the server wrote it")
@@ -283,7 +276,7 @@ test "an upload that began before the first page and ends after it doesn't shift
           // An empty log has no chunk to wait for, so it overtakes a build that has a lower id.
           expect web.store("main", 3, "") == 3 and web.get("/builds/2").status() == 404
           first = web.get(path)
-          expect counts_in(first) == [("ERROR x", 1, 1)]
+          expect repeats_in(first) == ["main: 1 of 'ERROR x' in 1..1"]
           wait(3s)
           _ = web.extracted(2)
           expect web.page_after(first, path).status() == 409
@@ -309,7 +302,7 @@ test "a page still counts a build that's deleted just after the page has checked
             tx.execute("delete from build where number = 1")
           })
         }
-        else => expect counts_in(web.page_after(first, path)) == [("ERROR y", 2, 2)]
+        else => expect repeats_in(web.page_after(first, path)) == ["main: 2 of 'ERROR y' in 1..2"]
       }
     })
 
@@ -329,15 +322,16 @@ test "a reader sees each fingerprint once or is told to start again, in any race
       1 | 2 => _ = web.store("main", 2 + i, log)
       else => for _ in 0..4 {
         var page = web.get(path)
-        var shown = counts_in(page)
+        var shown = items_of<Repeat>(page)
         while page.contains(`"next":"`) {
           page = web.page_after(page, path)
-          if page.status() != 409 { shown.append(counts_in(page)) }
+          if page.status() != 409 { shown.append(items_of<Repeat>(page)) }
         }
 
         // At any one moment, all three have the same count and last build.
-        expect shown.all(((_, count, last)) => (count, last) == (shown[0].1, shown[0].2))
-        expect Set.of(shown).size == shown.size and (shown.size == 3 or page.status() == 409)
+        expect Set.of(shown.map(each => (each.count, each.last_build))).size == 1
+        expect Set.of(shown.map(each => copy each.text)).size == shown.size
+        expect shown.size == 3 or page.status() == 409
       }
     }))
   })

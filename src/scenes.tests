@@ -1,10 +1,11 @@
 // Helpers for the tests that run the real server beside an empty database, on a simulated network
 // and clock.
-import json
+import json { Json }
 import sql
 import server/db { Db, Schema }
 import server/scenarios { Reply, TestClient, anonymous, as_user, becomes_true }
 import server/test_db
+import ./archive_model { Repeat }
 import ./database
 import ./main
 
@@ -119,4 +120,39 @@ pub fn Project.wait_for_all(self) {
 // Uploads a log, waits for its job, and returns the build's id.
 pub fn Project.store(self, branch: Str, number: Int, log: Str) -> Int {
   @extracted(@upload(branch, number, log).int_at("id")).int_at("id")
+}
+
+// ## Lists
+
+pub fn items_of<T: Json + Owned>(page: Reply) -> List<T> {
+  json.decode<List<T>>(page.json_at("items"))
+}
+
+// Follows every page of one of the project's lists. Each but the last has to be full.
+pub fn Project.list<T: Json + Owned>(
+  self,
+  path: Str,
+  query: Str = "",
+  limit: Int = 100,
+) -> List<T> {
+  var items = List<T>(), after = ""
+  loop {
+    page = @get("{path}?limit={limit}&{query}&after={after}")
+    expect page.status() == 200 and page.int_at("items.size") <= limit
+    items.append(items_of<T>(page))
+    after = json.parse(page.body).at("next").opt_text() else return items
+    expect page.int_at("items.size") == limit
+  }
+}
+
+// Gives each fingerprint as BRANCH: COUNT of 'TEXT' in FIRST_BUILD..LAST_BUILD.
+pub fn described(repeats: [Repeat]) -> List<Text> {
+  repeats.map(repeat => {
+    "{repeat.branch}: {repeat.count} of '{repeat.text}' in {repeat.first_build}..{repeat.last_build}"
+  })
+}
+
+// The pages are short, so that most lists have several.
+pub fn Project.repeats(self, query: Str = "") -> List<Text> {
+  described(@list<Repeat>("/fingerprints", query, limit: 2))
 }

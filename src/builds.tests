@@ -5,6 +5,7 @@ import tasks
 import server/db
 import server/scenarios { wait }
 import server/test_db
+import ./locks { lock_on_build, while_locked, while_waiting }
 import ./scenes {
   Project, add_account, logged_in, new_key, new_project, with_old_project, with_server,
 }
@@ -173,24 +174,11 @@ test "a build that's deleted as it's being extracted leaves nothing behind" {
   })
 }
 
-// Holds a build's lock for 50 s, as a dense log's job does, and deletes it meanwhile. `outcome` is
-// the deletion's status.
-fn during_slow_deletion(web: Project, outcome: Int, act: concurrent fn()) {
+// Acts while a deletion waits for its build's lock. `outcome` is the deletion's status.
+fn during_slow_deletion(web: Project, outcome: Int, act: fn()) {
   id = web.store("main", 1, "error: 1")
-  _ = tasks.map_index(3, i => {
-    wait(1s * i)
-    match i {
-      0 => with db.Pool = db.new_pool(), db.Db = test_db.of_scene() {
-        db.transaction_no_retry(
-          tx => for _ in 0..25 {
-            _ = tx.all<Int>("select id from build where id = {id} for update")
-            wait(2s)
-          }
-        )
-      }
-      1 => expect web.owner.delete("{web.path}/builds/{id}").status() == outcome
-      else => act()
-    }
+  while_locked(lock_on_build(id), 50s, () => {
+    while_waiting(() => expect web.owner.delete("{web.path}/builds/{id}").status() == outcome, act)
   })
 
   expect test_db.rows("select id from build where number = 1").is_empty() == (outcome == 204)

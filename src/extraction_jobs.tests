@@ -1,9 +1,9 @@
 import keys { FakeKeys }
 import tasks
-import server/db
 import server/scenarios { becomes_true, kill, start, wait }
 import server/test_db
 import ./archive_model { Excerpt }
+import ./locks { while_locked }
 import ./scenes { new_project, with_server }
 
 with scenarios, Keys, KeyChecks = FakeKeys.with_keys([("DATABASE_URL", "".bytes)])
@@ -84,22 +84,12 @@ test "the server starts again even if its connections are reset as it adds the a
     kill()
 
     // A lock on the accounts keeps the start at that point until it's been cut off.
-    _ = tasks.map_index(2, i => {
-      wait(1s * i)
-      if i == 1 { return start([]) }
-      with db.Pool = db.new_pool(), db.Db = test_db.of_scene() {
-        db.transaction_no_retry(tx => {
-          _ = tx.execute_and_count("lock table st_member")
-          wait(2s)
-          expect tx.all<Bool>("""
-            select pg_terminate_backend(pid) from pg_locks
-            where relation = 'st_member'::regclass and not granted
-              and database = (select oid from pg_database where datname = current_database())
-            """)
-            == [true]
-        })
-      }
-    })
+    while_locked("lock table st_member", 2s, () => start([]), before_release: """
+      select count(*) from pg_locks
+      where relation = 'st_member'::regclass and not granted
+        and database = (select oid from pg_database where datname = current_database())
+      having count(*) = 1 and bool_and(pg_terminate_backend(pid))
+      """)
 
     expect web.extracted(web.upload("main", 1, sample).int_at("id")).int_at("error_count") == 3
   })

@@ -2,10 +2,10 @@
 import keys { FakeKeys }
 import sql
 import tasks
-import server/db
 import server/scenarios { becomes_true, kill, start, wait }
 import server/test_db
 import ./archive_model { Excerpt, Summary, fingerprint_of }
+import ./locks { lock_on_build, while_locked, while_waiting }
 import ./scenes {
   Project, add_account, add_engineer, logged_in, new_project, with_old_project, with_server,
 }
@@ -129,34 +129,14 @@ test "a large build changes over all at once across a restart, and stays gone if
   })
 }
 
-// Holds a build's lock for 20 s, as a dense log's job or a deletion does, and acts meanwhile.
-fn while_locked(id: Int, act: concurrent fn()) {
-  _ = tasks.map_index(2, i => {
-    wait(1s * i)
-    if i == 1 {
-      began = Clock.monotonic()
-      act()
-      expect Clock.monotonic() - began < 15s
-      return
-    }
-
-    with db.Pool = db.new_pool(), db.Db = test_db.of_scene() {
-      db.transaction_no_retry(
-        tx => for _ in 0..10 {
-          _ = tx.all<Int>("select id from build where id = {id} for update")
-          wait(2s)
-        }
-      )
-    }
-  })
-}
-
 test "builds that wait to be redone keep their excerpts, and hold up no request or upload" {
   with_server(() => {
     (web, other) = (new_project(), new_project())
     ids = [web.store("slow", 1, log_a), web.store("main", 2, log_a), web.store("main", 3, log_a)]
     shown = ["/excerpts", "/fingerprints", "/builds/{ids[0]}"].map(path => web.get(path).body)
-    while_locked(ids[0], () => {
+    while_locked(lock_on_build(ids[0]), 20s, () => {
+      locked_at = Clock.monotonic()
+
       // The worker takes this one, so the others have to wait.
       expect web.apply(`{"branch":"slow"}`) == 1
       wait(2s)
@@ -176,6 +156,7 @@ test "builds that wait to be redone keep their excerpts, and hold up no request 
       _ = other.store("main", 1, log_a)
       _ = web.store("main", 4, log_a)
       expect web.owner.delete("{web.path}/builds/{ids[2]}").status() == 204
+      expect Clock.monotonic() - locked_at < 15s
     })
 
     web.wait_for_all()
@@ -188,21 +169,14 @@ test "builds that wait to be redone keep their excerpts, and hold up no request 
 test "an upload that's being stored as the rules are mended and applied doesn't miss them" {
   with_server(() => {
     web = new_project()
-    _ = tasks.map_index(3, i => {
-      wait(500ms * i)
-      match i {
-        0 => with db.Pool = db.new_pool(), db.Db = test_db.of_scene() {
-          db.transaction_no_retry(tx => {
-            _ = tx.execute_and_count("lock table log_chunk")
-            wait(2s)
-          })
-        }
-        1 => expect web.upload("main", 1, log_a).status() == 202
-        else => {
+    while_locked("lock table log_chunk", 2s, () => {
+      while_waiting(
+        () => expect web.upload("main", 1, log_a).status() == 202,
+        () => {
           web.set_rules(mended)
           expect web.apply() == 0
-        }
-      }
+        },
+      )
     })
 
     expect web.extracted(1).json_at("rules") == mended
@@ -277,10 +251,12 @@ test "an extracted build whose log would be refused today keeps what it had" {
 
 test "a pending build that a request covers stays pending until it has counts" {
   with_old_project([old_builds], web => {
-    while_locked(4, () => {
+    while_locked(lock_on_build(4), 20s, () => {
+      locked_at = Clock.monotonic()
       expect web.apply() == 4
       wait(5s)
       expect web.get("/builds/4").text_at("status") == "pending"
+      expect Clock.monotonic() - locked_at < 15s
     })
 
     expect web.extracted(4).int_at("error_count") == 1

@@ -1,8 +1,8 @@
 import keys { FakeKeys }
 import tasks
 import server/scenarios { Reply, kill, start, wait }
-import server/test_db
 import ./archive_model
+import ./locks { while_locked, while_waiting }
 import ./scenes { Project, described, items_of, new_project, with_server }
 
 with scenarios, Keys, KeyChecks = FakeKeys.with_keys([("DATABASE_URL", "".bytes)])
@@ -262,17 +262,10 @@ test "an upload that began before the first page and ends after it doesn't shift
     web = new_project()
     _ = web.store("main", 1, "ERROR x\nERROR y\nERROR y\n")
     path = "/fingerprints?sort=count&limit=1"
-    _ = tasks.map_index(3, i => {
-      wait(200ms * i)
-      match i {
-        0 => with db.Pool = db.new_pool(), db.Db = test_db.of_scene() {
-          db.transaction_no_retry(tx => {
-            _ = tx.execute_and_count("lock table log_chunk in share mode")
-            wait(2.5s)
-          })
-        }
-        1 => expect web.upload("main", 2, "ERROR x\nERROR x\n").status() == 202
-        else => {
+    while_locked("lock table log_chunk in share mode", 2.5s, () => {
+      while_waiting(
+        () => expect web.upload("main", 2, "ERROR x\nERROR x\n").status() == 202,
+        () => {
           // An empty log has no chunk to wait for, so it overtakes a build that has a lower id.
           expect web.store("main", 3, "") == 3 and web.get("/builds/2").status() == 404
           first = web.get(path)
@@ -280,8 +273,8 @@ test "an upload that began before the first page and ends after it doesn't shift
           wait(3s)
           _ = web.extracted(2)
           expect web.page_after(first, path).status() == 409
-        }
-      }
+        },
+      )
     })
   })
 }
@@ -292,19 +285,12 @@ test "a page still counts a build that's deleted just after the page has checked
     for number in 1..=2 { _ = web.store("main", number, "ERROR x\nERROR y\n") }
     path = "/fingerprints?sort=count,text&limit=1"
     first = web.get(path)
-    _ = tasks.map_index(2, i => {
-      wait(500ms * i)
-      match i {
-        0 => with db.Pool = db.new_pool(), db.Db = test_db.of_scene() {
-          db.transaction_no_retry(tx => {
-            _ = tx.execute_and_count("lock table tally")
-            wait(2s)
-            tx.execute("delete from build where number = 1")
-          })
-        }
-        else => expect repeats_in(web.page_after(first, path)) == ["main: 2 of 'ERROR y' in 1..2"]
-      }
-    })
+    while_locked(
+      "lock table tally",
+      2s,
+      () => expect repeats_in(web.page_after(first, path)) == ["main: 2 of 'ERROR y' in 1..2"],
+      before_release: "delete from build where number = 1",
+    )
 
     expect web.page_after(first, path).status() == 409
   })

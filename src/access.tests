@@ -11,10 +11,7 @@ fn set_up_team(name: Str) -> Customer {
   (viewer_id, leaver_id) = (add_account("{name}-viewer"), add_account("{name}-leaver"))
   _ = project.owner.put("{project.path}/members/{viewer_id}", `{"role":"viewer"}`)
   _ = project.owner.put("{project.path}/members/{leaver_id}", `{"role":"owner"}`)
-  _ = project.owner.put(
-    "{project.path}/rules",
-    "\{\"patterns\":[\"error: {name}\"],\"context_lines\":1}",
-  )
+  project.set_rules("\{\"patterns\":[\"error: {name}\"],\"context_lines\":1}")
   for number in 1..=2 {
     _ = project.store("{name}-branch", number, "##[step] {name}-step\nerror: {name} broke\n")
   }

@@ -94,7 +94,7 @@ test "an extracted build shows the rules that its excerpts were made with" {
     (starting, rules) =
       (web.get("/rules").body, `{"patterns":["a"],"ignore":["b"],"context_lines":0}`)
     first = web.store("main", 1, "error: 1")
-    _ = web.owner.put("{web.path}/rules", rules)
+    web.set_rules(rules)
     expect web.get("/builds/{first}").json_at("rules") == starting
     expect web.extracted(web.upload("main", 2, "").int_at("id")).json_at("rules") == rules
 

@@ -26,7 +26,7 @@ test "a build keeps the rules that it was uploaded under" {
   with_server(() => {
     web = new_project()
     first = web.upload("main", 1, sample).int_at("id")
-    _ = web.owner.put("{web.path}/rules", `{"patterns":["t?o"],"context_lines":0}`)
+    web.set_rules(`{"patterns":["t?o"],"context_lines":0}`)
     second = web.upload("main", 2, sample).int_at("id")
     expect web.extracted(first).int_at("error_count") == 3
     expect web.extracted(second).int_at("error_count") == 1
@@ -37,7 +37,7 @@ test "an ignored line is counted, brings no context, and can be another error's"
   with_server(() => {
     web = new_project()
     rules = `{"patterns":["ERROR","error TS"],"ignore":["HAVE_*ERR","compile"],"context_lines":1}`
-    _ = web.owner.put("{web.path}/rules", rules)
+    web.set_rules(rules)
     log = "ERROR a\nx\nHAVE_STRERROR\ny\nERROR b\nHAVE_STRERROR\nHAVE_NO_ERRNO\n"
     uploaded = web.upload("mixed", 1, log)
     expect not uploaded.contains("ignored_count")

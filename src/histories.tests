@@ -56,7 +56,7 @@ fn act(project: Project, edit model: Archive, action: Action) {
 
       // These are in an error, a marker, a plain line, and some failures.
       if ignores { model.rules.ignore = ["bar", "Tests", "Done", "3fa9c1e1"] }
-      expect project.owner.put("{project.path}/rules", json.encode(model.rules)).status() == 200
+      project.set_rules(json.encode(model.rules))
     }
     :apply(none) => expect project.apply() == model.apply(none)
     :apply(some(branch)) => expect project.apply(json.object().put("branch", branch.name).finish())

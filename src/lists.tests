@@ -48,8 +48,7 @@ fn draw_log(edit rng: Rng) -> List<Entry> {
 fn draw_archive(edit rng: Rng, project: Project) -> Archive {
   var model = Archive {}
   model.rules.context_lines = rng.below(2)
-  rules = "\{\"patterns\":[\"error:\",\"FAIL\"],\"context_lines\":{model.rules.context_lines}}"
-  expect project.owner.put("{project.path}/rules", rules).status() == 200
+  project.set_rules(json.encode(model.rules))
   for _ in 0..8 {
     (branch, number, log) =
       (pick(edit rng, branches), pick(edit rng, [0, 2, 10, 1 << 40]), draw_log(edit rng))

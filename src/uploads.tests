@@ -3,15 +3,48 @@ import keys { FakeKeys }
 import tasks
 import server/scenarios { anonymous }
 import ./extraction
-import ./scenes { new_project, with_server }
+import ./scenes { Project, new_project, with_server }
 
 with scenarios, Keys, KeyChecks = FakeKeys.with_keys([("DATABASE_URL", "".bytes)])
 
-const sample: Str = "##[step] build\nerror: squeezed\n"
+const sample: Str = "ERROR x\n"
 
-const gzipped_sample: List<u8> = codec.from_hex(
-  "1f8b080000000000020353568e2e2e492d8855482acdcc49e14a2d2aca2fb252282e2c4d4dad4a4de1020041fa68881f000000"
-) else panic("it's hex")
+type Packing = gzip | zlib | lzma | zip | xz | bzip2 | zstd
+
+// The sample, as other tools pack it.
+fn packed(packing: Packing) -> List<u8> {
+  hex: Text = match packing {
+    :gzip => "1f8b0800000000000203730d0af20f52a8e0020033168a7508000000"
+    :zlib => "789c730d0af20f52a8e002000a87022d"
+    :lzma => "5d00008000ffffffffffffffff002294ac9e5358d8b16ff243fffff6bbc000"
+    :zip => "504b03041400000008000000210033168a750a000000080000000100000061730d0af20f52a8e0"
+      + "0200504b010214031400000008000000210033168a750a00000008000000010000000000000000"
+      + "00000080010000000061504b050600000000010001002f000000290000000000"
+    :xz => "fd377a585a000004e6d6b4460200210116000000742fe5a30100074552524f5220780a0002180a"
+      + "c7ab74a52000012008bb19d9bb1fb6f37d010000000004595a"
+    :bzip2 => "425a68393141592653596c8231bd000001568000104000020090000040200030c008687ea86443"
+      + "c5dc914e14241b208c6f40"
+    :zstd => "28b52ffd0458"  // only its start
+  }
+
+  from_hex(hex)
+}
+
+fn from_hex(hex: Str) -> List<u8> { codec.from_hex(hex) else panic("it's hex") }
+
+// Each character takes one unit of `width` bytes, or in UTF-16 perhaps two.
+fn wide_text(text: Str, width: Int, is_big_endian: Bool) -> List<u8> {
+  units = text.char_list().flat_map(char => {
+    (point, above) = (Int(char), Int(char) - 0x10000)
+    if width == 4 or above < 0 { return [point] }
+    [0xD800 + above / 0x400, 0xDC00 + above % 0x400]
+  })
+
+  units.flat_map(unit => {
+    bytes = u32(unit).le_bytes()
+    if is_big_endian { bytes[..width].reversed() } else { copy bytes[..width] }
+  })
+}
 
 test "only a live key of the project can upload to it" {
   with_server(() => {
@@ -49,10 +82,11 @@ test "a gzipped log is the same log, and is refused if it's damaged or unlabeled
     web = new_project()
     path = "{web.path}/builds?branch=main&number=1"
     zipping = web.runner.with_header("content-encoding", "gzip")
-    expect web.runner.call_with_bytes("POST", path, gzipped_sample).status() == 415
-    expect zipping.call_with_bytes("POST", path, gzipped_sample[..30]).status() == 400
+    gzipped = packed(:gzip)
+    expect web.runner.call_with_bytes("POST", path, gzipped).status() == 415
+    expect zipping.call_with_bytes("POST", path, gzipped[..15]).status() == 400
 
-    expect zipping.call_with_bytes("POST", path, gzipped_sample).int_at("size_bytes") == sample.size
+    expect zipping.call_with_bytes("POST", path, gzipped).int_at("size_bytes") == sample.size
     expect web.upload("main", 1, sample).status() == 200
   })
 }
@@ -105,65 +139,40 @@ test "two builds with one Idempotency-Key are both stored" {
 
 // ## Logs that can't be read
 
-const failed_build: Str = "##[step] cc\nerror: no foo\n"
-
-// That log in other forms, in hex.
-const unreadable_forms: List<Text> = [
-  // UTF-16, as Windows PowerShell writes it
-  "fffe230023005b0073007400650070005d002000630063000a006500720072006f0072003a0020006e006f00"
-    + "200066006f006f000a00",
-
-  // UTF-16, big-endian
-  "feff00230023005b0073007400650070005d002000630063000a006500720072006f0072003a0020006e006f"
-    + "00200066006f006f000a",
-
-  // UTF-32
-  "fffe000023000000230000005b000000730000007400000065000000700000005d0000002000000063000000"
-    + "630000000a0000006500000072000000720000006f000000720000003a000000200000006e0000006f000000"
-    + "20000000660000006f0000006f0000000a000000",
-
-  // UTF-32, big-endian
-  "0000feff00000023000000230000005b000000730000007400000065000000700000005d0000002000000063"
-    + "000000630000000a0000006500000072000000720000006f000000720000003a000000200000006e0000006f"
-    + "00000020000000660000006f0000006f0000000a",
-
-  // zip
-  "504b030414000000080000002100a0fde2d41c0000001a000000010000006153568e2e2e492d8855484ee64a"
-    + "2d2aca2fb252c8cb5748cbcfe70200504b0102140314000000080000002100a0fde2d41c0000001a00000001"
-    + "000000000000000000000080010000000061504b050600000000010001002f0000003b0000000000",
-
-  // xz
-  "fd377a585a000004e6d6b4460200210116000000742fe5a301001923235b737465705d2063630a6572726f72"
-    + "3a206e6f20666f6f0a000000e7041113c0e7a0410001321a201894301fb6f37d010000000004595a",
-
-  // bzip2
-  "425a6839314159265359ac9cdfdb000002db80001048000010000a0b01dc002000314c000147a99a21b49d88"
-    + "058d6aa26c8c4a5c4c02bf8bb9229c2848564e6fed80",
-
-  // The start of a zstd file
-  "28b52ffd0458",
-]
-
-const gzipped_utf16: Text =
-  "1f8b0800000000000203fbff4f994199219aa198a1842195a18021964181211908b980bc2220cc07622ba058"
-    + "1e90a5c0900624f38172004380e6b836000000"
-
-fn from_hex(hex: Str) -> List<u8> { codec.from_hex(hex) else panic("it's hex") }
+// Sends a log both plain and gzipped, and expects to be told how to send it instead.
+fn expect_advice(project: Project, log: [u8], advice: Str) {
+  path = "{project.path}/builds?branch=bad&number=1"
+  zipping = project.runner.with_header("content-encoding", "gzip")
+  for reply in [
+    project.runner.call_with_bytes("POST", path, log),
+    zipping.call_with_bytes("POST", path, gzip.compress(log)),
+  ] {
+    expect reply.status() == 415 and reply.contains(advice)
+    expect reply.text_at("error").lower_ascii().contains("send")
+  }
+}
 
 test "a log that isn't UTF-8 text is refused, with advice, and nothing is stored" {
   with_server(() => {
     web = new_project()
-    path = "{web.path}/builds?branch=win&number=1"
-    for form in unreadable_forms {
-      reply = web.runner.call_with_bytes("POST", path, from_hex(form))
-      expect reply.status() == 415 and reply.contains("UTF-8")
+    for packing in Packing.all {
+      expect_advice(
+        web,
+        packed(packing),
+        if packing is :gzip { "content-encoding" } else { "UTF-8" },
+      )
     }
 
-    zipping = web.runner.with_header("content-encoding", "gzip")
-    expect zipping.call_with_bytes("POST", path, from_hex(gzipped_utf16)).status() == 415
-    expect web.get("/builds?branch=win").int_at("items.size") == 0
+    marked = "\u{FEFF}{sample}"
+    for is_big_endian in [false, true] {
+      expect_advice(web, wide_text(marked, 2, is_big_endian), "UTF-8")
+      expect_advice(web, wide_text(marked, 4, is_big_endian), "UTF-8")
+      expect_advice(web, wide_text(sample, 2, is_big_endian), "UTF-8")
+    }
 
-    reply = web.upload("win", 1, failed_build)
+    expect web.get("/builds?branch=bad").int_at("items.size") == 0
+
+    reply = web.upload("bad", 1, sample)
     expect reply.status() == 202 and web.extracted(reply.int_at("id")).int_at("error_count") == 1
   })
 }
@@ -184,36 +193,15 @@ test "a log that only begins like a packed file, or has a stray byte, is read" {
   })
 }
 
-const one_error: Str = "##[step] cc\na.c:1: error: no foo\n"
-
-// That log, packed as zlib and as .lzma.
-const packed_forms: List<Text> = [
-  "789c53568e2e2e492d8855484ee64ad44bb632b452482d2aca2fb252c8cb5748cbcfe70200abcd0a31",
-  "5d00008000ffffffffffffffff0011e168e67431a10acfd22a8585c25f25d2b11bc6c1e6ac06d9f4ba8ef3b7"
-    + "8f3cedce2432cbffff16a00000",
-]
-
 test "a failed build doesn't pass for a clean one because of how its log was sent" {
   with_server(() => {
     web = new_project()
     path = "{web.path}/builds?branch=bad&number=1"
-    zipping = web.runner.with_header("content-encoding", "gzip")
-    for log in packed_forms.map(from_hex) + [
-      wide_text(one_error, 2, false),
-      wide_text(one_error, 2, true),
-      one_error.replace("\n", "").into_bytes(),
-    ] {
-      for reply in [
-        web.runner.call_with_bytes("POST", path, log),
-        zipping.call_with_bytes("POST", path, gzip.compress(log)),
-      ] {
-        expect reply.status() == 415 and reply.text_at("error").lower_ascii().contains("send")
-      }
-    }
+    expect_advice(web, "##[step] cc{sample.trim()}", "--data-binary")
 
     form = concat([
       "--b\r\nContent-Disposition: form-data; name=\"log\"; filename=\"log.gz\"\r\n\r\n",
-      gzip.compress(one_error),
+      gzip.compress(sample),
       "\r\n--b--\r\n",
     ])
     in_form = web.runner.with_header("content-type", "multipart/form-data; boundary=b")
@@ -222,7 +210,7 @@ test "a failed build doesn't pass for a clean one because of how its log was sen
     expect web.get("/builds?branch=bad").int_at("items.size") == 0
 
     // curl --data-binary gives its body this type.
-    reply = web.runner.post(path, one_error, :form)
+    reply = web.runner.post(path, sample, :form)
     expect reply.status() == 202 and web.extracted(reply.int_at("id")).int_at("error_count") == 1
   })
 }
@@ -230,13 +218,13 @@ test "a failed build doesn't pass for a clean one because of how its log was sen
 test "a refusal's code says what's wrong, and comes before a 400 for its gzip or a 409" {
   with_server(() => {
     web = new_project()
-    (line, unended) = ("ERROR x\n", "##[step] ccERROR x")
+    unended = "##[step] ccERROR x"
     path = "{web.path}/builds?branch=bad&number=1"
     for (log, code) in [
-      (wide_text("\u{FEFF}{line}", 2, false), "not_utf8"),
-      (from_hex("5d00008000ffffffffffffffff002294ac9e5358d8b16ff243fffff6bbc000"), "not_utf8"),
-      (from_hex("789c730d0af20f52a8e002000a87022d"), "still_compressed"),
-      (gzip.compress(line), "still_compressed"),
+      (wide_text("\u{FEFF}{sample}", 2, false), "not_utf8"),
+      (packed(:lzma), "not_utf8"),
+      (packed(:zlib), "still_compressed"),
+      (packed(:gzip), "still_compressed"),
       (copy unended.bytes, "no_line_ends"),
     ] {
       reply = web.runner.call_with_bytes("POST", path, log)
@@ -246,10 +234,10 @@ test "a refusal's code says what's wrong, and comes before a 400 for its gzip or
     in_form = web.runner
       .with_header("content-type", "multipart/form-data")
       .with_header("content-encoding", "gzip")
-      .call_with_bytes("POST", path, line)
+      .call_with_bytes("POST", path, sample)
     expect in_form.status() == 415 and in_form.text_at("code") == "in_a_form"
 
-    _ = web.store("steps", 7, line)
+    _ = web.store("steps", 7, sample)
     again = web.upload("steps", 7, unended)
     expect again.status() == 415 and again.text_at("code") == "no_line_ends"
   })
@@ -264,12 +252,8 @@ test "only a form's type gets a log refused, however it's spelled or repeated" {
       ("multipart/mixed", 202),
       ("text/plain", 202),
     ] {
-      var call = web.runner.new_request(
-        "POST",
-        "{web.path}/builds?branch=a&number={number}",
-        one_error,
-        :text,
-      )
+      var call =
+        web.runner.new_request("POST", "{web.path}/builds?branch=a&number={number}", sample, :text)
       call.headers.append([("content-type", "text/plain"), ("Content-Type", value)])
       expect call.send().status() == status
     }
@@ -296,20 +280,6 @@ test "leading zeros, a missing line end or a lone marker don't get a log refused
 fn is_refused(log: [u8]) -> Bool {
   check_log(log, max_log_lines) catch e { return e.status == 415 }
   false
-}
-
-// Each character takes one unit of `width` bytes, or in UTF-16 perhaps two.
-fn wide_text(text: Str, width: Int, is_big_endian: Bool) -> List<u8> {
-  units = text.char_list().flat_map(char => {
-    (point, above) = (Int(char), Int(char) - 0x10000)
-    if width == 4 or above < 0 { return [point] }
-    [0xD800 + above / 0x400, 0xDC00 + above % 0x400]
-  })
-
-  units.flat_map(unit => {
-    bytes = u32(unit).le_bytes()
-    if is_big_endian { bytes[..width].reversed() } else { copy bytes[..width] }
-  })
 }
 
 test "any text is refused in UTF-16 and UTF-32, and accepted in UTF-8" (text: Text) {

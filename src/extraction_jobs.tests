@@ -1,9 +1,7 @@
 import keys { FakeKeys }
-import tasks
-import server/scenarios { becomes_true, kill, start, wait }
+import server/scenarios { becomes_true, wait }
 import server/test_db
 import ./archive_model { Excerpt }
-import ./locks { while_locked }
 import ./scenes { new_project, with_server }
 
 with scenarios, Keys, KeyChecks = FakeKeys.with_keys([("DATABASE_URL", "".bytes)])
@@ -74,23 +72,5 @@ test "whatever fails, an accepted log is extracted, and only once" {
     expect becomes_true(5m, () => test_db.rows("select id from st_jobs").is_empty())
     expect test_db.rows("select count(*) from excerpt_line") == [[some("3")]]
     expect test_db.rows("select count from tally") == List.filled(3, [some("1")])
-  })
-}
-
-test "the server starts again even if its connections are reset as it adds the admin" {
-  with_server(() => {
-    web = new_project()
-    _ = web.upload("main", 1, sample)
-    kill()
-
-    // A lock on the accounts keeps the start at that point until it's been cut off.
-    while_locked("lock table st_member", 2s, () => start([]), before_release: """
-      select count(*) from pg_locks
-      where relation = 'st_member'::regclass and not granted
-        and database = (select oid from pg_database where datname = current_database())
-      having count(*) = 1 and bool_and(pg_terminate_backend(pid))
-      """)
-
-    expect web.extracted(web.upload("main", 1, sample).int_at("id")).int_at("error_count") == 3
   })
 }

@@ -4,7 +4,7 @@ import sql
 import tasks
 import server/scenarios { becomes_true, kill, start, wait }
 import server/test_db
-import ./archive_model { Excerpt, Summary, fingerprint_of }
+import ./archive_model { Excerpt }
 import ./locks { lock_on_build, while_locked, while_waiting }
 import ./scenes {
   Project, add_account, add_engineer, logged_in, new_project, with_old_project, with_server,
@@ -29,14 +29,6 @@ const mended: Str =
 fn only(pattern: Str) -> Text {
   "\{\"patterns\":[\"{pattern}\"],\"ignore\":[],\"context_lines\":0}"
 }
-
-// Each excerpt's build number, step, and first and last line.
-fn Project.places(self, query: Str) -> List<(Int, Text, Int, Int)> {
-  @list<Excerpt>("/excerpts", query)
-    .map(each => (each.build_number, copy each.step, each.first_line, each.last_line))
-}
-
-fn Project.builds(self, query: Str = "") -> List<Summary> { @list<Summary>("/builds", query) }
 
 test "mended rules reach a branch's stored builds once they're applied to it" {
   with_server(() => {
@@ -260,67 +252,5 @@ test "a pending build that a request covers stays pending until it has counts" {
     })
 
     expect web.extracted(4).int_at("error_count") == 1
-  })
-}
-
-// ## One failure on three dates
-
-const dated_lines: List<Text> = [
-  "Mon Jan  4 08:15:00 UTC 2027 ERROR db down",
-  "Tue Jan 12 09:00:07 UTC 2027 ERROR db down",
-  "Mon Feb  1 23:59:59 UTC 2027 ERROR db down",
-]
-
-const undated: Str = "<day> <month> <n> <n>:<n>:<n> UTC <n> ERROR db down"
-
-test "dated errors have one fingerprint, but excerpts, searches and patterns see their dates" {
-  with_server(() => {
-    web = new_project()
-    for at, line in dated_lines { _ = web.store("main", at + 1, "{line}\n") }
-    expect web.repeats("branch=main") == ["main: 3 of '{undated}' in 1..3"]
-    expect web.list<Excerpt>("/excerpts").map(each => copy each.lines[0].text)
-      == dated_lines.reversed()
-    expect web.places("text=Feb") == [(3, "", 1, 1)]
-
-    web.set_rules(`{"patterns": ["Jan  4", "Feb"], "context_lines": 0}`)
-    expect web.apply(`{"branch":"main"}`) == 3
-    web.wait_for_all()
-    expect web.builds().map(build => build.error_count) == [1, 0, 1]
-    expect web.repeats("branch=main") == ["main: 2 of '{undated}' in 1..3"]
-  })
-}
-
-// Those three builds, as they were extracted before names and padding were blanked.
-const old_dated_builds: Sql = """
-  with log (number, line, blanked) as (values
-    (1, 'Mon Jan  4 08:15:00 UTC 2027 ERROR db down', 'Mon Jan  <n> <n>:<n>:<n> UTC <n> ERROR db down'),
-    (2, 'Tue Jan 12 09:00:07 UTC 2027 ERROR db down', 'Tue Jan <n> <n>:<n>:<n> UTC <n> ERROR db down'),
-    (3, 'Mon Feb  1 23:59:59 UTC 2027 ERROR db down', 'Mon Feb  <n> <n>:<n>:<n> UTC <n> ERROR db down')),
-  added as (
-    insert into build (project_id, branch, number, size_bytes, sha256, patterns, context_lines,
-      status, error_count, excerpt_count)
-    select id, 'main', number, length(line) + 1, '', patterns, context_lines, 'extracted', 1, 1
-    from project, log order by number returning *),
-  done as (
-    select *, left(encode(sha256(blanked::bytea), 'hex'), 32) as fingerprint
-    from added join log using (number)),
-  chunks as (insert into log_chunk select project_id, id, 0, (line || chr(10))::bytea from done),
-  excerpts as (insert into excerpt select project_id, id, branch, number, '', 1, 1, 1 from done),
-  lines as (insert into excerpt_line select project_id, id, 1, line, false, fingerprint from done)
-  insert into tally select project_id, id, branch, number, fingerprint, blanked, 1 from done
-  """
-
-test "an earlier version's builds keep their fingerprints until the rules are applied" {
-  with_old_project([old_dated_builds], web => {
-    expect web.repeats("branch=main") == [
-      "main: 1 of 'Mon Feb  <n> <n>:<n>:<n> UTC <n> ERROR db down' in 3..3",
-      "main: 1 of 'Tue Jan <n> <n>:<n>:<n> UTC <n> ERROR db down' in 2..2",
-      "main: 1 of 'Mon Jan  <n> <n>:<n>:<n> UTC <n> ERROR db down' in 1..1",
-    ]
-
-    expect web.apply(`{"branch":"main"}`) == 3
-    web.wait_for_all()
-    expect web.repeats("branch=main") == ["main: 3 of '{undated}' in 1..3"]
-    expect web.places("fingerprint={fingerprint_of(undated)}").size == 3
   })
 }

@@ -5,7 +5,7 @@ import sql
 import server/db { Db, Schema }
 import server/scenarios { Reply, TestClient, anonymous, as_user, becomes_true }
 import server/test_db
-import ./archive_model { Repeat }
+import ./archive_model { Excerpt, Repeat, Summary }
 import ./database
 import ./main
 
@@ -156,3 +156,11 @@ pub fn described(repeats: [Repeat]) -> List<Text> {
 pub fn Project.repeats(self, query: Str = "") -> List<Text> {
   described(@list<Repeat>("/fingerprints", query, limit: 2))
 }
+
+// Each excerpt's build number, step, and first and last line.
+pub fn Project.places(self, query: Str) -> List<(Int, Text, Int, Int)> {
+  @list<Excerpt>("/excerpts", query)
+    .map(each => (each.build_number, copy each.step, each.first_line, each.last_line))
+}
+
+pub fn Project.builds(self, query: Str = "") -> List<Summary> { @list<Summary>("/builds", query) }

@@ -9,7 +9,7 @@ import ./scenes { Project, new_project, with_server }
 with scenarios, Keys, KeyChecks = FakeKeys.with_keys([("DATABASE_URL", "".bytes)])
 
 // By their bytes these sort in another order than in a dictionary, and one starts with another.
-const branches: List<Text> = ["main", "Main", "main/é", "dev"]
+pub const branches: List<Text> = ["main", "Main", "main/é", "dev"]
 const steps: List<Text> = ["cc", "FAIL Tests", "CC", "FAIL"]
 
 // Some are in another case, some are SQL's wildcards, and one is only in a step's marker.
@@ -22,13 +22,13 @@ const blanked: List<Text> = [
   "other",
 ]
 
-fn pick<T: Copy>(edit rng: Rng, choices: [T]) -> T { choices[rng.below(choices.size)] }
+pub fn pick<T: Copy>(edit rng: Rng, choices: [T]) -> T { choices[rng.below(choices.size)] }
 
 fn sometimes(edit rng: Rng, choices: [Text]) -> Text? {
   if rng.below(3) == 0 { some(pick(edit rng, choices)) } else { none }
 }
 
-fn draw_log(edit rng: Rng) -> List<Entry> {
+pub fn draw_log(edit rng: Rng) -> List<Entry> {
   entries: List<Entry> = [
     :compile_step,
     :test_step,
@@ -45,7 +45,7 @@ fn draw_log(edit rng: Rng) -> List<Entry> {
 }
 
 // Builds arrive out of order, and their numbers sort differently as text.
-fn draw_archive(edit rng: Rng, project: Project) -> Archive {
+pub fn draw_archive(edit rng: Rng, project: Project) -> Archive {
   var model = Archive {}
   model.rules.context_lines = rng.below(2)
   project.set_rules(json.encode(model.rules))
@@ -198,7 +198,7 @@ fn compare_excerpts(edit rng: Rng, project: Project, model: Archive) {
 }
 
 // Returns a query for fingerprints, and its whole list.
-fn draw_repeats(edit rng: Rng, model: Archive) -> (Text, List<Repeat>) {
+pub fn draw_repeats(edit rng: Rng, model: Archive) -> (Text, List<Repeat>) {
   (branch, search) = (sometimes(edit rng, branches), sometimes(edit rng, searches))
   selection = draw_selection(edit rng, model.repeats().map(each => repeat_fields(each)))
   var expected = model.repeats().filter(repeat => {
@@ -254,79 +254,5 @@ test "a search ignores the case of letters outside ASCII" {
     for path in ["/excerpts", "/fingerprints"] {
       expect web.get("{path}?{parameter("text", "échec ошибка")}").int_at("items.size") == 1
     }
-  })
-}
-
-test "paging by text tells apart errors that differ only after thousands of bytes" {
-  with_server(() => {
-    web = new_project()
-    texts = ["x", "y", "z"].map(ending => "error: {"long ".repeat(800)}{ending}")
-    _ = web.store("main", 1, texts.reversed().join("\n"))
-    expect web.list<Repeat>("/fingerprints", "sort=text", 1).map(each => each.text) == texts
-  })
-}
-
-// ## Paging while the archive changes
-
-// Returns the ids of the builds that it deleted or redid.
-fn change_archive(edit rng: Rng, project: Project, edit model: Archive) -> List<Int> {
-  branch = pick(edit rng, branches)
-  stored = model.builds.filter(build => build.branch == branch)
-  match rng.below(5) {
-    0 if not stored.is_empty() => {
-      id = pick(edit rng, stored).id
-      expect project.owner.delete("{project.path}/builds/{id}").status() == 204
-      model.builds.retain(build => build.id != id)
-      [id]
-    }
-    1 => {
-      model.rules.ignore = [pick(edit rng, ["foo", "bar", "FAIL"])]
-      project.set_rules(json.encode(model.rules))
-      expect project.apply(json.object().put("branch", branch).finish())
-        == model.apply(some(branch))
-      project.wait_for_all()
-      stored.map(build => build.id)
-    }
-    else => {
-      (number, log) = (rng.below(100), draw_log(edit rng))
-      if stored.all(build => build.number != number) {
-        model.add(project.store(branch, number, log_of(log)), branch, number, log)
-      }
-
-      []
-    }
-  }
-}
-
-fn page_through_changes(edit rng: Rng, project: Project, edit model: Archive) {
-  (query, expected) = draw_repeats(edit rng, model)
-  (earlier, limit) = (model.builds.map(build => build.id), 1 + rng.below(3))
-  var shown = 0, after = "", may_refuse = false
-  loop {
-    reply = project.get("/fingerprints?limit={limit}&{query}&after={after}")
-    if may_refuse and reply.status() == 409 { return }
-    expect reply.status() == 200
-
-    page = json.parse(reply.body)
-    expect page.at("items").decode<List<Repeat>>() == expected[shown..].first_items(limit)
-    shown += limit
-    next = page.at("next").opt_text()
-    expect (next is none) == (shown >= expected.size)
-    after = next else return
-    if change_archive(edit rng, project, edit model).any(id => earlier.has(id)) {
-      may_refuse = true
-    }
-  }
-}
-
-test "fingerprints' pages are the first one's list, or get 409 once one of its builds changes" (
-  seed: u32,
-) {
-  set_time_limit(5m)
-  with_server(() => {
-    var rng = random.new(u64(seed))
-    web = new_project()
-    var model = draw_archive(edit rng, web)
-    for _ in 0..4 { page_through_changes(edit rng, web, edit model) }
   })
 }

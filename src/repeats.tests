@@ -1,7 +1,10 @@
+// The list of fingerprints: its counts, and all that's about its pages.
 import keys { FakeKeys }
+import random { Rng }
 import tasks
 import server/scenarios { Reply, kill, start, wait }
-import ./archive_model
+import ./archive_model { Archive, log_of }
+import ./lists { branches, draw_archive, draw_log, draw_repeats, pick }
 import ./locks { while_locked, while_waiting }
 import ./scenes { Project, described, items_of, new_project, with_server }
 
@@ -33,6 +36,15 @@ test "counts add up when several builds are uploaded at once, each of them twice
     web = new_project()
     _ = tasks.map_index(8, i => web.store("main", i / 2, "error: 1\n".repeat(700 * (i / 2 + 1))))
     expect web.repeats() == ["main: 7000 of 'error: <n>' in 0..3"]
+  })
+}
+
+test "paging by text tells apart errors that differ only after thousands of bytes" {
+  with_server(() => {
+    web = new_project()
+    texts = ["x", "y", "z"].map(ending => "error: {"long ".repeat(800)}{ending}")
+    _ = web.store("main", 1, texts.reversed().join("\n"))
+    expect web.list<Repeat>("/fingerprints", "sort=text", 1).map(each => each.text) == texts
   })
 }
 
@@ -194,5 +206,69 @@ test "a reader sees each fingerprint once or is told to start again, in any race
         expect shown.size == 3 or page.status() == 409
       }
     }))
+  })
+}
+
+// ## Paging through drawn lists, with drawn changes between the pages
+
+// Returns the ids of the builds that it deleted or redid.
+fn change_archive(edit rng: Rng, project: Project, edit model: Archive) -> List<Int> {
+  branch = pick(edit rng, branches)
+  stored = model.builds.filter(build => build.branch == branch)
+  match rng.below(5) {
+    0 if not stored.is_empty() => {
+      id = pick(edit rng, stored).id
+      expect project.owner.delete("{project.path}/builds/{id}").status() == 204
+      model.builds.retain(build => build.id != id)
+      [id]
+    }
+    1 => {
+      model.rules.ignore = [pick(edit rng, ["foo", "bar", "FAIL"])]
+      project.set_rules(json.encode(model.rules))
+      expect project.apply(json.object().put("branch", branch).finish())
+        == model.apply(some(branch))
+      project.wait_for_all()
+      stored.map(build => build.id)
+    }
+    else => {
+      (number, log) = (rng.below(100), draw_log(edit rng))
+      if stored.all(build => build.number != number) {
+        model.add(project.store(branch, number, log_of(log)), branch, number, log)
+      }
+
+      []
+    }
+  }
+}
+
+fn page_through_changes(edit rng: Rng, project: Project, edit model: Archive) {
+  (query, expected) = draw_repeats(edit rng, model)
+  (earlier, limit) = (model.builds.map(build => build.id), 1 + rng.below(3))
+  var shown = 0, after = "", may_refuse = false
+  loop {
+    reply = project.get("/fingerprints?limit={limit}&{query}&after={after}")
+    if may_refuse and reply.status() == 409 { return }
+    expect reply.status() == 200
+
+    expect items_of<archive_model.Repeat>(reply) == expected[shown..].first_items(limit)
+    shown += limit
+    next = json.parse(reply.body).at("next").opt_text()
+    expect (next is none) == (shown >= expected.size)
+    after = next else return
+    if change_archive(edit rng, project, edit model).any(id => earlier.has(id)) {
+      may_refuse = true
+    }
+  }
+}
+
+test "fingerprints' pages are the first one's list, or get 409 once one of its builds changes" (
+  seed: u32,
+) {
+  set_time_limit(5m)
+  with_server(() => {
+    var rng = random.new(u64(seed))
+    web = new_project()
+    var model = draw_archive(edit rng, web)
+    for _ in 0..4 { page_through_changes(edit rng, web, edit model) }
   })
 }

@@ -26,7 +26,7 @@ pub fn sign_in(request: http.SignInRequest) -> auth.SignIn<Text> {
 
 // ## Callers
 // Each project is a tenant. Whoever isn't in the path's project gets 404, and a member whose role
-// is too low gets 403. After those, a query parameter that the route doesn't take gets 400.
+// is too low gets 403.
 
 // In order of rank. A CI key is a runner.
 pub type Role = runner | viewer | owner
@@ -38,6 +38,15 @@ pub type Memberships = tables.Seats<Membership>
 
 data InProject { project: Text, request: Request }
 
+// Returns the path's project, if the caller has one of `roles` there. Only then is a query
+// parameter that the route doesn't take refused.
+fn admit_engineer(caller: SignedIn<Text>, roles: [Role], given: InProject, edit tx: Tx) -> Tenant {
+  (project, membership) = Memberships.admit_in(edit tx, caller.owner(), given.project)
+  if not roles.has(membership.role) { fail error.forbidden() }
+  parameters.refuse_any(parameters.first_unknown(given.request))
+  project
+}
+
 // An engineer who may read the project. What a read costs mustn't depend on other projects' rows.
 pub check Viewer { project: Tenant }
 
@@ -45,9 +54,7 @@ pub Viewer is verbs.Caller<Text> {
   checks = ["viewer"]
   may_write = false
   fn admit(take by: SignedIn<Text>, given: InProject, edit tx: Tx) -> Viewer {
-    (project, membership) = Memberships.admit_in(edit tx, by.owner(), given.project)
-    if membership.role is :runner { fail error.forbidden() }
-    if parameters.refusal(given.request) is some(bad_query) { fail bad_query }
+    project = admit_engineer(by, [:viewer, :owner], given, edit tx)
     database.follow_indexes(edit tx)
     Viewer { project }
   }
@@ -59,39 +66,38 @@ pub check Owner { project: Tenant, pub readonly caller: SignedIn<Text> }
 pub Owner is verbs.Caller<Text> {
   checks = ["viewer", "owner"]
   fn admit(take by: SignedIn<Text>, given: InProject, edit tx: Tx) -> Owner {
-    Owner { project: project_owned_by(by, given, edit tx), caller: by }
+    Owner { project: admit_engineer(by, [:owner], given, edit tx), caller: by }
   }
 }
 
-fn project_owned_by(caller: SignedIn<Text>, given: InProject, edit tx: Tx) -> Tenant {
-  (project, membership) = Memberships.admit_in(edit tx, caller.owner(), given.project)
-  if membership.role is not :owner { fail error.forbidden() }
-  if parameters.refusal(given.request) is some(bad_query) { fail bad_query }
-  project
-}
-
 // An owner, or else the admin, who may name an owner while the project has none who can log in.
-// For anything else, the admin gets the `refusal` that an owners' route gives them.
+// For anything else, the admin gets `not_an_owner`, which is the 403 or 404 that an owners' route
+// gives them. That depends on the body, so `as_owner` takes `admit_engineer`'s last two steps for
+// them.
 pub check Appointer {
   project: Tenant,
   caller: SignedIn<Text>,
-  pub readonly refusal: error.Error?,
-  bad_query: error.Error?,
+  pub readonly not_an_owner: error.Error? = none,
+  unknown_parameter: Text? = none,
 }
 
 pub Appointer is verbs.Caller<Text> {
   checks = ["viewer or admin", "owner or admin"]
   fn admit(take by: MaybeStaff<Text>, given: InProject, edit tx: Tx) -> Appointer {
-    project = project_owned_by(by.caller, given, edit tx) catch refusal {
+    project = admit_engineer(by.caller, [:owner], given, edit tx) catch refusal {
       if by.staff is none or refusal.status is not 403 | 404 { fail refusal }
       found =
         owned.owner_by_row_in(edit tx, Projects.whole(), "id", given.project) else fail refusal
       tx.lock(found)
-      bad_query = parameters.refusal(given.request)
-      return Appointer { project: found, caller: by.caller, refusal, bad_query }
+      return Appointer {
+        project: found,
+        caller: by.caller,
+        not_an_owner: refusal,
+        unknown_parameter: parameters.first_unknown(given.request),
+      }
     }
 
-    Appointer { project, caller: by.caller, refusal: none, bad_query: none }
+    Appointer { project, caller: by.caller }
   }
 }
 
@@ -160,12 +166,12 @@ pub fn Appointer.memberships(self) -> sql.Rows<Memberships> { Memberships.readab
 // Returns the right to give someone `role`. The accounts in `disabled` were looked up before the
 // project was locked, so an owner who has been added since counts as able to log in.
 pub fn Appointer.as_owner(self, edit tx: Tx, role: Role?, disabled: [Text]) -> Owner {
-  if @refusal is some(refusal) {
+  if @not_an_owner is some(refusal) {
     owners = tx.all<Text>("select who from {@memberships()} where role = 'owner'")
     if role is not some(:owner) or not owners.all(id => disabled.has(id)) { fail refusal }
+    parameters.refuse_any(@unknown_parameter)
   }
 
-  if @bad_query is some(bad_query) { fail bad_query }
   Owner { project: @project, caller: @caller }
 }
 

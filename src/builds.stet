@@ -11,9 +11,17 @@ import server/owned
 import server/verbs { Verbs }
 import ./access { Builds, Owner, Redos, Viewer }
 import ./extraction { Rules }
+import ./parameters { Query, names_in }
+
+const builds_route = "GET /projects/:project/builds"
+
+// Any other query parameter gets 400.
+pub const queries: List<Query> = [
+  Query { route: builds_route, names: names_in<Search>() + names_in<owned.Wanted<100>>() },
+]
 
 pub fn add_routes(edit router: http.Router<Text>) {
-  router.query("GET /projects/:project/builds", list_builds)
+  router.query(builds_route, list_builds)
   router.query("GET /projects/:project/builds/:id", show_build)
 
   // The limit is for each chunk. The hardest to compress take a third of the usual one.

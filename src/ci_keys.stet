@@ -11,10 +11,16 @@ import server/owned
 import server/verbs { Verbs }
 import ./access { Owner }
 import ./database
+import ./parameters { Query, names_in }
+
+const keys_route = "GET /projects/:project/keys"
+
+// Any other query parameter gets 400.
+pub const queries: List<Query> = [Query { route: keys_route, names: names_in<owned.Wanted<100>>() }]
 
 pub fn add_routes(edit router: http.Router<Text>) {
   router.with(members.slow, group => group.write("POST /projects/:project/keys", add_key))
-  router.read("GET /projects/:project/keys", list_keys)
+  router.read(keys_route, list_keys)
   router.change("DELETE /projects/:project/keys/:id", revoke_key)
 }
 

@@ -12,12 +12,25 @@ import server/verbs { Verbs }
 import ./access { Excerpts, Lines, Viewer }
 import ./builds { Branch, Build }
 import ./listing { Selection }
+import ./parameters { Query, names_in }
 import ./windows { Context }
+
+const excerpts_route = "GET /projects/:project/excerpts"
+const lines_route = "GET /projects/:project/builds/:id/lines"
+
+// Any other query parameter gets 400.
+pub const queries: List<Query> = [
+  Query {
+    route: excerpts_route,
+    names: names_in<Search>() + names_in<Selection>() + names_in<owned.Wanted<100>>(),
+  },
+  Query { route: lines_route, names: names_in<Span>() + names_in<owned.Wanted<1_000>>() },
+]
 
 pub fn add_routes(edit router: http.Router<Text>) {
   router.with(listing.options, group => {
-    group.query("GET /projects/:project/excerpts", list_excerpts)
-    group.query("GET /projects/:project/builds/:id/lines", list_lines)
+    group.query(excerpts_route, list_excerpts)
+    group.query(lines_route, list_lines)
   })
 }
 

@@ -64,6 +64,10 @@ fn add_routes(edit router: http.Router<Text>) {
   router.health("/healthz", () => true)
 }
 
+const known_queries = parameters.Known {
+  queries: projects.queries + ci_keys.queries + builds.queries + excerpts.queries + repeats.queries,
+}
+
 // This is safe to repeat, so a dropped connection needn't stop the server from starting.
 fn add_first_admin() {
   backoff.retry(
@@ -91,7 +95,10 @@ fn main() {
   opened.migrate<database.Migrations>()
 
   // Each core would otherwise have slots of its own.
-  with Db = opened, session.Sessions = session_sql.in_db(), slots.Slots = slots.SlotTable.new() {
+  with Db = opened,
+      session.Sessions = session_sql.in_db(),
+      slots.Slots = slots.SlotTable.new(),
+      settings.Given = settings.give(known_queries) {
     add_first_admin()
     cores.each(config.core_count(port), _ => {
       http.serve(
@@ -101,7 +108,7 @@ fn main() {
         access.sign_in,
         http.json_errors,
         add_routes,
-        order: compression.Gzipped(parameters.Strict {}),
+        order: compression.Gzipped(parameters.OutsideProjects {}),
       )
     })
   }

@@ -9,11 +9,21 @@ import server/owned
 import server/row
 import server/verbs { Verbs }
 import ./access { Appointer, Member, Memberships, Owner, Role, Viewer }
+import ./parameters { Query, names_in }
+
+const projects_route = "GET /projects"
+const members_route = "GET /projects/:project/members"
+
+// Any other query parameter gets 400.
+pub const queries: List<Query> = [
+  Query { route: projects_route, names: names_in<Paging>() },
+  Query { route: members_route, names: names_in<Paging>() },
+]
 
 pub fn add_routes(edit router: http.Router<Text>) {
   router.change("POST /projects", add_project)
-  router.query("GET /projects", list_projects)
-  router.query("GET /projects/:project/members", list_members)
+  router.query(projects_route, list_projects)
+  router.query(members_route, list_members)
   router.change_after("PUT /projects/:project/members/:account", plan_role, give_role)
   router.change_after("DELETE /projects/:project/members/:account", plan_removal, change_member)
 }
@@ -57,7 +67,7 @@ fn plan_role(
   account: Str,
   body: http.Later<NewRole>,
 ) -> MemberChange {
-  new = body.read() catch e { fail appointer.refusal else e }
+  new = body.read() catch e { fail appointer.not_an_owner else e }
   plan(appointer.memberships(), account, new.role)
 }
 

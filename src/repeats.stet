@@ -14,11 +14,20 @@ import server/verbs { Verbs }
 import ./access { Viewer }
 import ./builds { Branch }
 import ./listing { Selection }
+import ./parameters { Query, names_in }
+
+const repeats_route = "GET /projects/:project/fingerprints"
+
+// Any other query parameter gets 400.
+pub const queries: List<Query> = [
+  Query {
+    route: repeats_route,
+    names: names_in<Search>() + names_in<Selection>() + names_in<owned.Wanted<100>>(),
+  },
+]
 
 pub fn add_routes(edit router: http.Router<Text>) {
-  router.with(listing.options, group => {
-    group.query("GET /projects/:project/fingerprints", list_repeats)
-  })
+  router.with(listing.options, group => { group.query(repeats_route, list_repeats) })
 }
 
 // `text` is the blanked line, and `count` is of error lines. The last two are build numbers.

@@ -36,6 +36,9 @@ pub fn add_routes(edit router: http.Router<Text>) {
 
 pub type Branch = Text where 1 <= it.size <= 255
 
+// This is for the log once it's decompressed.
+pub const max_log_bytes = 256 << 20
+
 // `redoing` is never stored. It's how an extracted build is shown while a redo waits for it.
 pub type Status = pending | redoing | extracted
 pub Status is Json

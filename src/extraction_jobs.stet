@@ -17,7 +17,7 @@ import ./builds { Status }
 import ./database
 import ./extraction { Outline, Rules }
 import ./fingerprints
-import ./uploads
+import ./unreadable
 
 pub data Upload { build_id: Int }
 pub Upload is Json { is_saved = true }
@@ -33,7 +33,7 @@ const batch_lines = 2_000
 
 // Each job holds a whole log in memory. A redo and two uploads' jobs run at once only if theirs
 // fit.
-const max_bytes_at_once = 2 * uploads.max_log_bytes
+const max_bytes_at_once = 2 * builds.max_log_bytes
 
 // No job is given up, since its errors would then be lost.
 fn job_options(max_concurrent: Int) -> jobs.Options {
@@ -150,7 +150,7 @@ fn find_errors(extractor: Extractor, build: Stored, rules: Rules) -> Frozen<Outl
   log = Frozen.of(bytes)
   is_new = build.status is :pending
   cores.compute(() => {
-    if is_new or not uploads.would_refuse(log) {
+    if is_new or unreadable.sign_from_log(log) is none {
       some(Frozen.of(extraction.outline(log, rules)))
     } else {
       none

@@ -6,14 +6,14 @@ import ./windows { LineKind }
 // backslash makes the next character literal.
 pub type Pattern = Text where 1 <= it.size <= 200
 
-const step_marker: Str = "##[step]"
+pub const step_marker: Str = "##[step]"
 const byte_order_mark: [u8] = [0xEF, 0xBB, 0xBF]
 const bell: u8 = 0x07
 const shift_out: u8 = 0x0E
 const shift_in: u8 = 0x0F
 const escape: u8 = 0x1B
 
-const line_ends = ascii_set("\r\n")
+pub const line_ends = ascii_set("\r\n")
 const controls = ascii_set_where(byte => (byte < ' ' and byte != '\t') or byte == 0x7F)
 const escape_parameters = ascii_set_where(byte => byte is ' '..='?')
 
@@ -63,11 +63,6 @@ pub fn has_more_than(log: [u8], max_lines: Int) -> Bool {
   }
 
   start < log.size
-}
-
-// Any error in such a log would be read as part of its step's name.
-pub fn is_one_unended_marker(log: [u8]) -> Bool {
-  log.starts_with(step_marker) and log.find_in(line_ends) is none
 }
 
 // Returns where the line at `start` ends, and where the next begins. Between them are any CRs, and

@@ -17,6 +17,7 @@ import server/verbs
 import ./database
 import ./extraction { Rules }
 import ./parameters
+import ./stored_rules
 
 pub fn sign_in(request: http.SignInRequest) -> auth.SignIn<Text> {
   session = members_sql.identify_caller(request, database.accounts)
@@ -146,7 +147,7 @@ pub fn Owner.own_project(self) -> sql.Writable<Projects> { Projects.writable(@pr
 // An owner who saves new rules waits for this transaction, so call it last.
 pub fn Runner.rules_until_commit(self, edit tx: Tx) -> Rules {
   project = Projects.writable(@project)
-  row.required(tx.one<Rules>("select patterns, ignore, context_lines from {project} for share"))
+  row.required(tx.one<Rules>("select {stored_rules.columns} from {project} for share"))
 }
 
 pub data Member is Json, Row { id: Text, name: Text, role: Role }

@@ -12,6 +12,7 @@ import server/verbs { Verbs }
 import ./access { Builds, Owner, Redos, Viewer }
 import ./extraction { Rules }
 import ./parameters { Query, names_in }
+import ./stored_rules
 
 const builds_route = "GET /projects/:project/builds"
 
@@ -92,7 +93,7 @@ fn show_build(viewer: Viewer, edit tx: Tx, id: Int) -> BuildWithRules {
   rules = if build.status is :pending {
     none
   } else {
-    tx.one<Rules>("select patterns, ignore, context_lines from {viewer.builds()} where id = {id}")
+    some(stored_rules.load(edit tx, viewer.builds().where("id = {id}")))
   }
 
   BuildWithRules { build: format.Flat(build), rules }

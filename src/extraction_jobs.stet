@@ -12,11 +12,12 @@ import server/jobs
 import server/jobs_sql
 import server/owned { Tenant }
 import server/slots
-import ./access { Extractor }
+import ./access { Builds, Extractor }
 import ./builds { Status }
 import ./database
 import ./extraction { Outline, Rules }
 import ./fingerprints
+import ./stored_rules
 import ./unreadable
 
 pub data Upload { build_id: Int }
@@ -103,7 +104,7 @@ fn extract_again(extractor: Extractor, job: jobs.Job<Int>) {
 // Whichever job gets to a build goes by the last request for it, which settles any earlier ones.
 fn extract(extractor: Extractor, build: Stored) {
   plan = db.one<Plan>("""
-    select latest.id as redo_id, patterns, ignore, context_lines
+    select latest.id as redo_id, {stored_rules.columns}
     from (select * from {extractor.redos()} where build_id = {build.id} order by id desc limit 1) latest
     join {extractor.requests()} on redo_request.id = latest.request_id
     """)
@@ -208,8 +209,7 @@ fn save_excerpts(edit tx: Tx, extractor: Extractor, build_id: Int, plan: Plan, o
     update {extractor.builds()}
     set status = 'extracted', error_count = {outline.error_count()},
       ignored_count = {outline.ignored_count()}, excerpt_count = {outline.excerpt_count()},
-      patterns = {plan.rules.patterns}::text[], ignore = {plan.rules.ignore}::text[],
-      context_lines = {plan.rules.context_lines}, redo_id = {plan.redo_id}
+      redo_id = {plan.redo_id}, {stored_rules.assignments<Builds>(plan.rules)}
     where id = {build_id}
     """)
 }

@@ -4,9 +4,10 @@ import server/db { Tx }
 import server/http { Accepted }
 import server/row
 import server/verbs { Verbs }
-import ./access { Owner, Viewer }
+import ./access { Owner, Projects, Viewer }
 import ./builds { Branch }
 import ./extraction { Rules }
+import ./stored_rules
 
 pub fn add_routes(edit router: http.Router<Text>) {
   router.query("GET /projects/:project/rules", show_rules)
@@ -19,15 +20,11 @@ pub fn add_routes(edit router: http.Router<Text>) {
 }
 
 fn show_rules(viewer: Viewer, edit tx: Tx) -> Rules {
-  row.required(tx.one<Rules>("select patterns, ignore, context_lines from {viewer.own_project()}"))
+  stored_rules.load(edit tx, viewer.own_project())
 }
 
 fn set_rules(owner: Owner, edit tx: Tx, rules: Rules) -> Rules {
-  tx.must_change("""
-    update {owner.own_project()}
-    set patterns = {rules.patterns}::text[], ignore = {rules.ignore}::text[],
-      context_lines = {rules.context_lines}
-    """)
+  tx.must_change("update {owner.own_project()} set {stored_rules.assignments<Projects>(rules)}")
   rules
 }
 
@@ -41,7 +38,7 @@ data Covered is Json { build_count: Int }
 fn apply_rules(owner: Owner, edit tx: Tx, scope: Scope) -> Accepted<Covered> {
   request_id = row.required(tx.execute_one<Int>("""
     insert into {owner.requests()} (patterns, ignore, context_lines)
-    select patterns, ignore, context_lines from {owner.own_project()} returning id
+    select {stored_rules.columns} from {owner.own_project()} returning id
     """))
 
   var covered = owner.builds().read_only()

@@ -3,17 +3,18 @@ import codec
 import error
 import json
 import sha256
+import sql { Row }
 import server/compression
 import server/db { Tx }
 import server/http { Request }
 import server/jobs_sql { Queue }
-import server/row
 import server/slots
 import server/verbs { Verbs }
-import ./access { Runner }
+import ./access { Builds, Runner }
 import ./builds { Branch, Build, max_log_bytes }
 import ./extraction { Rules }
 import ./extraction_jobs { Extractions, Upload }
+import ./stored_rules
 import ./unreadable
 
 // Each upload holds its whole log in memory, as each extraction does. Other uploads wait.
@@ -64,19 +65,19 @@ fn store(runner: Runner, request: Request, tag: Tag, log: [u8]) -> http.Response
   })
 }
 
+data Added is Row { build: Build, rules: Rules }
+
 // Returns none if the branch already has a build with this number.
 fn add_build(edit tx: Tx, runner: Runner, tag: Tag, log: [u8], digest: Str) -> Build? {
   // A new build's job is saved in the same transaction.
   claim if succeeds and result is not none { Queue.add returned _ }
 
-  rules = row.required(
-    tx.one<Rules>("select patterns, ignore, context_lines from {runner.own_project()}")
-  )
-  build = try tx.execute_one<Build>("""
+  // The chunks refer to this row, so it has to come first, with the rules as they are for now.
+  Added { build, rules } = try tx.execute_one<Added>("""
     insert into {runner.builds()}
       (branch, number, size_bytes, sha256, patterns, ignore, context_lines)
-    values ({tag.branch}, {tag.number}, {log.size}, {digest},
-      {rules.patterns}::text[], {rules.ignore}::text[], {rules.context_lines})
+    select {tag.branch}, {tag.number}, {log.size}, {digest}, {stored_rules.columns}
+    from {runner.own_project()}
     on conflict (project_id, branch, number) do nothing returning *
     """)
 
@@ -88,20 +89,19 @@ fn add_build(edit tx: Tx, runner: Runner, tag: Tag, log: [u8], digest: Str) -> B
       """)
   }
 
-  // Storing a log can take seconds, and a request to apply new rules can't see this build until the
-  // commit. So it gets the rules as they are then.
-  latest = runner.rules_until_commit(edit tx)
-  if latest != rules {
-    tx.must_change("""
-      update {runner.builds()}
-      set patterns = {latest.patterns}::text[], ignore = {latest.ignore}::text[],
-        context_lines = {latest.context_lines}
-      where id = {build.id}
-      """)
-  }
-
+  catch_up_with_rules(edit tx, runner, build.id, rules)
   Extractions {}.add(edit tx, runner.project, Upload { build_id: build.id })
   build
+}
+
+// Storing a log can take seconds, and a request to apply new rules can't see its build until the
+// commit. So the build gets the rules as they are then.
+fn catch_up_with_rules(edit tx: Tx, runner: Runner, build_id: Int, at_start: Rules) {
+  latest = runner.rules_until_commit(edit tx)
+  if latest == at_start { return }
+  tx.must_change(
+    "update {runner.builds()} set {stored_rules.assignments<Builds>(latest)} where id = {build_id}"
+  )
 }
 
 // The same log again is a retry, and mustn't be counted twice.

@@ -1,6 +1,10 @@
 // Extracts each uploaded log in the background, and again when an owner applies the rules to it.
 // All of a build's rows are saved or replaced in one transaction, so they appear together, and only
 // once.
+//
+// Both kinds of job lead to `bring_up_to_date`, which decides whether the build needs anything, and
+// by which rules. `extract_or_pass_over` then decides whether its log is to be extracted, and
+// `save_excerpts` has the last word, once it has locked the build.
 import cores
 import error
 import json { Json }
@@ -20,6 +24,8 @@ import ./fingerprints
 import ./stored_rules
 import ./unreadable
 
+// ## The jobs
+
 pub data Upload { build_id: Int }
 pub Upload is Json { is_saved = true }
 
@@ -29,12 +35,6 @@ pub Extractions is jobs_sql.Queue<Tenant> {
   name = "extractions"
   Value = Upload
 }
-
-const batch_lines = 2_000
-
-// Each job holds a whole log in memory. A redo and two uploads' jobs run at once only if theirs
-// fit.
-const max_bytes_at_once = 2 * builds.max_log_bytes
 
 // No job is given up, since its errors would then be lost.
 fn job_options(max_concurrent: Int) -> jobs.Options {
@@ -46,8 +46,12 @@ fn job_options(max_concurrent: Int) -> jobs.Options {
   }
 }
 
-pub fn run_uploads() {
-  Extractions {}.run_calls(:exact, extract_upload, job_options(2))
+pub fn run_uploads() { Extractions {}.run_calls(:exact, on_upload, job_options(2)) }
+
+// If a redo got to the build first, this job has nothing left to do.
+fn on_upload(extractor: Extractor, job: jobs.Job<Upload>) {
+  build = db.find<Stored>(extractor.builds(), job.value.build_id) else return
+  if build.status is :pending { bring_up_to_date(extractor, build) }
 }
 
 data Redo is Row { id: Int, build_id: Int }
@@ -60,7 +64,7 @@ pub fn run_redos() {
     none,
     once_per: "id",
     begin_redo,
-    extract_again,
+    on_redo,
     end_redo,
     job_options(1),
   )
@@ -70,9 +74,16 @@ fn begin_redo(_: Extractor, edit _tx: Tx, redo: Redo, _was_cut_short: Bool) -> I
   redo.build_id
 }
 
+fn on_redo(extractor: Extractor, job: jobs.Job<Int>) {
+  build = db.find<Stored>(extractor.builds(), job.value) else return
+  bring_up_to_date(extractor, build)
+}
+
 fn end_redo(extractor: Extractor, edit tx: Tx, found: Redo?, _: ()) {
   if found is some(redo) { tx.delete(extractor.redos(), redo) }
 }
+
+// ## Deciding what a build needs
 
 // The rules to extract a build by, and the redo that asked for them. That's 0 for its upload's.
 data Plan is Row { redo_id: Int, rules: Rules }
@@ -92,40 +103,60 @@ fn Stored.is_waiting_for(self, plan: Plan) -> Bool {
   @status is :pending or @plan.redo_id < plan.redo_id
 }
 
-fn extract_upload(extractor: Extractor, job: jobs.Job<Upload>) {
-  build = db.find<Stored>(extractor.builds(), job.value.build_id) else return
-  if build.status is :pending { extract(extractor, build) }
-}
+// Each job holds a whole log in memory. A redo and two uploads' jobs run at once only if theirs
+// fit.
+const max_bytes_at_once = 2 * builds.max_log_bytes
 
-fn extract_again(extractor: Extractor, job: jobs.Job<Int>) {
-  extract(extractor, db.find<Stored>(extractor.builds(), job.value) else return)
+fn bring_up_to_date(extractor: Extractor, build: Stored) {
+  plan = latest_plan(extractor, build)
+
+  // The build isn't locked yet, so this only saves reading a log for nothing.
+  if not build.is_waiting_for(plan) { return }
+  _ = slots.run_when_free_by_size("extractions", build.size_bytes, max_bytes_at_once, 30m, () => {
+    extract_or_pass_over(extractor, build, plan)
+  }) else fail error.unavailable("too many logs are being read")
 }
 
 // Whichever job gets to a build goes by the last request for it, which settles any earlier ones.
-fn extract(extractor: Extractor, build: Stored) {
-  plan = db.one<Plan>("""
+fn latest_plan(extractor: Extractor, build: Stored) -> Plan {
+  db.one<Plan>("""
     select latest.id as redo_id, {stored_rules.columns}
     from (select * from {extractor.redos()} where build_id = {build.id} order by id desc limit 1) latest
     join {extractor.requests()} on redo_request.id = latest.request_id
     """)
     else copy build.plan
-
-  if not build.is_waiting_for(plan) { return }
-  _ = slots.run_when_free_by_size("extractions", build.size_bytes, max_bytes_at_once, 30m, () => {
-    carry_out(extractor, build, plan)
-  }) else fail error.unavailable("too many logs are being read")
 }
 
-fn carry_out(extractor: Extractor, build: Stored, plan: Plan) {
-  outline = find_errors(extractor, build, plan.rules) else return pass_over(extractor, build, plan)
+// An earlier version may have stored a log that would be refused today. A redo passes over it.
+fn extract_or_pass_over(extractor: Extractor, build: Stored, plan: Plan) {
+  // A log that was accepted always gets its first excerpts.
+  claim if succeeds and build.status is :pending { extract returned _ }
 
-  // This opens its own transaction, because the one that ends a job may take only 30 s. It's a bulk
-  // one, since a batch's lines may take several seconds to read, and any other may be idle for
-  // only 3.
-  db.bulk_transaction(tx => {
-    database.limit_idle_time(edit tx)
-    serving.yielding(() => save_excerpts(edit tx, extractor, build.id, plan, outline))
-  })
+  log = load_log(extractor, build)
+  if build.status is not :pending and is_unreadable(log) {
+    pass_over(extractor, build, plan)
+  } else {
+    extract(extractor, build, plan, log)
+  }
+}
+
+fn is_unreadable(log: Frozen<List<u8>>) -> Bool {
+  cores.compute(() => unreadable.sign_from_log(log) is not none) else fail too_busy()
+}
+
+fn too_busy() -> error.Error { error.unavailable("the server is too busy to read a log") }
+
+// ## Doing the work
+
+fn load_log(extractor: Extractor, build: Stored) -> Frozen<List<u8>> {
+  var bytes = List<u8>()
+  bytes.reserve(build.size_bytes)
+  db.each_batch<List<u8>>(
+    "select bytes from {extractor.log_chunks()} where build_id = {build.id} order by position",
+    chunks => for chunk in chunks { bytes.extend(chunk) },
+  )
+
+  Frozen.of(bytes)
 }
 
 // Settles a redo, and leaves the build's excerpts, counts and rules as they are.
@@ -136,28 +167,20 @@ fn pass_over(extractor: Extractor, build: Stored, plan: Plan) {
     """)
 }
 
-// Returns none if the build already has excerpts, and its log would be refused today.
-fn find_errors(extractor: Extractor, build: Stored, rules: Rules) -> Frozen<Outline>? {
-  // A log that was accepted always gets its first excerpts.
-  claim if succeeds and build.status is :pending { result is not none }
+fn extract(extractor: Extractor, build: Stored, plan: Plan, log: Frozen<List<u8>>) {
+  rules = plan.rules
+  outline = cores.compute(() => Frozen.of(extraction.outline(log, rules))) else fail too_busy()
 
-  var bytes = List<u8>()
-  bytes.reserve(build.size_bytes)
-  db.each_batch<List<u8>>(
-    "select bytes from {extractor.log_chunks()} where build_id = {build.id} order by position",
-    chunks => for chunk in chunks { bytes.extend(chunk) },
-  )
-
-  log = Frozen.of(bytes)
-  is_new = build.status is :pending
-  cores.compute(() => {
-    if is_new or unreadable.sign_from_log(log) is none {
-      some(Frozen.of(extraction.outline(log, rules)))
-    } else {
-      none
-    }
-  }) else fail error.unavailable("the server is too busy to read a log")
+  // This opens its own transaction, because the one that ends a job may take only 30 s. It's a bulk
+  // one, since a batch's lines may take several seconds to read, and any other may be idle for
+  // only 3.
+  db.bulk_transaction(tx => {
+    database.limit_idle_time(edit tx)
+    serving.yielding(() => save_excerpts(edit tx, extractor, build.id, plan, outline))
+  })
 }
+
+const batch_lines = 2_000
 
 data ExcerptRow is Row {
   build_id: Int,
@@ -189,7 +212,8 @@ fn save_excerpts(edit tx: Tx, extractor: Extractor, build_id: Int, plan: Plan, o
     after Outline.each_batch(_, _, _) returned _ { Tx.must_change called }
   }
 
-  // With the lock, a deletion or another job comes wholly before this or wholly after.
+  // With the lock, a deletion or another job comes wholly before this or wholly after. One may have
+  // come while the log was being read, so only now is it certain that the build is waiting.
   build = tx.find_for_update<Stored>(extractor.builds(), build_id) else return
   if not build.is_waiting_for(plan) { return }
   if build.status is not :pending { remove_rows(edit tx, extractor, build_id) }

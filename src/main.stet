@@ -41,8 +41,10 @@ claim never uses access.Appointer.as_owner except [projects.give_role]
 // Reading a log's lines can take many seconds, so it's only done where it pauses for other tasks.
 claim before extraction.read_line(_, _, _) inside serving.yielding { true }
 
-// However many jobs run, each waits for room in memory before it loads its log.
-claim before extraction_jobs.find_errors(_, _, _) inside slots.run_when_free_by_size { true }
+// However many jobs run, each waits for room in memory before it loads its log, and keeps that
+// room as it extracts it.
+claim before extraction_jobs.load_log(_, _) inside slots.run_when_free_by_size { true }
+claim before extraction_jobs.extract(_, _, _, _) inside slots.run_when_free_by_size { true }
 
 // A small body can decompress to a whole log, so each waits for a turn at the memory.
 claim before compression.with_decompressed_body(_, _, _) inside slots.run_when_free { true }

@@ -20,7 +20,7 @@ pub proof fn each_side_is_blanked_alone(left: [u8], gap: u8, right: [u8]) {
   openings_are_kept(left)
   padding_stops_at(before, [gap] + after, true)
   prove without_padding([gap] + after, ends_open(before)) == [gap] + without_padding(after, true)
-  numbers_stop_at(without_padding(before, true), gap, without_padding(after, true))
+  placeholders_stop_at(without_padding(before, true), gap, without_padding(after, true))
   names_stop_at(with_only_names_left(left), [gap] + with_only_names_left(right))
 }
 
@@ -119,8 +119,8 @@ pub proof fn padding_is_ignored(left: [u8], right: [u8]) {
 }
 
 spec fn starts_with_path(text: [u8]) -> Bool {
-  (name, rest) = (text[..name_size(text)], text[name_size(text)..])
-  not has_no_slash(name) or (name.has('.') and starts_with_line_number(rest))
+  (token, rest) = (text[..path_size(text)], text[path_size(text)..])
+  not has_no_slash(token) or (token.has('.') and starts_with_line_number(rest))
 }
 
 // That goes for any path as the log has it, whatever the passes make of one.
@@ -145,18 +145,16 @@ pub proof fn names_are_merged(left: [u8], one: [u8], other: [u8], right: [u8]) {
   name_is_blanked_alone(without_paths(left), other, without_paths(right))
 }
 
-// A line with no padding, and no name outside its paths and hashes, is blanked as it was by the
-// versions that knew of neither, unless a hash begins with 0X. So its count goes on across their
-// builds and ours.
-pub proof fn other_lines_are_blanked_as_before(line: [u8]) {
-  spec as_before = with_placeholders(without_hashes(without_paths(line)))
+// If a line has no padding, and no name outside its paths and hashes, only its values are blanked.
+pub proof fn only_values_are_blanked(line: [u8]) {
+  spec values_blanked = with_placeholders(without_hashes(without_paths(line)))
 
-  require has_no_padding(without_paths_or_hashes(line), true), has_no_name(as_before)
+  require has_no_padding(without_paths_or_hashes(line), true), has_no_name(values_blanked)
 
-  claim blanked_form(line) == as_before
+  claim blanked_form(line) == values_blanked
 
   unpadded_text_is_kept(without_paths_or_hashes(line), true)
-  nameless_text_is_kept(as_before)
+  nameless_text_is_kept(values_blanked)
 }
 
 // ## Lemmas
@@ -192,14 +190,14 @@ proof fn blanked_after_bracket(left: [u8], right: [u8]) {
 proof fn plain_text_is_kept(text: [u8]) {
   require has_no_digit(text), has_no_slash(text)
   claim without_paths(text) == text and without_hashes(text) == text
-  claim not leads_to_mark(text)
+  claim not leads_to_digit_or_slash(text)
     and without_padding(text, true) == without_padding(text, false) == text
   claim with_placeholders(text) == text
   decreases text.size
 
   if text.size > 0 {
     plain_text_is_kept(text[1..])
-    plain_text_is_kept(text[max(name_size(text), 1)..])
+    plain_text_is_kept(text[max(path_size(text), 1)..])
     plain_text_is_kept(text[if has_uuid_first(text) { 36 } else { max(word_size(text), 1) }..])
   }
 }
@@ -223,7 +221,7 @@ proof fn paths_stop_at(left: [u8], gap: u8, right: [u8]) {
 
   line = left + [gap] + right
   if left.size > 0 {
-    size = max(name_size(left), 1)
+    size = max(path_size(left), 1)
     prove starts_with_line_number(line[size..]) == starts_with_line_number(left[size..])
     paths_stop_at(left[size..], gap, right)
   }
@@ -242,7 +240,7 @@ proof fn hashes_stop_at(left: [u8], gap: u8, right: [u8]) {
   }
 }
 
-proof fn numbers_stop_at(left: [u8], gap: u8, right: [u8]) {
+proof fn placeholders_stop_at(left: [u8], gap: u8, right: [u8]) {
   require is_gap(gap) or may_be_letter(gap)
   claim with_placeholders(left + [gap] + right)
     == with_placeholders(left) + [gap] + with_placeholders(right)
@@ -250,8 +248,8 @@ proof fn numbers_stop_at(left: [u8], gap: u8, right: [u8]) {
 
   if left.size > 0 {
     number_ends_by(left[1..], gap, right)
-    numbers_stop_at(left[1..], gap, right)
-    numbers_stop_at(after_number(left[1..]), gap, right)
+    placeholders_stop_at(left[1..], gap, right)
+    placeholders_stop_at(after_number(left[1..]), gap, right)
   }
 }
 
@@ -275,7 +273,7 @@ proof fn paths_keep_the_ends(text: [u8]) {
   claim ends_open(without_paths(text)) == ends_open(text)
   decreases text.size
 
-  if text.size > 0 { paths_keep_the_ends(text[max(name_size(text), 1)..]) }
+  if text.size > 0 { paths_keep_the_ends(text[max(path_size(text), 1)..]) }
 }
 
 spec fn is_same_or_zeroed(before: u8, after: u8) -> Bool {
@@ -297,12 +295,12 @@ proof fn hashes_keep_the_ends(text: [u8]) {
   }
 }
 
-proof fn numbers_keep_the_ends(text: [u8]) {
+proof fn placeholders_keep_the_ends(text: [u8]) {
   claim has_same_ends(text, with_placeholders(text))
   decreases text.size
 
   if text.size > 0 {
-    numbers_keep_the_ends(text[1..])
-    numbers_keep_the_ends(after_number(text[1..]))
+    placeholders_keep_the_ends(text[1..])
+    placeholders_keep_the_ends(after_number(text[1..]))
   }
 }

@@ -38,11 +38,11 @@ spec fn may_be_in_path(byte: u8) -> Bool {
 }
 
 // How many of the first bytes could be a path.
-spec fn name_size(text: [u8]) -> Int {
+spec fn path_size(text: [u8]) -> Int {
   claim 0 <= result <= text.size and (result == text.size or not may_be_in_path(text[result]))
   claim every at in 0..result { may_be_in_path(text[at]) }
 
-  if text.size > 0 and may_be_in_path(text[0]) { 1 + name_size(text[1..]) } else { 0 }
+  if text.size > 0 and may_be_in_path(text[0]) { 1 + path_size(text[1..]) } else { 0 }
 }
 
 spec fn starts_with_line_number(text: [u8]) -> Bool {
@@ -51,10 +51,10 @@ spec fn starts_with_line_number(text: [u8]) -> Bool {
 
 spec fn without_paths(text: [u8]) -> [u8] {
   if text.size == 0 { return [] }
-  size = max(name_size(text), 1)
-  (name, rest) = (text[..size], text[size..])
-  names_a_file = not has_no_slash(name) or (name.has('.') and starts_with_line_number(rest))
-  (if names_a_file { "/".bytes } else { name }) + without_paths(rest)
+  size = max(path_size(text), 1)
+  (token, rest) = (text[..size], text[size..])
+  is_file = not has_no_slash(token) or (token.has('.') and starts_with_line_number(rest))
+  (if is_file { "/".bytes } else { token }) + without_paths(rest)
 }
 
 // ## Hashes
@@ -93,22 +93,24 @@ spec fn without_hashes(text: [u8]) -> [u8] {
 
 // ## Padding
 
-// What a number, a hash or a path begins with by now.
-spec fn is_mark(byte: u8) -> Bool { is_decimal(byte) or byte == '/' }
+// What a value begins with, in what `without_paths_or_hashes` returns.
+spec fn is_digit_or_slash(byte: u8) -> Bool { is_decimal(byte) or byte == '/' }
 
-// Whether there's a mark after any spaces that `text` begins with.
-spec fn leads_to_mark(text: [u8]) -> Bool {
-  text.size > 0 and (is_mark(text[0]) or (text[0] == ' ' and leads_to_mark(text[1..])))
+// Whether one of those comes after any spaces that `text` begins with. For text as the log has it,
+// use `leads_to_value`.
+spec fn leads_to_digit_or_slash(text: [u8]) -> Bool {
+  text.size > 0
+    and (is_digit_or_slash(text[0]) or (text[0] == ' ' and leads_to_digit_or_slash(text[1..])))
 }
 
-// A mark needs no space between itself and one of these.
+// A value needs no space between itself and one of these.
 spec fn is_opening(byte: u8) -> Bool { byte is ' ' | '[' | '(' }
 
 // `is_open` says that `text` begins the line, or comes after an opening.
 spec fn without_padding(text: [u8], is_open: Bool) -> [u8] {
   if text.size == 0 { return [] }
   rest = without_padding(text[1..], is_opening(text[0]))
-  if is_open and text[0] == ' ' and leads_to_mark(text) { rest } else { [text[0]] + rest }
+  if is_open and text[0] == ' ' and leads_to_digit_or_slash(text) { rest } else { [text[0]] + rest }
 }
 
 // ## Numbers, and the placeholders

@@ -249,11 +249,11 @@ fn remove_rows(edit tx: Tx, extractor: Extractor, build_id: Int) {
 // files.
 fn add_tallies(edit tx: Tx, extractor: Extractor, build: Stored, counts: extraction.Counts) {
   texts = counts.keys()
-  names = texts.map(text => fingerprints.of_blanked(text))
+  digests = texts.map(text => fingerprints.of_blanked(text))
   tx.execute("""
     insert into {extractor.tallies()} (build_id, branch, build_number, fingerprint, text, count)
     select {build.id}, {build.branch}, {build.number}, fingerprint, text, count
-    from unnest({names}::text[], {texts}::text[], {counts.values()}::int8[]) as found (fingerprint, text, count)
+    from unnest({digests}::text[], {texts}::text[], {counts.values()}::int8[]) as found (fingerprint, text, count)
     on conflict (project_id, build_id, fingerprint) do update set count = tally.count + excluded.count
     """)
 }

@@ -1,4 +1,6 @@
-// Gives one name to errors that differ only in their numbers, paths, hashes, dates and padding.
+// Gives one fingerprint to errors that differ only in their values, names and padding. Here and in
+// the parts, a value is a number, a hash or a path, a name is that of a day or a month, and padding
+// is the extra spaces before a value.
 part blanking_spec, blanking_proofs, name_proofs, padding_proofs
 
 import codec
@@ -10,6 +12,9 @@ pub fn of_blanked(blanked: [u8]) -> Text { codec.hex(sha256.sha256(blanked)[..16
 // Replaces each path with <path>, and each number or hash with <n>. Those two share a placeholder,
 // because one short commit hash in thirty has only digits. Spaces that pad them are dropped, and
 // the names of days and months become <day> and <month>.
+//
+// Between the passes, a / stands in for each path and a 0 for each hash. So every value then begins
+// with a digit or a slash, and none can be confused with a <path> or <n> that the log itself has.
 pub fn blank(line: [u8]) -> List<u8> {
   claim result == blanked_form(line)
   claim has_no_digit(result) and has_no_slash(result)
@@ -30,7 +35,7 @@ const path_bytes =
 
 const word_bytes = ascii_set_where(byte => byte.is_letter() or byte.is_digit())
 
-// Each path becomes a /, so that later passes can tell it from a <path> that the log itself has.
+// Each path becomes a /.
 fn slash_paths(line: [u8]) -> List<u8> {
   claim result == without_paths(line)
   claim has_no_backslash(result)
@@ -45,7 +50,7 @@ fn slash_paths(line: [u8]) -> List<u8> {
       while end < line.size and is_in_path(line[end]) { end += 1 }
     }
 
-    prove end - at == max(name_size(line[at..]), 1)
+    prove end - at == max(path_size(line[at..]), 1)
     if is_path(line[at..end], line[end..]) { out.push('/') } else { out.extend(line[at..end]) }
 
     at = end
@@ -54,15 +59,15 @@ fn slash_paths(line: [u8]) -> List<u8> {
   out
 }
 
-// A file's name may have any character outside ASCII.
+// A path may have any character outside ASCII.
 fn is_in_path(byte: u8) -> Bool {
   claim result == may_be_in_path(byte)
 
   byte >= 128 or path_bytes.has(byte)
 }
 
-// A name with no folder counts only if a line number follows it, as in main.c:12. Otherwise it
-// can't be told from a name such as java.io.IOException.
+// A file with no folder counts only if a line number follows it, as in main.c:12. Otherwise it
+// can't be told from a class such as java.io.IOException.
 fn is_path(token: [u8], after: [u8]) -> Bool {
   token.has('/') or token.has('\\') or (token.has('.') and is_separator_and_digit(after, ":"))
 }

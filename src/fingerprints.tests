@@ -81,8 +81,9 @@ test "a name is blanked in full or as three letters, with only its first a capit
 }
 
 test "ASCII punctuation ends a word, and a character outside ASCII doesn't" {
-  for mark in " \t!\"#$%&'()*+,-.:;<=>?@[]^_`\{|}~".chars {
-    expect blanked("a{mark}Sat{mark}Dec{mark}b") == "a{mark}<day>{mark}<month>{mark}b"
+  for separator in " \t!\"#$%&'()*+,-.:;<=>?@[]^_`\{|}~".chars {
+    expect blanked("a{separator}Sat{separator}Dec{separator}b")
+      == "a{separator}<day>{separator}<month>{separator}b"
   }
 
   expect blanked("Março éMon ‘Sun’") == "Março éMon ‘Sun’"

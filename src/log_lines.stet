@@ -27,14 +27,16 @@ spec fn is_whole_text(log: [u8], start: Int, end: Int) -> Bool {
     and every at in start..end { not is_line_end(log[at]) }
 }
 
-spec fn without_mark(text: [u8]) -> [u8] { text.strip_prefix([0xEF, 0xBB, 0xBF]) else text }
+spec fn without_byte_order_mark(text: [u8]) -> [u8] {
+  text.strip_prefix([0xEF, 0xBB, 0xBF]) else text
+}
 
 pub fn split(log: [u8]) -> List<[u8]> {
   // No marker or error is lost, or hidden behind what was printed before it.
   claim every start in 0..log.size {
     every end in 0..=log.size {
       if is_whole_text(log, start, end) {
-        any line in result { line == without_mark(log[start..end]) }
+        any line in result { line == without_byte_order_mark(log[start..end]) }
       }
     }
   }

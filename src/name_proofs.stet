@@ -88,32 +88,32 @@ proof fn paths_take_both_or_neither(left: [u8], one: [u8], other: [u8], right: [
 
   decreases left.size
 
-  if name_size(left) == left.size {
+  if path_size(left) == left.size {
     path_around(left, one, right)
     path_around(left, other, right)
   } else {
     // Both lines begin with the same word, which ends before the name.
     path_before(left, one, right)
     path_before(left, other, right)
-    paths_take_both_or_neither(left[max(name_size(left), 1)..], one, other, right)
+    paths_take_both_or_neither(left[max(path_size(left), 1)..], one, other, right)
   }
 }
 
 proof fn path_before(left: [u8], name: [u8], right: [u8]) {
-  require looks_like_name(name), name_size(left) < left.size
+  require looks_like_name(name), path_size(left) < left.size
 
-  spec size = max(name_size(left), 1)
+  spec size = max(path_size(left), 1)
   spec line = left + name + right
-  claim name_size(line) == name_size(left)
+  claim path_size(line) == path_size(left)
   claim line[..size] == left[..size] and line[size..] == left[size..] + name + right
   claim starts_with_line_number(line[size..]) == starts_with_line_number(left[size..])
 }
 
 proof fn path_around(left: [u8], name: [u8], right: [u8]) {
-  require looks_like_name(name), name_size(left) == left.size
+  require looks_like_name(name), path_size(left) == left.size
 
-  spec tail = right[..name_size(right)]
-  spec rest = right[name_size(right)..]
+  spec tail = right[..path_size(right)]
+  spec rest = right[path_size(right)..]
   spec is_file = not has_no_slash(left)
     or not has_no_slash(tail)
     or ((left.has('.') or tail.has('.')) and starts_with_line_number(rest))
@@ -125,7 +125,7 @@ proof fn path_around(left: [u8], name: [u8], right: [u8]) {
     }
 
   whole = left + name + tail
-  prove name_size(left + name + right) == whole.size
+  prove path_size(left + name + right) == whole.size
   prove has_no_slash(whole) == (has_no_slash(left) and has_no_slash(tail))
   prove whole.has('.') == (left.has('.') or tail.has('.'))
 }
@@ -144,14 +144,14 @@ proof fn hashes_pass_over(left: [u8], name: [u8], right: [u8]) {
   }
 }
 
-proof fn numbers_pass_over(left: [u8], letters: [u8], right: [u8]) {
+proof fn placeholders_pass_over(left: [u8], letters: [u8], right: [u8]) {
   require letters.size > 0, every byte in letters { may_be_letter(byte) }
   claim with_placeholders(left + letters + right)
     == with_placeholders(left) + letters + with_placeholders(right)
   decreases letters.size
 
-  numbers_stop_at(left, letters[0], letters[1..] + right)
-  if letters.size > 1 { numbers_pass_over([], letters[1..], right) }
+  placeholders_stop_at(left, letters[0], letters[1..] + right)
+  if letters.size > 1 { placeholders_pass_over([], letters[1..], right) }
 }
 
 // The passes that come after the one for paths.
@@ -177,9 +177,9 @@ proof fn name_is_blanked_alone(left: [u8], name: [u8], right: [u8]) {
   }
 
   padding_keeps_the_end(before, true)
-  numbers_pass_over(unpadded_before, name, unpadded_after)
-  numbers_keep_the_ends(unpadded_before)
-  numbers_keep_the_ends(unpadded_after)
+  placeholders_pass_over(unpadded_before, name, unpadded_after)
+  placeholders_keep_the_ends(unpadded_before)
+  placeholders_keep_the_ends(unpadded_after)
 
   (start, end) = (with_placeholders(unpadded_before), with_placeholders(unpadded_after))
   prove without_names(name) == word_form(name)

@@ -1,16 +1,19 @@
 // The terms and lemmas that claims about padding need.
 part of fingerprints
 
-// Whether a mark that came next would need no space before it.
+// Whether a value that came next would need no space before it.
 spec fn ends_open(text: [u8]) -> Bool { text.size == 0 or is_opening(text[text.size - 1]) }
 
-// Whether there's a number, a hash or a path after any spaces that `text` begins with.
-spec fn leads_to_value(text: [u8]) -> Bool { leads_to_mark(without_paths_or_hashes(text)) }
+// Whether a value comes after any spaces that `text` begins with. This takes text as the log has
+// it, where a path or a hash may begin with a letter.
+spec fn leads_to_value(text: [u8]) -> Bool {
+  leads_to_digit_or_slash(without_paths_or_hashes(text))
+}
 
-// Any space before a mark comes after something that isn't an opening.
+// Any space before a digit or a slash comes after something that isn't an opening.
 spec fn has_no_padding(text: [u8], is_open: Bool) -> Bool {
   every at in 0..text.size - 1 {
-    if text[at] == ' ' and is_mark(text[at + 1]) {
+    if text[at] == ' ' and is_digit_or_slash(text[at + 1]) {
       not (if at == 0 { is_open } else { is_opening(text[at - 1]) })
     }
   }
@@ -18,7 +21,7 @@ spec fn has_no_padding(text: [u8], is_open: Bool) -> Bool {
 
 proof fn unpadded_text_is_kept(text: [u8], is_open: Bool) {
   require has_no_padding(text, is_open)
-  claim if is_open and text.size > 0 and text[0] == ' ' { not leads_to_mark(text) }
+  claim if is_open and text.size > 0 and text[0] == ' ' { not leads_to_digit_or_slash(text) }
   claim without_padding(text, is_open) == text
   decreases text.size
 
@@ -31,9 +34,9 @@ proof fn spaces_go_together(text: [u8], count: Int, is_open: Bool) {
   require every at in 0..count { text[at] == ' ' }
 
   spec rest = without_padding(text[count..], true)
-  claim leads_to_mark(text) == (count < text.size and is_mark(text[count]))
+  claim leads_to_digit_or_slash(text) == (count < text.size and is_digit_or_slash(text[count]))
   claim without_padding(text, is_open)
-    == if not leads_to_mark(text) {
+    == if not leads_to_digit_or_slash(text) {
       text[..count] + rest
     } else if is_open {
       rest
@@ -55,8 +58,11 @@ proof fn openings_are_kept(text: [u8]) {
 }
 
 proof fn padding_stops_at(left: [u8], right: [u8], is_open: Bool) {
-  require left.size == 0 or left[left.size - 1] != ' ' or not leads_to_mark(right)
-  claim if left.size > 0 { leads_to_mark(left + right) == leads_to_mark(left) }
+  require left.size == 0 or left[left.size - 1] != ' ' or not leads_to_digit_or_slash(right)
+  claim if left.size > 0 {
+    leads_to_digit_or_slash(left + right) == leads_to_digit_or_slash(left)
+  }
+
   claim without_padding(left + right, is_open)
     == without_padding(left, is_open)
       + without_padding(right, if left.size == 0 { is_open } else { ends_open(left) })
@@ -66,8 +72,8 @@ proof fn padding_stops_at(left: [u8], right: [u8], is_open: Bool) {
 }
 
 proof fn extra_space_is_dropped(left: [u8], right: [u8], is_open: Bool) {
-  require leads_to_mark(right), ends_open(left), left.size > 0 or is_open
-  claim leads_to_mark(left + [' '] + right) == leads_to_mark(left + right)
+  require leads_to_digit_or_slash(right), ends_open(left), left.size > 0 or is_open
+  claim leads_to_digit_or_slash(left + [' '] + right) == leads_to_digit_or_slash(left + right)
   claim without_padding(left + [' '] + right, is_open) == without_padding(left + right, is_open)
   decreases left.size
 

@@ -66,6 +66,7 @@ fn add_routes(edit router: http.Router<Text>) {
   router.health("/healthz", () => true)
 }
 
+// A route that's in none of these takes no query parameters.
 const known_queries = parameters.Known {
   queries: projects.queries + ci_keys.queries + builds.queries + excerpts.queries + repeats.queries,
 }

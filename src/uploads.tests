@@ -2,8 +2,8 @@ import gzip
 import keys { FakeKeys }
 import tasks
 import server/scenarios { anonymous }
-import ./unreadable { from_hex, wide_text }
 import ./scenes { Project, new_project, with_server }
+import ./unreadable { from_hex, wide_text }
 
 with scenarios, Keys, KeyChecks = FakeKeys.with_keys([("DATABASE_URL", "".bytes)])
 

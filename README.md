@@ -135,7 +135,7 @@ accept that. NOTES.md has the finer rules.
 - A search of 200 builds of 500 excerpts answers within two seconds, for up to 3 lines of context,
   700,000 lines and 140 MB of text. One that finds nothing takes nearly 3 s with 20 lines of context,
   3.7 s with lines of 1,000 bytes, and 4.1 s with 15 errors in each excerpt. Twice the excerpts take
-  about twice as long, and one build of 2.5 million takes up to about 12 s.
+  about twice as long, and one build of 2.5 million takes up to about 17 s.
 - If Postgres's statistics are from a nearly empty archive, a filter by branch or fingerprint may
   pass once through its project's rows.
 - The densest log, of five million different errors, takes 4.5 to 8 minutes to extract, and up to
